@@ -1,0 +1,28 @@
+// Values that the tests of several modules start from.
+import ./ledger { Ledger }
+import ./ring { Computer, Event, Message, Ring, RingId, Stamp }
+
+pub fn trio() -> Ring {
+  Ring { id: RingId { number: 1, leader: 1 }, members: [1, 2, 3] }
+}
+
+pub fn stamp(number: Int) -> Stamp { Stamp { ring: trio().id, number } }
+
+pub fn message(number: Int, sender: Computer = 1) -> Message {
+  Message { stamp: stamp(number), sender, event: Event { id: number, text: "event {number}" } }
+}
+
+// A ledger on the trio's ring, which has received these messages and delivered what it can.
+pub fn ledger_with(numbers: [Int]) -> Ledger {
+  var ledger = Ledger.new(0, trio())
+  for number in numbers { ledger.store(message(number)) }
+  ledger.deliver_ready(0)
+  ledger
+}
+
+pub fn delivered_numbers(ledger: Ledger) -> List<Int> {
+  ledger.journal.filter_map(entry => {
+    :delivered(delivery) = entry.notice else return none
+    delivery.stamp.number
+  })
+}
