@@ -1,0 +1,46 @@
+// What the token carries around a running ring, and what each member does on its turn.
+import ./ledger { Ledger, all_hold }
+import ./ring { Computer, Event, Message, Millis, Stamp }
+
+// A busy computer passes the token on after this many events, so that the others get their turn.
+const events_per_turn = 4
+
+pub data Ordering {
+  last_number: Int = 0,                      // The latest message number that has been handed out.
+  held_through: Map<Computer, Int> = Map(),  // Each member holds every message up to its number.
+  requests: Set<Stamp> = Set(),              // Messages that some member is missing.
+}
+
+// Takes this computer's turn with the token, and returns the messages that it should broadcast.
+pub fn Ordering.visit(
+  edit self,
+  now: Millis,
+  me: Computer,
+  edit ledger: Ledger,
+  edit outbox: Deque<Event>,
+) -> List<Message> {
+  // A computer speaks only for itself, and only of what it has delivered.
+  claim @held_through.get(me) == ledger.delivered
+  claim every other: Computer {
+    other == me or @held_through.get(other) == (old @held_through).get(other)
+  }
+
+  claim ledger.ring == old ledger.ring
+  claim ledger.safe == old ledger.safe or all_hold(ledger.ring.members, @held_through, ledger.safe)
+
+  var broadcasts = ledger.answer(edit @requests)
+  for _ in 0..events_per_turn {
+    event = outbox.pop_front() else break
+    @last_number += 1
+    stamp = Stamp { ring: ledger.ring.id, number: @last_number }
+    message = Message { stamp, sender: me, event }
+    ledger.store(message)
+    broadcasts.push(message)
+  }
+
+  ledger.deliver_ready(now)
+  @requests.extend(ledger.missing(@last_number))
+  @held_through[me] = ledger.delivered
+  ledger.mark_safe(now, @held_through)
+  broadcasts
+}
