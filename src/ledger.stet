@@ -1,12 +1,17 @@
 // One computer's messages, and its journal of what it has delivered. Only this module can write
 // the journal, so the claims here hold whatever the rest of the protocol or the network does.
 import ./ring { Computer, Message, Millis, Ring, RingId, Stamp }
+import ./settlement { Report, Settlement }
 
 // What a computer tells its user.
 pub type Notice =
   | started
+  | joined(members: List<Computer>)
   | delivered(Message)
-  | safe(first: Int, last: Int)  // Every member of the ring holds these messages.
+  | safe(first: Int, last: Int)          // Every member of the ring holds these messages.
+  | settling(survivors: List<Computer>)  // The ring has ended, and its leftovers come next.
+  | given_up(number: Int)
+  | settled(unconfirmed: List<Int>)  // These were delivered, but will never be marked safe.
 
 // `ring` is the ring that the computer was on.
 pub data Entry { at: Millis, ring: RingId, notice: Notice }
@@ -14,13 +19,15 @@ pub data Entry { at: Millis, ring: RingId, notice: Notice }
 pub type Ledger {
   pub readonly journal: List<Entry>,
   pub readonly ring: Ring,
-  pub readonly delivered: Int = 0,  // Every message of this ring up to here has been delivered.
+  pub readonly delivered: Int = 0,  // Every message of this ring up to here is delivered.
   pub readonly safe: Int = 0,       // Every message of this ring up to here has been marked safe.
   held: Map<Int, Message> = Map(),  // This ring's messages that aren't safe yet, by number.
 }
   claim 0 <= @safe <= @delivered
   claim every number, message in @held { message.stamp == Stamp { ring: @ring.id, number } }
   claim is_in_order(@journal)
+  claim every i in 1..@journal.size { may_come_next(@journal[i - 1], @journal[i]) }
+  claim @journal.last() is some(latest) and latest.ring == @ring.id
   claim every entry in @journal { is_behind(entry, @ring.id, @delivered, @safe) }
 
 // The one order that all computers follow: by ring, and then by the number within the ring.
@@ -29,12 +36,20 @@ spec fn precedes(first: Stamp, second: Stamp) -> Bool {
     or (first.ring == second.ring and first.number < second.number)
 }
 
+// A computer never goes back to an earlier ring, or to an earlier message.
 spec fn may_follow(earlier: Entry, later: Entry) -> Bool {
   if earlier.notice is :delivered(first) and later.notice is :delivered(second) {
     precedes(first.stamp, second.stamp)
   } else {
-    true
+    earlier.ring == later.ring or earlier.ring.number < later.ring.number
   }
+}
+
+// The only ways off a ring are to settle it and join another, or to start again after a crash.
+spec fn may_come_next(previous: Entry, next: Entry) -> Bool {
+  next.ring == previous.ring
+    or next.notice is :started
+    or (previous.notice is :settled(_) and next.notice is :joined(_))
 }
 
 spec fn is_in_order(journal: [Entry]) -> Bool {
@@ -138,4 +153,76 @@ fn Ledger.mark_safe_through(edit self, now: Millis, last: Int) {
   @journal.push(Entry { at: now, ring: @ring.id, notice: :safe(@safe + 1, last) })
   @held.retain((number, _) => number > last)
   @safe = last
+}
+
+pub fn Ledger.report(self, me: Computer) -> Report {
+  claim result.computer == me and result.ring == @ring.id
+  claim result.delivered == @delivered and result.safe == @safe
+
+  var waiting = Map<Int, Computer>()
+  for number, message in @held {
+    if number > @delivered { waiting[number] = message.sender }
+  }
+
+  Report { computer: me, ring: @ring.id, delivered: @delivered, safe: @safe, waiting }
+}
+
+// The leftovers that have to arrive before this computer can settle.
+pub fn Ledger.missing_leftovers(self, settlement: Settlement) -> List<Stamp> {
+  @missing(settlement.last).filter(stamp => not settlement.given_up.has(stamp.number))
+}
+
+// Finishes the old ring as its survivors agreed, and joins the next. No leftover may be missing.
+pub fn Ledger.settle(edit self, now: Millis, settlement: Settlement, take next: Ring) {
+  proved require next.id.number > @ring.id.number
+  claim @ring == old next and @delivered == 0 and @safe == 0
+
+  // Every leftover is dealt with.
+  claim every number in old @delivered + 1..=settlement.last {
+    @journal.any(entry => entry.ring == old @ring.id and disposes_of(entry, number, settlement))
+  }
+
+  @journal.push(Entry { at: now, ring: @ring.id, notice: :settling(settlement.survivors) })
+  while @delivered < settlement.last {
+    if settlement.given_up.has(@delivered + 1) { @give_up_next(now) } else { @deliver_next(now) }
+  }
+
+  @mark_safe_through(now, settlement.safe)
+  var unconfirmed = List<Int>()
+  for number in @safe + 1..=@delivered {
+    if not settlement.given_up.has(number) { unconfirmed.push(number) }
+  }
+
+  @journal.push(Entry { at: now, ring: @ring.id, notice: :settled(unconfirmed) })
+  @begin_ring(now, :joined(next.members), next)
+}
+
+// After a crash, nothing of the old ring is left. The journal is only the record of what was shown.
+pub fn Ledger.restart(edit self, now: Millis, take solo: Ring) {
+  proved require solo.id.number > @ring.id.number
+
+  @begin_ring(now, :started, solo)
+}
+
+fn Ledger.begin_ring(edit self, now: Millis, take notice: Notice, take ring: Ring) {
+  proved require ring.id.number > @ring.id.number
+  proved require notice is :started
+    or (notice is :joined(_) and @journal.last()?.notice is some(:settled(_)))
+
+  var journal = replace(edit @journal, [])
+  journal.push(Entry { at: now, ring: ring.id, notice })
+  self = Ledger { journal, ring }
+}
+
+spec fn disposes_of(entry: Entry, number: Int, settlement: Settlement) -> Bool {
+  if settlement.given_up.has(number) {
+    entry.notice == :given_up(number)
+  } else {
+    entry.notice is :delivered(message) and message.stamp.number == number
+  }
+}
+
+fn Ledger.give_up_next(edit self, now: Millis) {
+  @delivered += 1
+  @journal.push(Entry { at: now, ring: @ring.id, notice: :given_up(@delivered) })
 }

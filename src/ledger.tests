@@ -33,3 +33,40 @@ test "whatever arrives, each message before the first gap is delivered once" (
   while arrivals.any(number => number == expected.size + 1) { expected.push(expected.size + 1) }
   expect delivered_numbers(ledger) == expected
 }
+
+test "a report lists the messages that wait behind a gap" {
+  report = ledger_with([1, 3]).report(2)
+  expect report.delivered == 1 and report.waiting.keys() == [3]
+}
+
+test "leftovers are delivered or given up before the next ring is joined" {
+  var ledger = ledger_with([1, 4, 5])
+  settlement = Settlement { survivors: [1, 2], last: 4, given_up: Set.of([3]), safe: 1 }
+  expect ledger.missing_leftovers(settlement) == [stamp(2)]
+
+  ledger.store(message(2))
+  ledger.settle(7, settlement, Ring { id: RingId { number: 2, leader: 1 }, members: [1, 2] })
+
+  // Message 5 arrived after the reports were made, so no survivor may deliver it.
+  expected: List<Notice> = [
+    :settling([1, 2]),
+    :delivered(message(2)),
+    :given_up(3),
+    :delivered(message(4)),
+    :safe(1, 1),
+    :settled([2, 4]),
+    :joined([1, 2]),
+  ]
+  expect ledger.journal[2..].map(entry => entry.notice) == expected
+
+  ledger.store(message(1))
+  ledger.deliver_ready(8)
+  expect delivered_numbers(ledger) == [1, 2, 4]
+}
+
+test "a restart forgets the old ring's messages" {
+  var ledger = ledger_with([1, 3])
+  ledger.restart(9, Ring.solo(1, 2))
+  expect not ledger.holds(stamp(3)) and ledger.report(1).waiting.is_empty()
+  expect ledger.journal.last()?.notice == :started
+}
