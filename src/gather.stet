@@ -1,0 +1,89 @@
+// How computers agree on the members of a new ring. Each broadcasts who it has heard of and who it
+// has given up on. Both sets only grow, so the computers that can hear each other end up equal.
+import ./ring { Computer, Millis, Ring, RingId }
+import ./timing { agreement_timeout, resend_interval }
+
+pub data Join {
+  sender: Computer,
+  candidates: Set<Computer>,
+  failed: Set<Computer>,
+  ring_number: Int,  // The latest ring that the sender has agreed to be on.
+}
+
+pub type Gather {
+  own: Join,                      // What this computer broadcasts.
+  agreed: Set<Computer> = Set(),  // Those whose joins have the same two sets as ours.
+  highest_ring_number: Int,
+  next_join: Millis,
+  deadline: Millis,
+}
+
+// The others are always given one interval to answer, or a lone computer would agree with itself.
+pub fn Gather.new(now: Millis, me: Computer, last_ring: Ring) -> Gather {
+  var candidates = Set.of(last_ring.members)
+  candidates.add(me)
+  Gather {
+    next_join: now + resend_interval,
+    deadline: now + agreement_timeout(candidates.size),
+    highest_ring_number: last_ring.id.number,
+    own: Join { sender: me, candidates, failed: Set(), ring_number: last_ring.id.number },
+  }
+}
+
+pub fn Gather.join(self) -> Join { @own }
+
+// The ring that this computer has in mind.
+pub fn Gather.members(self) -> List<Computer> {
+  @own.candidates.difference(@own.failed).keys().sorted()
+}
+
+pub fn Gather.hear(edit self, now: Millis, join: Join) {
+  if @own.failed.has(join.sender) { return }
+  @highest_ring_number = max(@highest_ring_number, join.ring_number)
+
+  if not @own.candidates.has_all(join.candidates) or not @own.failed.has_all(join.failed) {
+    @own.candidates.add_all(join.candidates)
+
+    // A computer that has given up on us will never agree with us.
+    if join.failed.has(@own.sender) {
+      @own.failed.add(join.sender)
+    } else {
+      @own.failed.add_all(join.failed)
+    }
+
+    @start_round(now)
+  }
+
+  if join.candidates == @own.candidates and join.failed == @own.failed { @agreed.add(join.sender) }
+}
+
+fn Gather.start_round(edit self, now: Millis) {
+  @agreed.clear()
+  @deadline = now + agreement_timeout(@own.candidates.size)
+}
+
+fn Gather.has_agreed(self, computer: Computer) -> Bool {
+  computer == @own.sender or @agreed.has(computer)
+}
+
+pub type Step = wait | announce | propose(Ring)
+
+// Says what to do now. Once all agree, the lowest member leads, and proposes the ring.
+pub fn Gather.tick(edit self, now: Millis) -> Step {
+  if now < @next_join { return :wait }
+  @next_join = now + resend_interval
+
+  members = @members()
+  if members.first() == @own.sender and members.all(member => @has_agreed(member)) {
+    id = RingId { number: @highest_ring_number + 1, leader: @own.sender }
+    return :propose(Ring { id, members })
+  }
+
+  // Those who did agree have to do so again, in case the leader has crashed since.
+  if now >= @deadline {
+    @own.failed.extend(members.filter(member => not @has_agreed(member)))
+    @start_round(now)
+  }
+
+  :announce
+}

@@ -1,0 +1,55 @@
+import ./samples { trio }
+
+fn join(
+  sender: Computer,
+  candidates: [Computer],
+  failed: [Computer],
+  ring_number: Int = 1,
+) -> Join {
+  Join { sender, candidates: Set.of(candidates), failed: Set.of(failed), ring_number }
+}
+
+fn proposal(number: Int, members: List<Computer>) -> Step {
+  :propose(Ring { id: RingId { number, leader: members[0] }, members })
+}
+
+test "the lowest member proposes a ring once all agree, with a number above any of theirs" {
+  var gather = Gather.new(0, 1, trio())
+  gather.hear(1, join(2, [1, 2, 3], []))
+  expect gather.tick(9) == :wait and gather.tick(10) == :announce
+
+  gather.hear(11, join(3, [3, 2, 1], [], ring_number: 7))
+  expect gather.tick(20) == proposal(8, [1, 2, 3])
+}
+
+test "news of another computer cancels the agreement so far" {
+  var gather = Gather.new(0, 1, Ring.solo(1, 0))
+  gather.hear(1, join(2, [1, 2], []))
+  gather.hear(2, join(3, [1, 2, 3], []))
+  expect gather.members() == [1, 2, 3] and gather.tick(10) == :announce
+}
+
+test "a member that stays silent is left out" {
+  var gather = Gather.new(0, 1, trio())
+  gather.hear(1, join(2, [1, 2, 3], []))
+  expect gather.tick(agreement_timeout(3)) == :announce
+  expect gather.members() == [1, 2]
+
+  gather.hear(140, join(3, [1, 2, 3, 4], []))  // It's too late now.
+  gather.hear(141, join(2, [1, 2, 3], [3]))
+  expect gather.tick(150) == proposal(2, [1, 2])
+}
+
+test "a leader that agrees and then crashes is left out in the next round" {
+  var gather = Gather.new(0, 2, trio())
+  gather.hear(1, join(1, [1, 2, 3], [3]))
+  expect gather.tick(200) == :announce and gather.members() == [1, 2]
+  expect gather.tick(400) == :announce and gather.members() == [2]
+  expect gather.tick(410) == proposal(2, [2])
+}
+
+test "a computer that has given up on us is left out, and its other opinions are ignored" {
+  var gather = Gather.new(0, 1, trio())
+  gather.hear(1, join(3, [1, 2, 3], [1, 2]))
+  expect gather.members() == [1, 2]
+}
