@@ -14,16 +14,16 @@ pub type Gather {
   own: Join,                      // What this computer broadcasts.
   agreed: Set<Computer> = Set(),  // Those whose joins have the same two sets as ours.
   highest_ring_number: Int,
+  has_announced: Bool = false,
   next_join: Millis,
   deadline: Millis,
 }
 
-// The others are always given one interval to answer, or a lone computer would agree with itself.
 pub fn Gather.new(now: Millis, me: Computer, last_ring: Ring) -> Gather {
   var candidates = Set.of(last_ring.members)
   candidates.add(me)
   Gather {
-    next_join: now + resend_interval,
+    next_join: now,
     deadline: now + agreement_timeout(candidates.size),
     highest_ring_number: last_ring.id.number,
     own: Join { sender: me, candidates, failed: Set(), ring_number: last_ring.id.number },
@@ -72,6 +72,12 @@ pub type Step = wait | announce | propose(Ring)
 pub fn Gather.tick(edit self, now: Millis) -> Step {
   if now < @next_join { return :wait }
   @next_join = now + resend_interval
+
+  // The others get a chance to answer first, or a computer would start up and agree with itself.
+  if not @has_announced {
+    @has_announced = true
+    return :announce
+  }
 
   members = @members()
   if members.first() == @own.sender and members.all(member => @has_agreed(member)) {

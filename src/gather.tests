@@ -9,12 +9,18 @@ fn join(
   Join { sender, candidates: Set.of(candidates), failed: Set.of(failed), ring_number }
 }
 
+fn announced(me: Computer, last_ring: Ring) -> Gather {
+  var gather = Gather.new(0, me, last_ring)
+  expect gather.tick(0) == :announce
+  gather
+}
+
 fn proposal(number: Int, members: List<Computer>) -> Step {
   :propose(Ring { id: RingId { number, leader: members[0] }, members })
 }
 
 test "the lowest member proposes a ring once all agree, with a number above any of theirs" {
-  var gather = Gather.new(0, 1, trio())
+  var gather = announced(1, trio())
   gather.hear(1, join(2, [1, 2, 3], []))
   expect gather.tick(9) == :wait and gather.tick(10) == :announce
 
@@ -23,14 +29,14 @@ test "the lowest member proposes a ring once all agree, with a number above any 
 }
 
 test "news of another computer cancels the agreement so far" {
-  var gather = Gather.new(0, 1, Ring.solo(1, 0))
+  var gather = announced(1, Ring.solo(1, 0))
   gather.hear(1, join(2, [1, 2], []))
   gather.hear(2, join(3, [1, 2, 3], []))
   expect gather.members() == [1, 2, 3] and gather.tick(10) == :announce
 }
 
 test "a member that stays silent is left out" {
-  var gather = Gather.new(0, 1, trio())
+  var gather = announced(1, trio())
   gather.hear(1, join(2, [1, 2, 3], []))
   expect gather.tick(agreement_timeout(3)) == :announce
   expect gather.members() == [1, 2]
@@ -41,7 +47,7 @@ test "a member that stays silent is left out" {
 }
 
 test "a leader that agrees and then crashes is left out in the next round" {
-  var gather = Gather.new(0, 2, trio())
+  var gather = announced(2, trio())
   gather.hear(1, join(1, [1, 2, 3], [3]))
   expect gather.tick(200) == :announce and gather.members() == [1, 2]
   expect gather.tick(400) == :announce and gather.members() == [2]
@@ -49,7 +55,12 @@ test "a leader that agrees and then crashes is left out in the next round" {
 }
 
 test "a computer that has given up on us is left out, and its other opinions are ignored" {
-  var gather = Gather.new(0, 1, trio())
+  var gather = announced(1, trio())
   gather.hear(1, join(3, [1, 2, 3], [1, 2]))
   expect gather.members() == [1, 2]
+}
+
+test "a computer that nobody answers proposes a ring of its own" {
+  var gather = announced(4, Ring.solo(4, 2))
+  expect gather.tick(10) == proposal(3, [4])
 }

@@ -6,6 +6,7 @@ import ./settlement { Report, Settlement }
 // What a computer tells its user.
 pub type Notice =
   | started
+  | crashed
   | joined(members: List<Computer>)
   | delivered(Message)
   | safe(first: Int, last: Int)          // Every member of the ring holds these messages.
@@ -195,6 +196,10 @@ pub fn Ledger.settle(edit self, now: Millis, settlement: Settlement, take next: 
 
   @journal.push(Entry { at: now, ring: @ring.id, notice: :settled(unconfirmed) })
   @begin_ring(now, :joined(next.members), next)
+}
+
+pub fn Ledger.note_crash(edit self, now: Millis) {
+  @journal.push(Entry { at: now, ring: @ring.id, notice: :crashed })
 }
 
 // After a crash, nothing of the old ring is left. The journal is only the record of what was shown.

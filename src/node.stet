@@ -1,0 +1,193 @@
+// The rules that one computer follows. It's given packets and the time, and answers with packets
+// to send. It knows nothing of the simulator, and uses no clock or network of its own.
+//
+//   gathering --> recovering --> ready --> running
+//
+// A computer goes back to gathering when the token is lost, or when it hears of another computer.
+import ./gather { Gather, Join }
+import ./ledger { Ledger }
+import ./ordering { Ordering }
+import ./recovery { Recovery }
+import ./ring { Computer, Event, Message, Millis, Ring }
+import ./settlement { Settlement }
+import ./timing { beacon_interval }
+import ./token { Cargo, Relay, Token }
+
+pub type Packet = token(Token) | message(Message) | join(Join) | beacon(leader: Computer)
+pub type Send = to_one(Computer, Packet) | to_all(Packet)
+
+type Phase =
+  | off
+  | gathering(Gather)         // It's agreeing on the members of a new ring.
+  | recovering(Relay)         // It's on the new ring, fetching the old ring's leftovers.
+  | ready(Relay, Settlement)  // It has them all, and waits for the other members to have theirs.
+  | running(Relay)
+
+pub type Node {
+  pub readonly me: Computer,
+  pub readonly ledger: Ledger,
+  pub readonly ring: Ring,  // The latest that it agreed to be on. Its number outlasts a crash.
+  pub readonly outbox: Deque<Event> = Deque(),  // Events that wait for the token.
+  phase: Phase,
+  next_beacon: Millis = 0,
+}
+  claim @ledger.ring.id.number <= @ring.id.number
+  claim if @phase is :recovering(relay) | :ready(relay, _) {
+    relay.token.ring == @ring and @ledger.ring.id.number < @ring.id.number
+  }
+  claim if @phase is :running(relay) { relay.token.ring == @ring and @ledger.ring == @ring }
+
+pub fn Node.new(now: Millis, me: Computer) -> Node {
+  ring = Ring.solo(me, 0)
+  Node { me, ledger: Ledger.new(now, ring), phase: :gathering(Gather.new(now, me, ring)), ring }
+}
+
+pub fn Node.is_on(self) -> Bool { @phase is not :off }
+pub fn Node.is_running(self) -> Bool { @phase is :running(_) }
+
+// Queues an event, to be numbered and broadcast when the token next comes by on a running ring.
+pub fn Node.post(edit self, take event: Event) {
+  if @is_on() { @outbox.push_back(event) }
+}
+
+pub fn Node.crash(edit self, now: Millis) {
+  if not @is_on() { return }
+  @ledger.note_crash(now)
+  @outbox.clear()
+  @phase = :off
+}
+
+// If the computer is on, it crashes first.
+pub fn Node.restart(edit self, now: Millis) {
+  @crash(now)
+  @ring = Ring.solo(@me, @ring.id.number + 1)
+  @ledger.restart(now, @ring)
+  @start_gathering(now)
+}
+
+// Lets the timers fire. It should be called every millisecond.
+pub fn Node.tick(edit self, now: Millis) -> List<Send> {
+  var sends = List<Send>()
+  if @is_running() and @me == @ring.id.leader and now >= @next_beacon {
+    @next_beacon = now + beacon_interval
+    sends.push(:to_all(:beacon(@me)))
+  }
+
+  match edit @phase {
+    :off => {}
+    :gathering(gather) => match gather.tick(now) {
+      :wait => {}
+      :announce => sends.push(:to_all(:join(gather.join())))
+      :propose(ring) =>
+        return @take_token(now, Token { ring, hop: 0, cargo: :recovery(Recovery {}) })
+    }
+    :recovering(relay) | :ready(relay, _) | :running(relay) => match relay.tick(now) {
+      :wait => {}
+      :resend => sends.push(pass_on(relay))
+      :give_up => @start_gathering(now)
+    }
+  }
+
+  sends
+}
+
+pub fn Node.receive(edit self, now: Millis, packet: Packet) -> List<Send> {
+  if not @is_on() { return [] }
+  match packet {
+    :token(token) => return @take_token(now, token)
+    :join(join) => @hear_join(now, join)
+    :beacon(leader) => if @is_running() and not @ring.members.has(leader) { @start_gathering(now) }
+    :message(message) => {
+      @ledger.store(message)
+      if @is_running() { @ledger.deliver_ready(now) }
+    }
+  }
+
+  []
+}
+
+fn Node.start_gathering(edit self, now: Millis) { @phase = :gathering(Gather.new(now, @me, @ring)) }
+
+fn Node.hear_join(edit self, now: Millis, join: Join) {
+  if @phase is not :gathering(_) and @breaks_ring(join) { @start_gathering(now) }
+  if edit @phase is :gathering(gather) { gather.hear(now, join) }
+}
+
+// A member's join counts unless it was sent before this ring was agreed. An outsider's has to wait
+// until the ring runs, and until it stops ruling out our members, or it could break every ring
+// that we try to form.
+fn Node.breaks_ring(self, join: Join) -> Bool {
+  if @ring.members.has(join.sender) { return join.ring_number >= @ring.id.number }
+  @is_running() and not @ring.members.any(member => join.failed.has(member))
+}
+
+fn Node.take_token(edit self, now: Millis, token: Token) -> List<Send> {
+  if not @awaits(token) { return [] }
+  match token.cargo {
+    :recovery(recovery) => @recover(now, token, recovery)
+    :ordering(ordering) => {
+      // The ordering was started by a member that saw every member ready.
+      settlement: Settlement? = if @phase is :ready(_, agreed) { agreed } else { none }
+      @order(now, token, ordering, settlement)
+    }
+  }
+}
+
+// Any other token is a stale copy, or is for a ring that this computer hasn't agreed to.
+fn Node.awaits(self, token: Token) -> Bool {
+  match @phase {
+    :off => false
+    :gathering(gather) => token.cargo is :recovery(_)
+      and token.ring.id.number > @ring.id.number
+      and token.ring.members == gather.members()
+    :recovering(relay) => token.cargo is :recovery(_) and relay.awaits(token)
+    :ready(relay, _) => relay.awaits(token)
+    :running(relay) => token.cargo is :ordering(_) and relay.awaits(token)
+  }
+}
+
+fn Node.recover(edit self, now: Millis, token: Token, take recovery: Recovery) -> List<Send> {
+  proved require token.ring.id.number > @ledger.ring.id.number
+
+  turn = recovery.visit(@me, token.ring.members, @ledger)
+  sends = broadcast(turn.broadcasts)
+  if turn.settlement is not none and recovery.is_complete(token.ring.members) {
+    return sends + @order(now, token, Ordering {}, turn.settlement)
+  }
+
+  relay = Relay.new(now, @me, Token { ..token, cargo: :recovery(recovery) })
+  passed = pass_on(relay)
+  @ring = token.ring
+  @phase = if turn.settlement is some(agreed) { :ready(relay, agreed) } else { :recovering(relay) }
+  sends + [passed]
+}
+
+// On this computer's first turn on a ring, `settlement` says how to finish the old one.
+fn Node.order(
+  edit self,
+  now: Millis,
+  token: Token,
+  take ordering: Ordering,
+  settlement: Settlement?,
+) -> List<Send> {
+  proved require if settlement is none {
+    token.ring == @ledger.ring
+  } else {
+    token.ring.id.number > @ledger.ring.id.number
+  }
+
+  if settlement is some(agreed) { @ledger.settle(now, agreed, token.ring) }
+  sends = broadcast(ordering.visit(now, @me, edit @ledger, edit @outbox))
+
+  relay = Relay.new(now, @me, Token { ..token, cargo: :ordering(ordering) })
+  passed = pass_on(relay)
+  @ring = token.ring
+  @phase = :running(relay)
+  sends + [passed]
+}
+
+fn pass_on(relay: Relay) -> Send { :to_one(relay.next_member, :token(relay.token)) }
+
+fn broadcast(messages: [Message]) -> List<Send> {
+  messages.map(message => Send.to_all(:message(message)))
+}

@@ -1,0 +1,81 @@
+import ./samples { delivered_numbers }
+
+// Two computers that the test passes packets between by hand.
+type Pair { nodes: List<Node>, in_flight: List<(Computer, Packet)> = [], now: Millis = 0 }
+
+fn Pair.send(edit self, from: Computer, sends: [Send]) {
+  for send in sends {
+    @in_flight.push(match send {
+      :to_one(to, packet) => (to, packet)
+      :to_all(packet) => (3 - from, packet)
+    })
+  }
+}
+
+// Each packet takes one millisecond, and arrives twice if it arrives at all.
+fn Pair.run(edit self, duration: Millis, is_lost: fn(Packet) -> Bool) {
+  for _ in 0..duration {
+    @now += 1
+    for (to, packet) in replace(edit @in_flight, []) {
+      if is_lost(packet) { continue }
+      for _ in 0..2 { @send(to, @nodes[to - 1].receive(@now, packet)) }
+    }
+
+    for me in 1..=2 { @send(me, @nodes[me - 1].tick(@now)) }
+  }
+}
+
+fn running_pair() -> Pair {
+  var pair = Pair { nodes: [Node.new(0, 1), Node.new(0, 2)] }
+  pair.run(50, _ => false)
+  expect pair.nodes.all(node => node.is_running() and node.ring.members == [1, 2])
+  pair
+}
+
+test "a message isn't safe while one member lacks it, and is once it has been sent again" {
+  var pair = running_pair()
+  pair.nodes[0].post(Event { id: 1, text: "kick-off" })
+  pair.run(200, packet => packet is :message(_))
+  expect pair.nodes.map(node => (node.ledger.delivered, node.ledger.safe)) == [(1, 0), (0, 0)]
+
+  pair.run(10, _ => false)
+  expect pair.nodes.all(node => node.ledger.safe == 1 and delivered_numbers(node.ledger) == [1])
+}
+
+test "a token that's lost once is sent again, and the ring goes on" {
+  var pair = running_pair()
+  pair.run(5, packet => packet is :token(_))
+  pair.run(200, _ => false)
+  expect pair.nodes.all(node => node.is_running() and node.ledger.ring.id.number == 1)
+}
+
+test "the next ring doesn't run until the old ring's leftover has arrived" {
+  var pair = running_pair()
+  pair.nodes[0].post(Event { id: 1, text: "old" })
+  pair.run(10, packet => packet is :message(_))
+  pair.run(75, packet => packet is :message(_) | :token(_))
+  pair.nodes[1].post(Event { id: 2, text: "new" })
+  pair.run(200, packet => packet is :message(_))
+  expect pair.nodes.all(node => node.ring.id.number == 2 and node.ledger.ring.id.number == 1)
+
+  pair.run(20, _ => false)
+  for node in pair.nodes {
+    texts = node.ledger.journal.filter_map(entry => {
+      :delivered(message) = entry.notice else return none
+      "{message.event.text} on {entry.ring.number}"
+    })
+
+    expect texts == ["old on 1", "new on 2"]
+  }
+}
+
+test "a crash loses the events that were waiting, but not the ring number" {
+  var pair = running_pair()
+  pair.nodes[1].post(Event { id: 1, text: "unsent" })
+  pair.nodes[1].restart(pair.now)
+  pair.run(100, _ => false)
+  for node in pair.nodes {
+    expect node.is_running() and node.ring.members == [1, 2] and node.ring.id.number == 3
+    expect delivered_numbers(node.ledger).is_empty()
+  }
+}
