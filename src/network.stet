@@ -1,0 +1,75 @@
+// The simulated network. It delays, reorders and loses packets, but never forges or alters one.
+import random
+import ./node { Packet, Send }
+import ./ring { Computer, Millis, RingId }
+
+pub type Percent = Int where 0 <= it <= 100
+pub type Delay = u32 where it >= 1
+
+// The copies of a broadcast share one packet.
+pub data Flight { from: Computer, to: Computer, packet: Frozen<Packet> }
+
+pub type Network {
+  computers: Int,
+  rng: random.Rng,
+  pub loss: Percent = 0,  // The chance that each receiver misses a packet.
+  pub max_delay: Delay = 3,  // A packet takes from 1 ms up to this.
+  sides: Map<Computer, Int> = Map(),  // Those that aren't listed are together on one more side.
+  tokenless: Set<RingId> = Set(),  // The rings whose token never arrives again.
+  in_flight: Map<Millis, List<Flight>> = Map(),  // By the time of arrival.
+}
+
+pub fn Network.new(computers: Int, seed: Int) -> Network {
+  Network { computers, rng: random.new(seed) }
+}
+
+// This replaces any earlier split, so a split with no sides heals the room.
+pub fn Network.split(edit self, sides: [List<Computer>]) {
+  @sides.clear()
+  for index, side in sides {
+    for computer in side { @sides[computer] = index }
+  }
+}
+
+pub fn Network.connects(self, one: Computer, other: Computer) -> Bool {
+  @sides.get(one) == @sides.get(other)
+}
+
+// Loses every copy of this ring's token, including those that are sent again later.
+pub fn Network.lose_token(edit self, ring: RingId) { @tokenless.add(ring) }
+
+pub fn Network.has_lost_token(self, ring: RingId) -> Bool { @tokenless.has(ring) }
+
+pub fn Network.send(edit self, now: Millis, from: Computer, take send: Send) {
+  match take send {
+    :to_one(to, packet) => @launch(now, Flight { from, to, packet: Frozen.of(packet) })
+    :to_all(packet) => {
+      shared_packet = Frozen.of(packet)
+      for to in 1..=@computers {
+        if to != from { @launch(now, Flight { from, to, packet: shared_packet }) }
+      }
+    }
+  }
+}
+
+fn Network.launch(edit self, now: Millis, take flight: Flight) {
+  // A computer that's alone on its ring passes the token to itself, without using the network.
+  var delay = 1
+  if flight.to != flight.from {
+    if not @connects(flight.from, flight.to) or @rng.below(100) < @loss { return }
+    delay = @rng.between(1, @max_delay)
+  }
+
+  @in_flight.get_or_insert(now + delay, []).push(flight)
+}
+
+// Returns the packets that arrive in this millisecond. A split also cuts off those on their way.
+pub fn Network.take_arrivals(edit self, now: Millis) -> List<Flight> {
+  var flights = @in_flight.swap_remove(now) else return []
+  flights.retain(flight => @connects(flight.from, flight.to) and not @is_lost_token(flight.packet))
+  flights
+}
+
+fn Network.is_lost_token(self, packet: Packet) -> Bool {
+  packet is :token(token) and @has_lost_token(token.ring.id)
+}
