@@ -90,6 +90,8 @@ pub fn Ledger.holds(self, stamp: Stamp) -> Bool {
   stamp.ring == @ring.id and (stamp.number <= @delivered or @held.has(stamp.number))
 }
 
+pub fn Ledger.is_all_safe(self) -> Bool { @held.is_empty() }
+
 // The messages of this ring up to `last` that haven't arrived.
 pub fn Ledger.missing(self, last: Int) -> List<Stamp> {
   var stamps = List<Stamp>()

@@ -1,0 +1,125 @@
+// The simulator. It plays a script against a room of computers, one millisecond at a time.
+import ./ledger { Entry }
+import ./network { Network }
+import ./node { Node, Send }
+import ./ring { Computer, Event, Message, Millis }
+import ./script { Action, Script }
+import ./timing { token_timeout }
+
+pub data Post { computer: Computer, event: Event }
+
+// All that there is to know about a finished run. Lists by computer have pc1 at index 0.
+pub data Run {
+  posts: List<Post>,  // An event's id is its index here.
+  journals: List<List<Entry>>,
+  // When the simulator saw each computer come to hold an event.
+  first_held: List<Map<Int, Millis>>,
+  ended_at: Millis,
+  is_at_rest: Bool,
+}
+
+type Lounge {
+  nodes: List<Node>,
+  network: Network,
+  first_held: List<Map<Int, Millis>>,
+  posts: List<Post> = [],
+  now: Millis = 0,
+  // The latest cue, or the latest time that an event reached a computer.
+  last_progress: Millis = 0,
+}
+
+// A run goes on after its last cue until the room is at rest. Under heavy loss that may never
+// happen, so it also ends after this many token timeouts without progress.
+const patience = 100
+
+// The same script and seed always give the same run.
+pub fn play(script: Script, seed: Int) -> Run {
+  var lounge = Lounge {
+    nodes: List.filled_by(script.computers, index => Node.new(0, index + 1)),
+    network: Network.new(script.computers, seed),
+    first_held: List.filled(script.computers, Map<Int, Millis>()),
+  }
+
+  for cue in script.cues.sorted_by(cue => cue.at) {
+    while lounge.now < cue.at { lounge.step() }
+    lounge.act(cue.action)
+  }
+
+  while not lounge.is_at_rest() and not lounge.is_stuck() { lounge.step() }
+
+  Run {
+    journals: lounge.nodes.map(node => node.ledger.journal),
+    is_at_rest: lounge.is_at_rest(),
+    ended_at: lounge.now,
+    posts: take lounge.posts,
+    first_held: take lounge.first_held,
+  }
+}
+
+fn Lounge.act(edit self, action: Action) {
+  @last_progress = @now
+  match action {
+    :post(computer, text) => {
+      event = Event { id: @posts.size, text }
+      @nodes[computer - 1].post(event)
+      @posts.push(Post { computer, event })
+    }
+    :crash(computer) => @nodes[computer - 1].crash(@now)
+    :restart(computer) => @nodes[computer - 1].restart(@now)
+    :split(sides) => @network.split(sides)
+    :heal => @network.split([])
+    :lose_token => for node in @nodes { @network.lose_token(node.ring.id) }
+    :loss(percent) => @network.loss = percent
+    :delay(longest) => @network.max_delay = longest
+  }
+}
+
+fn Lounge.step(edit self) {
+  for flight in @network.take_arrivals(@now) {
+    @send(flight.to, @nodes[flight.to - 1].receive(@now, flight.packet))
+    if flight.packet is :message(message) { @observe(flight.to, message) }
+  }
+
+  for computer in 1..=@nodes.size { @send(computer, @nodes[computer - 1].tick(@now)) }
+  @now += 1
+}
+
+fn Lounge.send(edit self, from: Computer, take sends: List<Send>) {
+  for send in take sends {
+    if send is :to_all(:message(message)) { @observe(from, message) }
+    @network.send(@now, from, send)
+  }
+}
+
+// A computer can only come to hold a message by sending it or receiving it.
+fn Lounge.observe(edit self, computer: Computer, message: Message) {
+  edit held = @first_held[computer - 1]
+  if @nodes[computer - 1].ledger.holds(message.stamp) and not held.has(message.event.id) {
+    held[message.event.id] = @now
+    @last_progress = @now
+  }
+}
+
+// Whether each side of the room is one working ring, with nothing left to send or to mark safe.
+fn Lounge.is_at_rest(self) -> Bool {
+  @nodes.all(node => not node.is_on() or @is_idle(node))
+    and @nodes.all(node => not node.is_on() or @is_with_all_it_can_reach(node))
+}
+
+fn Lounge.is_idle(self, node: Node) -> Bool {
+  node.is_running()
+    and not @network.has_lost_token(node.ring.id)
+    and node.outbox.is_empty()
+    and node.ledger.is_all_safe()
+}
+
+fn Lounge.is_with_all_it_can_reach(self, node: Node) -> Bool {
+  @nodes.all(other => {
+    is_reachable = other.is_on() and @network.connects(node.me, other.me)
+    if is_reachable { other.ring.id == node.ring.id } else { not node.ring.members.has(other.me) }
+  })
+}
+
+fn Lounge.is_stuck(self) -> Bool {
+  @now - @last_progress >= patience * token_timeout(@nodes.size)
+}
