@@ -25,3 +25,9 @@ pub data Message { stamp: Stamp, sender: Computer, event: Event }
 pub fn Ring.solo(computer: Computer, number: Int) -> Ring {
   Ring { id: RingId { number, leader: computer }, members: [computer] }
 }
+
+pub fn name_of(computer: Computer) -> Text { "pc{computer}" }
+
+pub fn names_of(computers: [Computer]) -> Text {
+  computers.map(computer => name_of(computer)).join(" ")
+}
