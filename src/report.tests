@@ -1,0 +1,42 @@
+import ./ledger { Ledger }
+import ./ring { Event, Message, Ring }
+import ./samples { message, trio }
+import ./settlement { Settlement }
+
+test "a journal shows the leftovers inside their ring's settlement" {
+  var ledger = Ledger.new(0, Ring.solo(2, 0))
+  ledger.settle(30, Settlement { survivors: [2], last: 0, given_up: Set(), safe: 0 }, trio())
+  for number in [1, 2, 3] { ledger.store(message(number)) }
+  ledger.store(Message { ..message(5, sender: 2), event: Event { id: 5, text: "bell\u{7}" } })
+  ledger.deliver_ready(40)
+  ledger.mark_safe(50, Map.of_pairs([(1, 2), (2, 3), (3, 2)]))
+  settlement = Settlement { survivors: [2], last: 5, given_up: Set.of([4]), safe: 3 }
+  ledger.settle(200, settlement, Ring.solo(2, 2))
+  ledger.note_crash(1300)
+
+  expect journal_text(2, ledger.journal) == """
+    pc2
+          0 ms  starts
+         30 ms  joins ring 1/pc1: pc1 pc2 pc3
+         40 ms  delivers #1 from pc1: event 1
+         40 ms  delivers #2 from pc1: event 2
+         40 ms  delivers #3 from pc1: event 3
+         50 ms  marks #1 to #2 safe
+        200 ms  settles ring 1/pc1 among pc2
+        200 ms    gives up #4
+        200 ms    delivers #5 from pc2: bell\u{fffd}
+        200 ms    marks #3 safe
+        200 ms  leaves ring 1/pc1, with #5 unconfirmed
+        200 ms  joins ring 2/pc2: pc2
+       1300 ms  crashes
+
+
+    """
+}
+
+test "a summary says when a rule was broken, or the room never came to rest" {
+  run = Run { posts: [], journals: [], first_held: [], ended_at: 9, is_at_rest: false }
+  text = summary(run, [:safe_is_held])
+  expect text.starts_with("The room had not come to rest when the run was stopped at 9 ms.\n")
+  expect text.contains("BROKEN: every member held") and text.count("ok: ") == 4
+}
