@@ -3,6 +3,7 @@ import cli
 import io
 import system
 import ./audit { Rule }
+import ./invent { ComputerCount }
 import ./lounge
 import ./report
 import ./script
@@ -12,14 +13,23 @@ data Options { command: Command }
 
 type Command =
   | run(script: cli.File?, RunOptions)  // play a script, from a file or standard input
+  | invent(InventOptions)               // print a random script
 
 data RunOptions {
   seed: Int = 1,  // decides which packets are late or lost
   summary: Bool,  // leave out each computer's deliveries and membership changes
 }
 
+data InventOptions {
+  computers: ComputerCount = 5,  // how many computers there are
+  events: u32 = 20,              // how many events they post
+  faults: u32 = 6,               // how many lost tokens, crashes, splits and the like
+  seed: Int = 1,                 // decides what happens
+}
+
 Options is cli.Cli { command as "COMMAND" }
 RunOptions is cli.Cli { seed as "--seed N" }
+InventOptions is cli.Cli { seed as "--seed N" }
 
 const rule_broken: u8 = 1
 const bad_input: u8 = 2
@@ -29,6 +39,7 @@ fn main() -> u8 {
   options = cli.read<Options>("lounge") catch e { return cli.report(e) }
   match options.command {
     :run(file, run_options) => run_script(file, run_options)
+    :invent(invent_options) => print_invented(invent_options)
   }
 }
 
@@ -52,6 +63,15 @@ fn run_script(file: cli.File?, options: RunOptions) -> u8 {
   }
 
   if broken.is_empty() { 0 } else { rule_broken }
+}
+
+fn print_invented(options: InventOptions) -> u8 {
+  invented = invent.invent(options.computers, options.events, options.faults, options.seed)
+  io.with_stdout(add => add(invented.text())) catch e {
+    return complain(output_lost, "the output is incomplete: {e}")
+  }
+
+  0
 }
 
 fn complain(exit_code: u8, message: Str) -> u8 {

@@ -46,3 +46,12 @@ test "a reader that goes away ends the tool with 141" with scenarios {
     expect process.wait_for_exit(1m) == 141
   })
 }
+
+test "what invent prints, run plays" with scenarios {
+  with_tool(() => {
+    invented = run_command("invent --computers 3 --events 4 --faults 2 --seed 7").stdout
+    played = run_command("run --summary", input: invented)
+    expect played.exit_code == 0 and played.stdout.contains("Events posted: 4.")
+    expect run_command("invent --computers 0").exit_code == 2
+  })
+}
