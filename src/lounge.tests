@@ -1,3 +1,6 @@
+import ./audit { Rule }
+import ./invent { invent }
+import ./network { Percent }
 import ./script { Cue }
 
 fn play_cues(computers: Int, cues: [(Millis, Action)], seed: Int) -> Run {
@@ -31,6 +34,12 @@ test "a lost token re-forms the same ring, and costs no event" (seed: Int) {
   for computer in 1..=3 {
     expect run.texts(computer) == ["a", "b"] and run.rings(computer) == [[1, 2, 3], [1, 2, 3]]
   }
+}
+
+// With seed 0 and a loss at 164 ms, pc3 once numbered its event before the others had joined.
+test "a second lost token, just as the ring re-forms, strands no event" {
+  run = play_cues(4, [(56, :lose_token), (140, :post(3, "a")), (each(150..190), :lose_token)], 0)
+  for computer in 1..=4 { expect run.texts(computer) == ["a"] }
 }
 
 test "the leader's crash leaves a smaller ring, which it rejoins when it restarts" (seed: Int) {
@@ -68,4 +77,125 @@ test "a computer on its own delivers its events" {
 test "a run ends even if the room can never come to rest" {
   run = play_cues(2, [(0, :loss(100)), (0, :post(1, "a"))], 1)
   expect not run.is_at_rest and run.texts(1) == ["a"] and run.texts(2).is_empty()
+}
+
+// The rest of this file throws generated faults at a room, close enough together that many strike
+// while a ring is still forming, and with delays that outlast the timeouts.
+const room_size = 4
+
+type Seat = Int where 1 <= it <= room_size
+type Pause = Int where 0 <= it <= 120
+type Burst = Int where 1 <= it <= 6
+
+type Mishap =
+  | nothing
+  | crash(Seat)
+  | restart(Seat)
+  | isolate(Seat)
+  | pair_off(Seat)
+  | heal
+  | lose_token
+  | loss(Percent)
+  | delay(u8)
+
+// A computer posts some events, the mishap strikes a moment later, and then there's a pause.
+data Beat { poster: Seat, burst: Burst, mishap: Mishap, pause: Pause }
+
+type Beats = List<Beat> where it.size <= 20
+
+fn Mishap.action(self) -> Action? {
+  match self {
+    :nothing => none
+    :crash(seat) => :crash(seat)
+    :restart(seat) => :restart(seat)
+    :isolate(seat) => :split([[seat]])
+    :pair_off(seat) => :split([[seat, seat % room_size + 1]])
+    :heal => :heal
+    :lose_token => :lose_token
+    :loss(percent) => :loss(percent)
+    :delay(extra) => :delay(u32(extra) + 1)
+  }
+}
+
+// The loss and the delays end with the script, but any split or crash remains.
+fn script_of(beats: [Beat]) -> Script {
+  var cues = List<Cue>(), at = 50
+  for beat in beats {
+    for _ in 0..beat.burst { cues.push(Cue { at, action: :post(beat.poster, "event") }) }
+    if beat.mishap.action() is some(action) { cues.push(Cue { at: at + 6, action }) }
+    at += 7 + beat.pause
+  }
+
+  cues.push(Cue { at, action: :loss(0) })
+  cues.push(Cue { at, action: :delay(3) })
+  Script { computers: room_size, cues }
+}
+
+fn Run.deliveries(self, computer: Computer) -> List<Message> {
+  @journals[computer - 1].filter_map(entry => {
+    :delivered(message) = entry.notice else return none
+    message
+  })
+}
+
+// The ids of the events that a computer has posted since it last started, if it's still on.
+fn ids_owed_by(computer: Computer, script: Script) -> List<Int> {
+  var owed = List<Int>(), is_on = true, next_id = 0
+  for cue in script.cues {
+    if cue.action is :post(poster, _) {
+      if poster == computer and is_on { owed.push(next_id) }
+      next_id += 1
+    } else if cue.action == :crash(computer) or cue.action == :restart(computer) {
+      owed.clear()
+      is_on = cue.action is :restart(_)
+    }
+  }
+
+  owed
+}
+
+fn expect_every_rule(script: Script, seed: Int) {
+  run = play(script, seed)
+  expect Rule.all.filter(rule => not rule.is_kept(run)) == []
+  expect run.is_at_rest
+
+  for computer in 1..=script.computers {
+    deliveries = run.deliveries(computer)
+    ids = deliveries.map(message => message.event.id)
+    expect ids_owed_by(computer, script).all(id => ids.has(id))
+
+    // Each sender's events arrive in the order that it posted them.
+    for sender in 1..=script.computers {
+      expect ids.filter(id => run.posts[id].computer == sender).is_sorted()
+    }
+  }
+}
+
+test "every rule holds through any mishaps" (beats: Beats, seed: Int) {
+  set_time_limit(120s)
+  expect_every_rule(script_of(beats), seed)
+}
+
+test "every rule holds through invented scripts" (seed: Int) {
+  set_time_limit(120s)
+  expect_every_rule(invent(5, 60, 8, seed), seed)
+}
+
+test "with no crash or split, lost tokens cost no event" (beats: Beats, seed: Int) {
+  set_time_limit(120s)
+  run = play(script_of(beats.map(beat => Beat { ..beat, mishap: :lose_token })), seed)
+  for computer in 1..=room_size {
+    expect run.deliveries(computer).size == run.posts.size
+    expect run.deliveries(computer) == run.deliveries(1)
+  }
+}
+
+// A second loss may leave some unconfirmed, if it stops the token from showing that all are ready.
+test "after one lost token, every message still becomes safe" (beat: Beat, seed: Int) {
+  run = play(script_of([Beat { ..beat, mishap: :lose_token }]), seed)
+  for journal in run.journals {
+    marked =
+      journal.sum(entry => if entry.notice is :safe(first, last) { last - first + 1 } else { 0 })
+    expect marked == beat.burst
+  }
 }

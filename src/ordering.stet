@@ -29,7 +29,12 @@ pub fn Ordering.visit(
   claim ledger.safe == old ledger.safe or all_hold(ledger.ring.members, @held_through, ledger.safe)
 
   var broadcasts = ledger.answer(edit @requests)
-  for _ in 0..events_per_turn {
+
+  // If the token were lost while a member was still on its old ring, that member would never be
+  // asked to settle this one. So events wait until the token shows that everyone has joined.
+  has_everyone = ledger.ring.members.all(member => member == me or @held_through.has(member))
+  allowance = if has_everyone { events_per_turn } else { 0 }
+  for _ in 0..allowance {
     event = outbox.pop_front() else break
     @last_number += 1
     stamp = Stamp { ring: ledger.ring.id, number: @last_number }
