@@ -82,6 +82,35 @@ spec fn delivers_in_turn(journal: [Entry], first: Message, second: Message) -> B
   }
 }
 
+// Between deliveries from two different rings, a computer has settled the first or has restarted.
+pub proof fn settles_between(ledger: Ledger, i: Int, j: Int) {
+  require 0 <= i < j < ledger.journal.size
+
+  claim if ledger.journal[i].notice is :delivered(first)
+      and ledger.journal[j].notice is :delivered(second)
+      and first.stamp.ring != second.stamp.ring {
+    first.stamp.ring.number < second.stamp.ring.number
+      and any k in i..j { ends_ring(ledger.journal, k, first.stamp.ring) }
+  }
+
+  finds_end(ledger.journal, i, j)
+}
+
+spec fn ends_ring(journal: [Entry], at: Int, ring: RingId) -> Bool {
+  0 <= at < journal.size - 1
+    and journal[at].ring == ring
+    and (journal[at].notice is :settled(_) or journal[at + 1].notice is :started)
+}
+
+proof fn finds_end(journal: [Entry], i: Int, j: Int) {
+  require 0 <= i <= j < journal.size
+  require every k in 1..journal.size { may_come_next(journal[k - 1], journal[k]) }
+  claim journal[j].ring == journal[i].ring
+    or any k in i..j { ends_ring(journal, k, journal[i].ring) }
+
+  if i < j { finds_end(journal, i, j - 1) }
+}
+
 pub fn Ledger.new(now: Millis, take ring: Ring) -> Ledger {
   Ledger { journal: [Entry { at: now, ring: ring.id, notice: :started }], ring }
 }
@@ -179,6 +208,11 @@ pub fn Ledger.missing_leftovers(self, settlement: Settlement) -> List<Stamp> {
 pub fn Ledger.settle(edit self, now: Millis, settlement: Settlement, take next: Ring) {
   proved require next.id.number > @ring.id.number
   claim @ring == old next and @delivered == 0 and @safe == 0
+
+  // Nothing is marked safe beyond what was agreed.
+  claim every entry in @journal[old @journal.size..] {
+    if entry.notice is :safe(_, last) { last <= settlement.safe }
+  }
 
   // Every leftover is dealt with.
   claim every number in old @delivered + 1..=settlement.last {

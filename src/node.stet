@@ -67,6 +67,10 @@ pub fn Node.restart(edit self, now: Millis) {
 
 // Lets the timers fire. It should be called every millisecond.
 pub fn Node.tick(edit self, now: Millis) -> List<Send> {
+  // Time alone makes nothing safe, except on a ring of one, whose token may have just been made.
+  claim not has_marked_safe(old @ledger, @ledger)
+    or @ledger.ring.members.all(member => member == @me)
+
   var sends = List<Send>()
   if @is_running() and @me == @ring.id.leader and now >= @next_beacon {
     @next_beacon = now + beacon_interval
@@ -92,6 +96,20 @@ pub fn Node.tick(edit self, now: Millis) -> List<Send> {
 }
 
 pub fn Node.receive(edit self, now: Millis, packet: Packet) -> List<Send> {
+  // A message is marked safe only when this ring's token shows that all the other members hold it.
+  claim if has_marked_safe(old @ledger, @ledger) {
+    packet is :token(token) and token.ring == @ledger.ring and every member in token.ring.members {
+      member == @me or shows_held(token, member, @ledger.safe)
+    }
+  }
+
+  // A ring is settled only when the next ring's token shows that all the other members are ready.
+  claim if @ledger.ring != old @ledger.ring {
+    packet is :token(token)
+      and token.ring == @ledger.ring
+      and every member in token.ring.members { member == @me or shows_ready(token, member) }
+  }
+
   if not @is_on() { return [] }
   match packet {
     :token(token) => return @take_token(now, token)
@@ -104,6 +122,24 @@ pub fn Node.receive(edit self, now: Millis, packet: Packet) -> List<Send> {
   }
 
   []
+}
+
+// Whether any more of the ring that the computer is now on has been marked safe.
+spec fn has_marked_safe(before: Ledger, after: Ledger) -> Bool {
+  after.safe != if after.ring == before.ring { before.safe } else { 0 }
+}
+
+spec fn shows_held(token: Token, member: Computer, number: Int) -> Bool {
+  token.cargo is :ordering(ordering)
+    and ordering.held_through.get(member) is some(held)
+    and number <= held
+}
+
+spec fn shows_ready(token: Token, member: Computer) -> Bool {
+  match token.cargo {
+    :recovery(recovery) => recovery.ready.has(member)
+    :ordering(_) => true
+  }
 }
 
 fn Node.start_gathering(edit self, now: Millis) { @phase = :gathering(Gather.new(now, @me, @ring)) }
