@@ -1,3 +1,4 @@
+import ./ring { RingId, Stamp }
 import ./samples { delivered_numbers }
 
 // Two computers that the test passes packets between by hand.
@@ -78,4 +79,31 @@ test "a crash loses the events that were waiting, but not the ring number" {
     expect node.is_running() and node.ring.members == [1, 2] and node.ring.id.number == 3
     expect delivered_numbers(node.ledger).is_empty()
   }
+}
+
+test "a message that arrives after a computer has reported waits for the settlement" {
+  var node = copy running_pair().nodes[1]
+  stamp = Stamp { ring: node.ring.id, number: 1 }
+  _ = node.tick(500)  // The token is long overdue.
+  _ = node.receive(501, proposal([1, 2]))
+  _ = node.receive(502, :message(Message {
+    stamp,
+    sender: 1,
+    event: Event { id: 1, text: "late" },
+  }))
+
+  expect node.ring.id.number == 2 and node.ledger.holds(stamp)
+  expect delivered_numbers(node.ledger).is_empty()
+}
+
+test "a computer takes a new ring's token only if it has the same members in mind" {
+  var node = copy running_pair().nodes[1]
+  _ = node.tick(500)
+  expect node.receive(501, proposal([1, 2, 3])).is_empty()
+  expect node.receive(502, proposal([1, 2])) is [:to_one(1, :token(_))]
+}
+
+fn proposal(members: List<Computer>) -> Packet {
+  ring = Ring { id: RingId { number: 2, leader: 1 }, members }
+  :token(Token { ring, hop: 1, cargo: :recovery(Recovery {}) })
 }
