@@ -18,3 +18,23 @@
 5. No computer delivers an event twice, or one that nobody posted.
 6. Once the faults stop, computers that can reach each other end up on one ring, and each has
    delivered every event that it posted since it last started.
+
+## Other rules that a user would notice
+- A computer sends at most four events on each turn with the token, and none until every member has
+  joined the ring. Waiting events carry over to the next ring, but a crash loses them.
+- An event that's posted at a computer that's off is lost. The summary counts it as undelivered.
+- Crashing a computer that's off does nothing. Restarting one that's on crashes it first.
+- A leftover that no survivor holds is given up. So is any later one whose sender is gone, since it
+  may be a reply to the lost one. The survivors' own messages are always delivered.
+- If every member survives into the next ring, its token shows that all hold the leftovers, and
+  they're marked safe. If that token is lost too, some computers may leave them unconfirmed.
+- A token is sent again every 10 ms, and is given up after 50 ms plus 10 ms for each member. The
+  timers don't adapt, so rings keep breaking at about 50% loss or a `delay` of about 40, and may
+  never form beyond that.
+- A script's lines may be in any order, and those with the same time happen in the order written. A
+  split replaces the one before it. Numbers have to fit in 32 bits.
+- After the last line, a run goes on until the room is at rest: each side is one ring, with nothing
+  left to send or to mark safe. If no event reaches any computer for 100 token timeouts, it stops
+  and says so. That isn't a broken rule, so the exit code is still 0.
+- An invented script ends by restarting crashed computers and mending the network.
+- Control characters in an event's text are shown as U+FFFD.
