@@ -50,12 +50,12 @@ Proved, whatever packets a computer is given:
 - Two computers never deliver the same pair of numbered messages in opposite orders, even across
   splits and restarts.
 - While a ring runs, a computer marks a message safe only if it has delivered it, and that ring's
-  token shows that every other member holds it. On its turn, it changes only its own entry on the
-  token, to what it has delivered.
+  token shows that every other member holds it. The token that it passes on says just what it has
+  delivered, and shows no more of the others than the token that it got.
 - Between deliveries from two rings, a computer has settled the first or has restarted, and it never
   goes back to an earlier ring. Settling delivers or gives up each leftover in the survivors' plan.
 - That plan never gives up a message that a survivor reported as delivered. If a member is gone, it
-  calls nothing safe beyond what a survivor had already marked safe.
+  calls nothing safe beyond what a survivor reported as safe.
 
 Audited at the end of every run, and tested under generated faults, but not proved:
 - Every member really held each message before it was marked safe, leftovers included.

@@ -110,6 +110,19 @@ pub fn Node.receive(edit self, now: Millis, packet: Packet) -> List<Send> {
       and every member in token.ring.members { member == @me or shows_ready(token, member) }
   }
 
+  // The token that's passed on tells the truth about this computer, and adds nothing about others.
+  claim every send in result {
+    if send is :to_one(_, :token(passed)) and passed.cargo is :ordering(ordering) {
+      every member, number in ordering.held_through {
+        if member == @me {
+          number == @ledger.delivered
+        } else {
+          packet is :token(token) and shows_held(token, member, number)
+        }
+      }
+    }
+  }
+
   if not @is_on() { return [] }
   match packet {
     :token(token) => return @take_token(now, token)
