@@ -38,7 +38,7 @@ pub fn Settlement.plan(old_ring: Ring, reports: [Report]) -> Settlement {
   survivors = own.map(report => report.computer)
   var senders = Map<Int, Computer>(), delivered = 0, safe = 0
   for at, report in own {
-    // Without this, the proof needs a long search.
+    // The proof passes without this, but takes longer to find.
     invariant every earlier in own[..at] { earlier.delivered <= delivered }
 
     delivered = max(delivered, report.delivered)
