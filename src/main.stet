@@ -4,7 +4,7 @@ import io
 import system
 import ./audit { Rule }
 import ./invent { ComputerCount }
-import ./lounge
+import ./lounge { Run }
 import ./report
 import ./script
 
@@ -36,6 +36,11 @@ const bad_input: u8 = 2
 const output_lost: u8 = 3
 
 fn main() -> u8 {
+  // A run that broke a rule never passes for a good one.
+  claim if result == 0 {
+    every lounge.play(_, _) returned run { keeps_every_rule(run) }
+  }
+
   options = cli.read<Options>("lounge") catch e { return cli.report(e) }
   match options.command {
     :run(file, run_options) => run_script(file, run_options)
@@ -50,7 +55,12 @@ fn run_script(file: cli.File?, options: RunOptions) -> u8 {
     return complain(bad_input, "line {e.number}: {e.problem.message}")
   }
 
-  run = lounge.play(parsed, options.seed)
+  audit_and_print(lounge.play(parsed, options.seed), options)
+}
+
+fn audit_and_print(run: Run, options: RunOptions) -> u8 {
+  claim result == output_lost or result == if keeps_every_rule(run) { 0 } else { 1 }
+
   broken = Rule.all.filter(rule => not rule.is_kept(run))
   io.with_stdout(add => {
     if not options.summary {
@@ -63,6 +73,10 @@ fn run_script(file: cli.File?, options: RunOptions) -> u8 {
   }
 
   if broken.is_empty() { 0 } else { rule_broken }
+}
+
+spec fn keeps_every_rule(run: Run) -> Bool {
+  every rule in Rule.all { rule.is_kept(run) }
 }
 
 fn print_invented(options: InventOptions) -> u8 {

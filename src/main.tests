@@ -29,6 +29,23 @@ test "--summary prints only how the run ended" with scenarios {
   })
 }
 
+// No script breaks a rule, so this plays one and then forgets that pc2 ever held its event.
+fn main_with_spoiled_run() -> u8 {
+  parsed = script.parse("computers 2\n50 post pc1 Kick-off\n") catch _ { panic("it's valid") }
+  var run = lounge.play(parsed, 1)
+  run.first_held[1].clear()
+  audit_and_print(run, RunOptions { summary: each(true, false) })
+}
+
+test "a run that broke a rule names it, and exits with 1" with scenarios {
+  scenarios.run(main_with_spoiled_run, autostart: false, () => {
+    outcome = run_command("")
+    expect outcome.exit_code == 1
+    expect outcome.stdout.lines().filter(line => line.starts_with("BROKEN"))
+      == ["BROKEN: every member held each message before it was marked safe"]
+  })
+}
+
 test "a bad script is refused before anything is played" with scenarios {
   with_tool(() => {
     expect run_command("run missing") == refusal("\"missing\": no such file or folder")
