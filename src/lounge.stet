@@ -102,6 +102,20 @@ fn Lounge.observe(edit self, computer: Computer, message: Message) {
 
 // Whether each side of the room is one working ring, with nothing left to send or to mark safe.
 fn Lounge.is_at_rest(self) -> Bool {
+  claim if result {
+    every node in @nodes {
+      if node.is_on() {
+        node.is_running() and node.outbox.is_empty() and every other in @nodes {
+          if other.is_on() and @network.connects(node.me, other.me) {
+            other.ledger.ring.id == node.ledger.ring.id
+          } else {
+            not node.ledger.ring.members.has(other.me)
+          }
+        }
+      }
+    }
+  }
+
   @nodes.all(node => not node.is_on() or @is_idle(node))
     and @nodes.all(node => not node.is_on() or @is_with_all_it_can_reach(node))
 }

@@ -131,11 +131,19 @@ fn script_of(beats: [Beat]) -> Script {
   Script { computers: room_size, cues }
 }
 
-fn Run.deliveries(self, computer: Computer) -> List<Message> {
-  @journals[computer - 1].filter_map(entry => {
+fn deliveries_in(entries: [Entry]) -> List<Message> {
+  entries.filter_map(entry => {
     :delivered(message) = entry.notice else return none
     message
   })
+}
+
+fn Run.deliveries(self, computer: Computer) -> List<Message> {
+  deliveries_in(@journals[computer - 1])
+}
+
+fn count_safe(entries: [Entry]) -> Int {
+  entries.sum(entry => if entry.notice is :safe(first, last) { last - first + 1 } else { 0 })
 }
 
 // The ids of the events that a computer has posted since it last started, if it's still on.
@@ -154,10 +162,52 @@ fn ids_owed_by(computer: Computer, script: Script) -> List<Int> {
   owed
 }
 
+// The computers that are on and can reach each other when the script ends, by its own lines.
+fn final_sides(script: Script) -> List<List<Computer>> {
+  var listed = List<List<Computer>>(), off = Set<Computer>()
+  for cue in script.cues.sorted_by(cue => cue.at) {
+    match cue.action {
+      :split(sides) => listed = sides
+      :heal => listed = []
+      :crash(computer) => off.add(computer)
+      :restart(computer) => off.swap_remove(computer)
+      else => {}
+    }
+  }
+
+  var sides = List.filled(listed.size + 1, List<Computer>())
+  for computer in 1..=script.computers {
+    if off.has(computer) { continue }
+    sides[listed.find_where(side => side.has(computer)) else listed.size].push(computer)
+  }
+
+  sides.filter(side => not side.is_empty())
+}
+
+// The end of a computer's journal, from the last time that it joined a ring.
+fn Run.last_stay(self, computer: Computer) -> [Entry] {
+  start = @journals[computer - 1].find_last_where(entry => entry.notice is :joined(_)) else 0
+  @journals[computer - 1][start..]
+}
+
+// This goes by the script and the journals, so that it doesn't have to trust `is_at_rest`.
+fn expect_one_ring_on_each_side(script: Script, run: Run) {
+  for side in final_sides(script) {
+    for computer in side {
+      stay = run.last_stay(computer)
+      expect stay[0].notice == :joined(side) and stay[0].ring == run.last_stay(side[0])[0].ring
+      expect stay[1..].all(entry => entry.notice is :delivered(_) | :safe(_, _))
+      expect deliveries_in(stay) == deliveries_in(run.last_stay(side[0]))
+      expect count_safe(stay) == deliveries_in(stay).size
+    }
+  }
+}
+
 fn expect_every_rule(script: Script, seed: Int) {
   run = play(script, seed)
   expect Rule.all.filter(rule => not rule.is_kept(run)) == []
   expect run.is_at_rest
+  expect_one_ring_on_each_side(script, run)
 
   for computer in 1..=script.computers {
     deliveries = run.deliveries(computer)
@@ -193,9 +243,17 @@ test "with no crash or split, lost tokens cost no event" (beats: Beats, seed: In
 // A second loss may leave some unconfirmed, if it stops the token from showing that all are ready.
 test "after one lost token, every message still becomes safe" (beat: Beat, seed: Int) {
   run = play(script_of([Beat { ..beat, mishap: :lose_token }]), seed)
-  for journal in run.journals {
-    marked =
-      journal.sum(entry => if entry.notice is :safe(first, last) { last - first + 1 } else { 0 })
-    expect marked == beat.burst
-  }
+  for journal in run.journals { expect count_safe(journal) == beat.burst }
+}
+
+// The room is idle when the last line strikes, so nothing but that line keeps the run going.
+test "a run doesn't end until the rings have caught up with its last line" {
+  last: Action = each(:heal, :split([[1], [2]]), :crash(2), :crash(4), :restart(4), :lose_token)
+  cues = [Cue { at: 100, action: :split([[4]]) }, Cue { at: 1000, action: last }]
+  expect_every_rule(Script { computers: 4, cues }, 1)
+}
+
+test "a run doesn't end on a ring whose token is lost" {
+  run = play_cues(2, [(100, :lose_token)], 1)
+  expect run.is_at_rest and run.rings(1) == [[1, 2], [1, 2]]
 }
