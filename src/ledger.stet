@@ -191,6 +191,11 @@ pub fn Ledger.report(self, me: Computer) -> Report {
   claim result.computer == me and result.ring == @ring.id
   claim result.delivered == @delivered and result.safe == @safe
 
+  // It lists just the messages that are held and not yet delivered, each with its real sender.
+  claim every number: Int {
+    result.waiting.get(number) == if number > @delivered { @held.get(number)?.sender } else { none }
+  }
+
   var waiting = Map<Int, Computer>()
   for number, message in @held {
     if number > @delivered { waiting[number] = message.sender }

@@ -34,9 +34,12 @@ test "whatever arrives, each message before the first gap is delivered once" (
   expect delivered_numbers(ledger) == expected
 }
 
-test "a report lists the messages that wait behind a gap" {
-  report = ledger_with([1, 3]).report(2)
-  expect report.delivered == 1 and report.waiting.keys() == [3]
+test "a report lists the messages that wait behind a gap, with their senders" {
+  var ledger = ledger_with([1, 3])
+  ledger.store(message(4, sender: 3))
+  report = ledger.report(2)
+  expect report.delivered == 1 and report.waiting.keys() == [3, 4]
+  expect report.waiting.values() == [1, 3]
 }
 
 test "leftovers are delivered or given up before the next ring is joined" {

@@ -1,6 +1,7 @@
 import ./audit { Rule }
 import ./invent { invent }
 import ./network { Percent }
+import ./ring { Stamp }
 import ./script { Cue }
 
 fn play_cues(computers: Int, cues: [(Millis, Action)], seed: Int) -> Run {
@@ -203,11 +204,58 @@ fn expect_one_ring_on_each_side(script: Script, run: Run) {
   }
 }
 
+// Once a computer has given up a leftover, it delivers only the survivors' own. And it gives up
+// none of theirs.
+fn expect_leftovers_by_sender(run: Run) {
+  senders = run.senders()
+  for journal in run.journals {
+    var survivors = List<Computer>(), is_past_gap = false
+    for entry in journal {
+      match entry.notice {
+        :settling(listed) => survivors = listed
+        :given_up(number) => {
+          is_past_gap = true
+          if senders.get(Stamp { ring: entry.ring, number }) is some(sender) {
+            expect not survivors.has(sender)
+          }
+        }
+        :delivered(message) => if is_past_gap { expect survivors.has(message.sender) }
+        :settled(_) => is_past_gap = false
+        else => {}
+      }
+    }
+  }
+}
+
+// The sender of each message that any computer delivered.
+fn Run.senders(self) -> Map<Stamp, Computer> {
+  messages = @journals.flat_map(journal => deliveries_in(journal))
+  Map.of(messages, message => (message.stamp, message.sender))
+}
+
+// The harm that giving up prevents: a computer shows a reply, but not what it may be a reply to.
+fn expect_no_reply_without_its_cause(run: Run) {
+  for journal in run.journals {
+    deliveries = deliveries_in(journal)
+    stamps = Set.of(deliveries.map(message => message.stamp))
+    for reply in deliveries {
+      sent_at = run.first_held[reply.sender - 1][reply.event.id]
+      for entry in run.journals[reply.sender - 1] {
+        if entry.at >= sent_at { break }
+        :delivered(cause) = entry.notice else continue
+        if cause.stamp.ring == reply.stamp.ring { expect stamps.has(cause.stamp) }
+      }
+    }
+  }
+}
+
 fn expect_every_rule(script: Script, seed: Int) {
   run = play(script, seed)
   expect Rule.all.filter(rule => not rule.is_kept(run)) == []
   expect run.is_at_rest
   expect_one_ring_on_each_side(script, run)
+  expect_leftovers_by_sender(run)
+  expect_no_reply_without_its_cause(run)
 
   for computer in 1..=script.computers {
     deliveries = run.deliveries(computer)
@@ -256,4 +304,33 @@ test "a run doesn't end until the rings have caught up with its last line" {
 test "a run doesn't end on a ring whose token is lost" {
   run = play_cues(2, [(100, :lose_token)], 1)
   expect run.is_at_rest and run.rings(1) == [[1, 2], [1, 2]]
+}
+
+// Generated scripts seldom leave a gap. Here two busy computers are cut off under heavy loss.
+test "a departed sender's message is given up if it follows one that no survivor holds" {
+  set_time_limit(120s)
+  var held_but_given_up = 0, delivered_past_gap = 0
+  for seed in 0..40 {
+    var cues: List<Cue> = [Cue { at: 90, action: :loss(40) }]
+    for turn in 0..24 {
+      cues.push(Cue { at: 90, action: :post(turn % 4 + 1, "event") })
+    }
+
+    cues.push(Cue { at: 110 + seed, action: :split([[1, 3]]) })
+    cues.push(Cue { at: 110 + seed, action: :loss(0) })
+    script = Script { computers: 4, cues }
+    expect_every_rule(script, seed)
+
+    run = play(script, seed)
+    ids = Map.of(run.deliveries(2), message => (message.stamp, message.event.id))
+    for at, entry in run.journals[0] {
+      :given_up(number) = entry.notice else continue
+      if run.journals[0][at + 1].notice is :delivered(_) { delivered_past_gap += 1 }
+      id = ids.get(Stamp { ring: entry.ring, number }) else continue
+      if run.first_held[0].has(id) { held_but_given_up += 1 }
+    }
+  }
+
+  // These runs have to reach both sides of the rule, or they'd show nothing.
+  expect held_but_given_up > 0 and delivered_past_gap > 0
 }
