@@ -22,6 +22,12 @@ test "if every member survives, every leftover becomes safe" {
   expect Settlement.plan(trio(), reports).safe == 3
 }
 
+test "even if every member survives, nothing is safe past a message that none of them holds" {
+  reports = [report(1, 1, 0, []), report(2, 1, 0, [(3, 2)]), report(3, 1, 0, [])]
+  expect Settlement.plan(trio(), reports)
+    == Settlement { survivors: [1, 2, 3], last: 3, given_up: Set.of([2]), safe: 1 }
+}
+
 test "a member that comes from another ring, as after a restart, isn't a survivor" {
   restarted = Report { ..report(3, 9, 9, [(11, 3)]), ring: Ring.solo(3, 2).id }
   expect Settlement.plan(trio(), [report(1, 2, 1, []), report(2, 2, 0, []), restarted])
