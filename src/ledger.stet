@@ -123,6 +123,14 @@ pub fn Ledger.is_all_safe(self) -> Bool { @held.is_empty() }
 
 // The messages of this ring up to `last` that haven't arrived.
 pub fn Ledger.missing(self, last: Int) -> List<Stamp> {
+  claim every stamp in result {
+    stamp.ring == @ring.id and @delivered < stamp.number <= last and not @held.has(stamp.number)
+  }
+
+  claim every number in @delivered + 1..=last {
+    @held.has(number) or result.has(Stamp { ring: @ring.id, number })
+  }
+
   var stamps = List<Stamp>()
   for number in @delivered + 1..=last {
     if not @held.has(number) { stamps.push(Stamp { ring: @ring.id, number }) }
@@ -188,13 +196,7 @@ fn Ledger.mark_safe_through(edit self, now: Millis, last: Int) {
 }
 
 pub fn Ledger.report(self, me: Computer) -> Report {
-  claim result.computer == me and result.ring == @ring.id
-  claim result.delivered == @delivered and result.safe == @safe
-
-  // It lists just the messages that are held and not yet delivered, each with its real sender.
-  claim every number: Int {
-    result.waiting.get(number) == if number > @delivered { @held.get(number)?.sender } else { none }
-  }
+  claim is_report_of(result, me, self)
 
   var waiting = Map<Int, Computer>()
   for number, message in @held {
@@ -204,28 +206,51 @@ pub fn Ledger.report(self, me: Computer) -> Report {
   Report { computer: me, ring: @ring.id, delivered: @delivered, safe: @safe, waiting }
 }
 
+// A report lists just the messages that are held and not yet delivered, each with its real sender.
+pub spec fn is_report_of(report: Report, me: Computer, ledger: Ledger) -> Bool {
+  report.computer == me
+    and report.ring == ledger.ring.id
+    and report.delivered == ledger.delivered
+    and report.safe == ledger.safe
+    and every number: Int {
+      report.waiting.get(number)
+        == if number > ledger.delivered { ledger.held.get(number)?.sender } else { none }
+    }
+}
+
 // The leftovers that have to arrive before this computer can settle.
 pub fn Ledger.missing_leftovers(self, settlement: Settlement) -> List<Stamp> {
+  claim result.is_empty() == has_leftovers(self, settlement)
+
   @missing(settlement.last).filter(stamp => not settlement.given_up.has(stamp.number))
+}
+
+pub spec fn has_leftovers(ledger: Ledger, settlement: Settlement) -> Bool {
+  every number in ledger.delivered + 1..=settlement.last {
+    settlement.given_up.has(number) or ledger.held.has(number)
+  }
 }
 
 // Finishes the old ring as its survivors agreed, and joins the next. No leftover may be missing.
 pub fn Ledger.settle(edit self, now: Millis, settlement: Settlement, take next: Ring) {
   proved require next.id.number > @ring.id.number
+  proved require has_leftovers(self, settlement)
   claim @ring == old next and @delivered == 0 and @safe == 0
 
-  // Nothing is marked safe beyond what was agreed.
-  claim every entry in @journal[old @journal.size..] {
-    if entry.notice is :safe(_, last) { last <= settlement.safe }
-  }
-
-  // Every leftover is dealt with.
-  claim every number in old @delivered + 1..=settlement.last {
-    @journal.any(entry => entry.ring == old @ring.id and disposes_of(entry, number, settlement))
-  }
+  claim carries_out(settlement, old self, @journal)
 
   @journal.push(Entry { at: now, ring: @ring.id, notice: :settling(settlement.survivors) })
   while @delivered < settlement.last {
+    invariant @ring == old @ring and @safe == old @safe and @delivered >= old @delivered
+    invariant @journal.size > old @journal.size
+    invariant every at in old @journal.size..@journal.size {
+      is_called_for(@journal[at].notice, settlement, old self)
+    }
+
+    invariant every number in old @delivered + 1..=@delivered {
+      @journal.any(entry => entry.ring == @ring.id and disposes_of(entry, number, settlement))
+    }
+
     if settlement.given_up.has(@delivered + 1) { @give_up_next(now) } else { @deliver_next(now) }
   }
 
@@ -237,6 +262,30 @@ pub fn Ledger.settle(edit self, now: Millis, settlement: Settlement, take next: 
 
   @journal.push(Entry { at: now, ring: @ring.id, notice: :settled(unconfirmed) })
   @begin_ring(now, :joined(next.members), next)
+}
+
+// Whether the journal goes on from `before` by finishing its ring in just this way: every leftover
+// is dealt with, and nothing else is delivered, given up or marked safe.
+pub spec fn carries_out(settlement: Settlement, before: Ledger, journal: [Entry]) -> Bool {
+  ring = before.ring.id
+  (every at in before.journal.size..journal.size {
+    if journal[at].ring == ring { is_called_for(journal[at].notice, settlement, before) }
+  })
+    and every number in before.delivered + 1..=settlement.last {
+      journal.any(entry => entry.ring == ring and disposes_of(entry, number, settlement))
+    }
+}
+
+spec fn is_called_for(notice: Notice, settlement: Settlement, before: Ledger) -> Bool {
+  match notice {
+    :settling(survivors) => survivors == settlement.survivors
+    :delivered(message) =>
+      message.stamp.number <= settlement.last and not settlement.given_up.has(message.stamp.number)
+    :given_up(number) => settlement.given_up.has(number)
+    :safe(first, last) => first == before.safe + 1 and first <= last and last == settlement.safe
+    :settled(_) => true
+    :started | :crashed | :joined(_) => false
+  }
 }
 
 pub fn Ledger.note_crash(edit self, now: Millis) {

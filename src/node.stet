@@ -5,11 +5,11 @@
 //
 // A computer goes back to gathering when the token is lost, or when it hears of another computer.
 import ./gather { Gather, Join }
-import ./ledger { Ledger }
+import ./ledger { Ledger, carries_out, has_leftovers }
 import ./ordering { Ordering }
-import ./recovery { Recovery }
+import ./recovery { Recovery, adds_own_report, is_ready_for }
 import ./ring { Computer, Event, Message, Millis, Ring }
-import ./settlement { Settlement }
+import ./settlement { Report, Settlement }
 import ./timing { beacon_interval }
 import ./token { Cargo, Relay, Token }
 
@@ -34,6 +34,11 @@ pub type Node {
   claim @ledger.ring.id.number <= @ring.id.number
   claim if @phase is :recovering(relay) | :ready(relay, _) {
     relay.token.ring == @ring and @ledger.ring.id.number < @ring.id.number
+  }
+  claim if @phase is :ready(relay, settlement) {
+    relay.token.cargo is :recovery(recovery)
+      and recovery.reports.any(report => report.computer == @me)
+      and is_ready_for(settlement, recovery.reports, @ring.members, @ledger)
   }
   claim if @phase is :running(relay) { relay.token.ring == @ring and @ledger.ring == @ring }
 
@@ -70,6 +75,11 @@ pub fn Node.tick(edit self, now: Millis) -> List<Send> {
   // Time alone makes nothing safe, except on a ring of one, whose token may have just been made.
   claim not has_marked_safe(old @ledger, @ledger)
     or @ledger.ring.members.all(member => member == @me)
+
+  // Nor does it settle a ring, except for a computer that's left alone, and goes by its own report.
+  claim if @ledger.ring != old @ledger.ring {
+    @ledger.ring.members.all(member => member == @me) and settles_by([], old self, @ledger)
+  }
 
   var sends = List<Send>()
   if @is_running() and @me == @ring.id.leader and now >= @next_beacon {
@@ -110,6 +120,11 @@ pub fn Node.receive(edit self, now: Millis, packet: Packet) -> List<Send> {
       and every member in token.ring.members { member == @me or shows_ready(token, member) }
   }
 
+  // It's settled by the plan for the reports on that token. That covers the leftovers' safe marks.
+  claim if @ledger.ring != old @ledger.ring {
+    packet is :token(token) and settles_by(reports_on(token, old self), old self, @ledger)
+  }
+
   // The token that's passed on tells the truth about this computer, and adds nothing about others.
   claim every send in result {
     if send is :to_one(_, :token(passed)) and passed.cargo is :ordering(ordering) {
@@ -122,6 +137,17 @@ pub fn Node.receive(edit self, now: Millis, packet: Packet) -> List<Send> {
       }
     }
   }
+
+  claim every send in result {
+    if send is :to_one(_, :token(passed)) and passed.cargo is :recovery(after) {
+      packet is :token(token)
+        and token.cargo is :recovery(before)
+        and is_honest_turn(before, after, token.ring, self)
+    }
+  }
+
+  // Until it has settled, a computer shows nothing more, so the report that it gave stays true.
+  claim @is_running() or identical(@ledger.journal, old @ledger.journal)
 
   if not @is_on() { return [] }
   match packet {
@@ -155,6 +181,39 @@ spec fn shows_ready(token: Token, member: Computer) -> Bool {
   }
 }
 
+// Once a ring runs, its token has no reports, so a computer goes by those that it last passed on.
+spec fn reports_on(token: Token, node: Node) -> [Report] {
+  if token.cargo is :recovery(recovery) { return recovery.reports }
+  if node.phase is :ready(relay, _) and relay.token.cargo is :recovery(recovery) {
+    return recovery.reports
+  }
+
+  []
+}
+
+// Whether a computer has carried out the plan for these reports and its own, having first held all
+// the leftovers in it.
+spec fn settles_by(given: [Report], before: Node, after: Ledger) -> Bool {
+  any reports: List<Report> {
+    adds_own_report(given, reports, before.me, before.ledger) and any settlement: Settlement {
+      is_ready_for(settlement, reports, after.ring.members, before.ledger)
+        and carries_out(settlement, before.ledger, after.journal)
+    }
+  }
+}
+
+// A computer adds only its own report to a new ring's token, and only itself to those that are
+// ready, once it holds its leftovers.
+spec fn is_honest_turn(before: Recovery, after: Recovery, ring: Ring, node: Node) -> Bool {
+  adds_own_report(before.reports, after.reports, node.me, node.ledger)
+    and every computer in after.ready {
+      before.ready.has(computer)
+        or (computer == node.me
+          and node.phase is :ready(_, settlement)
+          and is_ready_for(settlement, after.reports, ring.members, node.ledger))
+    }
+}
+
 fn Node.start_gathering(edit self, now: Millis) { @phase = :gathering(Gather.new(now, @me, @ring)) }
 
 fn Node.hear_join(edit self, now: Millis, join: Join) {
@@ -171,6 +230,10 @@ fn Node.breaks_ring(self, join: Join) -> Bool {
 }
 
 fn Node.take_token(edit self, now: Millis, token: Token) -> List<Send> {
+  claim if @ledger.ring != old @ledger.ring {
+    settles_by(reports_on(token, old self), old self, @ledger)
+  }
+
   if not @awaits(token) { return [] }
   match token.cargo {
     :recovery(recovery) => @recover(now, token, recovery)
@@ -197,6 +260,7 @@ fn Node.awaits(self, token: Token) -> Bool {
 
 fn Node.recover(edit self, now: Millis, token: Token, take recovery: Recovery) -> List<Send> {
   proved require token.ring.id.number > @ledger.ring.id.number
+  claim if @ledger.ring != old @ledger.ring { settles_by(old recovery.reports, old self, @ledger) }
 
   turn = recovery.visit(@me, token.ring.members, @ledger)
   sends = broadcast(turn.broadcasts)
@@ -219,11 +283,14 @@ fn Node.order(
   take ordering: Ordering,
   settlement: Settlement?,
 ) -> List<Send> {
-  proved require if settlement is none {
-    token.ring == @ledger.ring
+  proved require if settlement is some(agreed) {
+    token.ring.id.number > @ledger.ring.id.number and has_leftovers(@ledger, agreed)
   } else {
-    token.ring.id.number > @ledger.ring.id.number
+    token.ring == @ledger.ring
   }
+
+  claim @ledger.ring == token.ring
+  claim if settlement is some(agreed) { carries_out(agreed, old @ledger, @ledger.journal) }
 
   if settlement is some(agreed) { @ledger.settle(now, agreed, token.ring) }
   sends = broadcast(ordering.visit(now, @me, edit @ledger, edit @outbox))

@@ -70,6 +70,21 @@ test "the next ring doesn't run until the old ring's leftover has arrived" {
   }
 }
 
+test "a leftover is marked safe once the other member has it, and never if that member is gone" {
+  is_gone = each(false, true)
+  var pair = running_pair()
+  pair.nodes[0].post(Event { id: 1, text: "old" })
+  pair.run(10, packet => packet is :message(_))
+  if is_gone { pair.nodes[1].crash(pair.now) }
+  pair.run(75, packet => packet is :message(_) | :token(_))
+  pair.run(300, packet => packet is :message(_))
+  expect not pair.nodes[0].ledger.journal.any(entry => entry.notice is :safe(_, _))
+
+  pair.run(20, _ => false)
+  notices = pair.nodes[0].ledger.journal.map(entry => entry.notice)
+  expect notices.has(:safe(1, 1)) != is_gone and notices.has(:settled([1])) == is_gone
+}
+
 test "a crash loses the events that were waiting, but not the ring number" {
   var pair = running_pair()
   pair.nodes[1].post(Event { id: 1, text: "unsent" })

@@ -1,8 +1,8 @@
 // What the token carries around a new ring before it runs. On its first lap it collects a report
 // from each member. After that it collects requests, until every member holds all its leftovers.
-import ./ledger { Ledger }
+import ./ledger { Ledger, has_leftovers, is_report_of }
 import ./ring { Computer, Message, Stamp }
-import ./settlement { Report, Settlement }
+import ./settlement { Report, Settlement, is_plan }
 
 pub data Recovery {
   reports: List<Report> = [],
@@ -21,7 +21,8 @@ pub fn Recovery.visit(edit self, me: Computer, members: [Computer], ledger: Ledg
     (old @ready).has(computer) or (computer == me and result.settlement is not none)
   }
 
-  claim if result.settlement is some(plan) { ledger.missing_leftovers(plan).is_empty() }
+  claim adds_own_report((old self).reports, @reports, me, ledger)
+  claim if result.settlement is some(plan) { is_ready_for(plan, @reports, members, ledger) }
 
   if not @has_report_from(me) { @reports.push(ledger.report(me)) }
   if not members.all(member => @has_report_from(member)) { return Turn {} }
@@ -36,6 +37,32 @@ pub fn Recovery.visit(edit self, me: Computer, members: [Computer], ledger: Ledg
 
   @ready.add(me)
   Turn { broadcasts, settlement }
+}
+
+// A turn leaves the reports as they were, and adds a true one of its own if that's missing.
+pub spec fn adds_own_report(
+  before: [Report],
+  after: [Report],
+  me: Computer,
+  ledger: Ledger,
+) -> Bool {
+  if before.any(report => report.computer == me) { return identical(after, before) }
+  after.size == before.size + 1
+    and identical(after[..before.size], before)
+    and is_report_of(after[before.size], me, ledger)
+}
+
+// Every member has reported, this is the plan for those reports, and the ledger holds its
+// leftovers.
+pub spec fn is_ready_for(
+  settlement: Settlement,
+  reports: [Report],
+  members: [Computer],
+  ledger: Ledger,
+) -> Bool {
+  (every member in members { reports.any(report => report.computer == member) })
+    and is_plan(settlement, ledger.ring, reports)
+    and has_leftovers(ledger, settlement)
 }
 
 fn Recovery.has_report_from(self, computer: Computer) -> Bool {
