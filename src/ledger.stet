@@ -111,6 +111,18 @@ proof fn finds_end(journal: [Entry], i: Int, j: Int) {
   if i < j { finds_end(journal, i, j - 1) }
 }
 
+// Whether a computer holds this message, or has ever delivered it.
+pub spec fn knows(ledger: Ledger, message: Message) -> Bool {
+  ledger.held.get(message.stamp.number) == message
+    or ledger.journal.any(entry => entry.notice == :delivered(message))
+}
+
+pub spec fn learns_nothing(before: Ledger, after: Ledger) -> Bool {
+  every message: Message {
+    if knows(after, message) { knows(before, message) }
+  }
+}
+
 pub fn Ledger.new(now: Millis, take ring: Ring) -> Ledger {
   Ledger { journal: [Entry { at: now, ring: ring.id, notice: :started }], ring }
 }
@@ -141,6 +153,8 @@ pub fn Ledger.missing(self, last: Int) -> List<Stamp> {
 
 // Returns the requested messages that this computer can send again, and crosses them off.
 pub fn Ledger.answer(self, edit requests: Set<Stamp>) -> List<Message> {
+  claim every message in result { knows(self, message) }
+
   var found = List<Message>()
   for stamp in requests {
     if stamp.ring == @ring.id and @held.get(stamp.number) is some(message) { found.push(message) }
@@ -152,6 +166,10 @@ pub fn Ledger.answer(self, edit requests: Set<Stamp>) -> List<Message> {
 
 // Keeps a message of this ring until its turn comes. Copies and other rings' messages are ignored.
 pub fn Ledger.store(edit self, message: Message) {
+  claim every other: Message {
+    if knows(self, other) { other == message or knows(old self, other) }
+  }
+
   if message.stamp.ring == @ring.id and not @holds(message.stamp) {
     @held[message.stamp.number] = message
   }
@@ -159,6 +177,8 @@ pub fn Ledger.store(edit self, message: Message) {
 
 // Delivers messages in order, as far as the first one that's missing.
 pub fn Ledger.deliver_ready(edit self, now: Millis) {
+  claim learns_nothing(old self, self)
+
   while @held.has(@delivered + 1) { @deliver_next(now) }
 }
 
@@ -175,6 +195,8 @@ pub fn Ledger.mark_safe(edit self, now: Millis, held_through: Map<Computer, Int>
 
   // Nothing more could have been marked.
   claim @safe == @delivered or not all_hold(@ring.members, held_through, @safe + 1)
+
+  claim learns_nothing(old self, self)
 
   var last = @delivered
   for member in @ring.members { last = min(last, held_through.get(member) else 0) }
@@ -238,6 +260,7 @@ pub fn Ledger.settle(edit self, now: Millis, settlement: Settlement, take next: 
   claim @ring == old next and @delivered == 0 and @safe == 0
 
   claim carries_out(settlement, old self, @journal)
+  claim learns_nothing(old self, self)
 
   @journal.push(Entry { at: now, ring: @ring.id, notice: :settling(settlement.survivors) })
   while @delivered < settlement.last {

@@ -4,11 +4,13 @@
 //   gathering --> recovering --> ready --> running
 //
 // A computer goes back to gathering when the token is lost, or when it hears of another computer.
+part steps
+
 import ./gather { Gather, Join }
-import ./ledger { Ledger, carries_out, has_leftovers }
-import ./ordering { Ordering }
+import ./ledger { Ledger, carries_out, has_leftovers, knows }
+import ./ordering { Ordering, numbers_one_of }
 import ./recovery { Recovery, adds_own_report, is_ready_for }
-import ./ring { Computer, Event, Message, Millis, Ring }
+import ./ring { Computer, Event, Message, Millis, Ring, RingId }
 import ./settlement { Report, Settlement }
 import ./timing { beacon_interval }
 import ./token { Cargo, Relay, Token }
@@ -40,6 +42,7 @@ pub type Node {
       and recovery.reports.any(report => report.computer == @me)
       and is_ready_for(settlement, recovery.reports, @ring.members, @ledger)
   }
+  claim if @phase is :gathering(gather) { gather.join().sender == @me }
   claim if @phase is :running(relay) { relay.token.ring == @ring and @ledger.ring == @ring }
 
 pub fn Node.new(now: Millis, me: Computer) -> Node {
@@ -80,6 +83,8 @@ pub fn Node.tick(edit self, now: Millis) -> List<Send> {
   claim if @ledger.ring != old @ledger.ring {
     @ledger.ring.members.all(member => member == @me) and settles_by([], old self, @ledger)
   }
+
+  claim is_step(old self, none, self, result)
 
   var sends = List<Send>()
   if @is_running() and @me == @ring.id.leader and now >= @next_beacon {
@@ -148,6 +153,8 @@ pub fn Node.receive(edit self, now: Millis, packet: Packet) -> List<Send> {
 
   // Until it has settled, a computer shows nothing more, so the report that it gave stays true.
   claim @is_running() or identical(@ledger.journal, old @ledger.journal)
+
+  claim is_step(old self, packet, self, result)
 
   if not @is_on() { return [] }
   match packet {
@@ -234,6 +241,12 @@ fn Node.take_token(edit self, now: Millis, token: Token) -> List<Send> {
     settles_by(reports_on(token, old self), old self, @ledger)
   }
 
+  claim if (old self).awaits(token) {
+    may_take(old self, token) and is_turn(old self, token, self, result)
+  } else {
+    identical(self, old self) and result.is_empty()
+  }
+
   if not @awaits(token) { return [] }
   match token.cargo {
     :recovery(recovery) => @recover(now, token, recovery)
@@ -261,6 +274,7 @@ fn Node.awaits(self, token: Token) -> Bool {
 fn Node.recover(edit self, now: Millis, token: Token, take recovery: Recovery) -> List<Send> {
   proved require token.ring.id.number > @ledger.ring.id.number
   claim if @ledger.ring != old @ledger.ring { settles_by(old recovery.reports, old self, @ledger) }
+  claim if token.cargo is :recovery(_) { is_turn(old self, token, self, result) }
 
   turn = recovery.visit(@me, token.ring.members, @ledger)
   sends = broadcast(turn.broadcasts)
@@ -290,6 +304,7 @@ fn Node.order(
   }
 
   claim @ledger.ring == token.ring
+  claim if last_number(token) == old ordering.last_number { is_turn(old self, token, self, result) }
   claim if settlement is some(agreed) { carries_out(agreed, old @ledger, @ledger.journal) }
 
   if settlement is some(agreed) { @ledger.settle(now, agreed, token.ring) }

@@ -1,5 +1,5 @@
 // What the token carries around a running ring, and what each member does on its turn.
-import ./ledger { Ledger, all_hold }
+import ./ledger { Ledger, all_hold, knows }
 import ./ring { Computer, Event, Message, Millis, Stamp }
 
 // A busy computer passes the token on after this many events, so that the others get their turn.
@@ -28,6 +28,21 @@ pub fn Ordering.visit(
   claim ledger.ring == old ledger.ring
   claim ledger.safe == old ledger.safe or all_hold(ledger.ring.members, @held_through, ledger.safe)
 
+  // The events that leave the outbox get the token's next numbers, one each, and are broadcast.
+  spec waiting = (old outbox).items()
+  claim outbox.size <= waiting.size and outbox.items() == waiting[waiting.size - outbox.size..]
+  claim @last_number == old @last_number + waiting.size - outbox.size
+  claim every message in result {
+    knows(old ledger, message)
+      or (message.sender == me
+        and message.stamp.ring == ledger.ring.id
+        and numbers_one_of(message, waiting[..waiting.size - outbox.size], old @last_number))
+  }
+
+  claim every message: Message {
+    if knows(ledger, message) { knows(old ledger, message) or result.has(message) }
+  }
+
   var broadcasts = ledger.answer(edit @requests)
 
   // If the token were lost while a member was still on its old ring, that member would never be
@@ -48,4 +63,9 @@ pub fn Ordering.visit(
   @held_through[me] = ledger.delivered
   ledger.mark_safe(now, @held_through)
   broadcasts
+}
+
+// Whether this is one of the events, when they're numbered in turn from just past `last_number`.
+pub spec fn numbers_one_of(message: Message, events: [Event], last_number: Int) -> Bool {
+  events.get(message.stamp.number - last_number - 1) == message.event
 }

@@ -1,6 +1,6 @@
 // What the token carries around a new ring before it runs. On its first lap it collects a report
 // from each member. After that it collects requests, until every member holds all its leftovers.
-import ./ledger { Ledger, has_leftovers, is_report_of }
+import ./ledger { Ledger, has_leftovers, is_report_of, knows }
 import ./ring { Computer, Message, Stamp }
 import ./settlement { Report, Settlement, is_plan }
 
@@ -23,6 +23,7 @@ pub fn Recovery.visit(edit self, me: Computer, members: [Computer], ledger: Ledg
 
   claim adds_own_report((old self).reports, @reports, me, ledger)
   claim if result.settlement is some(plan) { is_ready_for(plan, @reports, members, ledger) }
+  claim every message in result.broadcasts { knows(ledger, message) }
 
   if not @has_report_from(me) { @reports.push(ledger.report(me)) }
   if not members.all(member => @has_report_from(member)) { return Turn {} }

@@ -1,0 +1,102 @@
+// What a computer may do with messages and tokens in one step, which is a tick or a packet. Node's
+// methods are proved to keep to this, and history.stet goes on from there to the whole room.
+part of node
+
+// `packet` is none for a tick, on which a leader may make a new ring's token and take it itself.
+pub spec fn is_step(before: Node, packet: Packet?, after: Node, sends: [Send]) -> Bool {
+  is_waiting(before, packet, after, sends) or any token: Token {
+    may_take(before, token)
+      and is_turn(before, token, after, sends)
+      and if packet is some(given) {
+        given is :token(got) and identical(got, token)
+      } else {
+        token.ring.id.leader == before.me
+          and token.ring.id.number > before.ring.id.number
+          and last_number(token) == 0
+      }
+  }
+}
+
+// Without the token, a computer numbers nothing and sends no message. It may keep the message that
+// it was given, and it may send its token again or give up on it.
+pub spec fn is_waiting(before: Node, packet: Packet?, after: Node, sends: [Send]) -> Bool {
+  after.me == before.me
+    and after.ring == before.ring
+    and after.outbox.items() == before.outbox.items()
+    and (passed_on(after) is none or passed_on(after) == passed_on(before))
+    and (every message: Message {
+      if knows(after.ledger, message) {
+        knows(before.ledger, message) or (packet is some(:message(got)) and got == message)
+      }
+    })
+    and every send in sends {
+      send is :to_all(:join(_) | :beacon(_))
+        or (pass_in(send) is some(pass) and pass == passed_on(before))
+    }
+}
+
+// With the token, it numbers some events from the front of its outbox, and passes the token to one
+// computer. Any other message that it sends is one that it knew.
+pub spec fn is_turn(before: Node, token: Token, after: Node, sends: [Send]) -> Bool {
+  taken = before.outbox.size - after.outbox.size
+  pass = passed_on(after) else return false
+  after.me == before.me
+    and after.ring == token.ring
+    and taken >= 0
+    and after.outbox.items() == before.outbox.items()[taken..]
+    and pass.ring == token.ring.id
+    and pass.hop == token.hop + 1
+    and pass.last_number == last_number(token) + taken
+    and sends.any(send => pass_in(send) == pass)
+    and (every message: Message {
+      if knows(after.ledger, message) { knows(before.ledger, message) or is_sent(message, sends) }
+    })
+    and every send in sends {
+      if send is :to_all(:message(message)) {
+        knows(before.ledger, message)
+          or (message.sender == before.me
+            and message.stamp.ring == token.ring.id
+            and numbers_one_of(message, before.outbox.items()[..taken], last_number(token)))
+      } else {
+        pass_in(send) == pass
+      }
+    }
+}
+
+pub spec fn is_sent(message: Message, sends: [Send]) -> Bool {
+  any send in sends { send is :to_all(:message(sent)) and sent == message }
+}
+
+// As much of a token on its way as the numbering depends on.
+pub data Pass { to: Computer, ring: RingId, hop: Int, last_number: Int }
+
+pub spec fn pass_of(to: Computer, token: Token) -> Pass {
+  Pass { to, ring: token.ring.id, hop: token.hop, last_number: last_number(token) }
+}
+
+pub spec fn pass_in(send: Send) -> Pass? {
+  if send is :to_one(to, :token(token)) { pass_of(to, token) } else { none }
+}
+
+// The token that a computer has passed on last, unless it has given up on that ring.
+pub spec fn passed_on(node: Node) -> Pass? {
+  match node.phase {
+    :recovering(relay) | :ready(relay, _) | :running(relay) =>
+      pass_of(relay.next_member, relay.token)
+    :off | :gathering(_) => none
+  }
+}
+
+pub spec fn last_number(token: Token) -> Int {
+  if token.cargo is :ordering(ordering) { ordering.last_number } else { 0 }
+}
+
+pub spec fn may_take(node: Node, token: Token) -> Bool {
+  could_take(node, token.ring.id, token.hop)
+}
+
+// Whether a computer could take such a token, now or later. Once it couldn't, it never can again.
+pub spec fn could_take(node: Node, ring: RingId, hop: Int) -> Bool {
+  ring.number > node.ring.id.number
+    or (passed_on(node) is some(pass) and ring == pass.ring and hop >= pass.hop)
+}
