@@ -1,7 +1,7 @@
 // The simulator. It plays a script against a room of computers, one millisecond at a time.
 import ./ledger { Entry }
 import ./network { Network }
-import ./node { Node, Send }
+import ./node { Node, Packet, Send }
 import ./ring { Computer, Event, Message, Millis }
 import ./script { Action, Script }
 import ./timing { token_timeout }
@@ -21,9 +21,14 @@ pub data Run {
 type Lounge {
   nodes: List<Node>,
   network: Network,
-  first_held: List<Map<Int, Millis>>,
+  watch: Watch,
   posts: List<Post> = [],
   now: Millis = 0,
+}
+
+// What the simulator sees for itself, without being told by the computers.
+type Watch {
+  first_held: List<Map<Int, Millis>>,
   // The latest cue, or the latest time that an event reached a computer.
   last_progress: Millis = 0,
 }
@@ -37,7 +42,7 @@ pub fn play(script: Script, seed: Int) -> Run {
   var lounge = Lounge {
     nodes: List.filled_by(script.computers, index => Node.new(0, index + 1)),
     network: Network.new(script.computers, seed),
-    first_held: List.filled(script.computers, Map<Int, Millis>()),
+    watch: Watch { first_held: List.filled(script.computers, Map<Int, Millis>()) },
   }
 
   for cue in script.cues.sorted_by(cue => cue.at) {
@@ -52,12 +57,12 @@ pub fn play(script: Script, seed: Int) -> Run {
     is_at_rest: lounge.is_at_rest(),
     ended_at: lounge.now,
     posts: take lounge.posts,
-    first_held: take lounge.first_held,
+    first_held: take lounge.watch.first_held,
   }
 }
 
 fn Lounge.act(edit self, action: Action) {
-  @last_progress = @now
+  @watch.last_progress = @now
   match action {
     :post(computer, text) => {
       event = Event { id: @posts.size, text }
@@ -75,28 +80,36 @@ fn Lounge.act(edit self, action: Action) {
 }
 
 fn Lounge.step(edit self) {
-  for flight in @network.take_arrivals(@now) {
-    @send(flight.to, @nodes[flight.to - 1].receive(@now, flight.packet))
-    if flight.packet is :message(message) { @observe(flight.to, message) }
-  }
-
-  for computer in 1..=@nodes.size { @send(computer, @nodes[computer - 1].tick(@now)) }
+  for flight in @network.take_arrivals(@now) { @hand_over(flight.to, flight.packet) }
+  for computer in 1..=@nodes.size { @wake(computer) }
   @now += 1
 }
 
-fn Lounge.send(edit self, from: Computer, take sends: List<Send>) {
-  for send in take sends {
-    if send is :to_all(:message(message)) { @observe(from, message) }
-    @network.send(@now, from, send)
+fn Lounge.hand_over(edit self, to: Computer, packet: Packet) {
+  sends = @nodes[to - 1].receive(@now, packet)
+  @watch.observe_sends(@now, @nodes[to - 1], sends)
+  if packet is :message(message) { @watch.observe(@now, @nodes[to - 1], message) }
+  @network.send_all(@now, to, sends)
+}
+
+fn Lounge.wake(edit self, computer: Computer) {
+  sends = @nodes[computer - 1].tick(@now)
+  @watch.observe_sends(@now, @nodes[computer - 1], sends)
+  @network.send_all(@now, computer, sends)
+}
+
+fn Watch.observe_sends(edit self, now: Millis, node: Node, sends: [Send]) {
+  for send in sends {
+    if send is :to_all(:message(message)) { @observe(now, node, message) }
   }
 }
 
 // A computer can only come to hold a message by sending it or receiving it.
-fn Lounge.observe(edit self, computer: Computer, message: Message) {
-  edit held = @first_held[computer - 1]
-  if @nodes[computer - 1].ledger.holds(message.stamp) and not held.has(message.event.id) {
-    held[message.event.id] = @now
-    @last_progress = @now
+fn Watch.observe(edit self, now: Millis, node: Node, message: Message) {
+  edit held = @first_held[node.me - 1]
+  if node.ledger.holds(message.stamp) and not held.has(message.event.id) {
+    held[message.event.id] = now
+    @last_progress = now
   }
 }
 
@@ -135,5 +148,5 @@ fn Lounge.is_with_all_it_can_reach(self, node: Node) -> Bool {
 }
 
 fn Lounge.is_stuck(self) -> Bool {
-  @now - @last_progress >= patience * token_timeout(@nodes.size)
+  @now - @watch.last_progress >= patience * token_timeout(@nodes.size)
 }

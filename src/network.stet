@@ -17,6 +17,21 @@ pub type Network {
   sides: Map<Computer, Int> = Map(),  // Those that aren't listed are together on one more side.
   tokenless: Set<RingId> = Set(),  // The rings whose token never arrives again.
   in_flight: Map<Millis, List<Flight>> = Map(),  // By the time of arrival.
+  pub readonly sent: ProofOnly<List<Send>> = proof_only([]),  // All that it has ever been given.
+}
+  claim every _, flights in @in_flight {
+    every flight in flights { was_sent(flight.to, flight.packet, @sent) }
+  }
+
+pub spec fn was_sent(to: Computer, packet: Packet, sent: [Send]) -> Bool {
+  any send in sent { is_for(to, packet, send) }
+}
+
+spec fn is_for(to: Computer, packet: Packet, send: Send) -> Bool {
+  match send {
+    :to_one(addressee, given) => addressee == to and identical(given, packet)
+    :to_all(given) => identical(given, packet)
+  }
 }
 
 pub fn Network.new(computers: Int, seed: Int) -> Network {
@@ -40,7 +55,16 @@ pub fn Network.lose_token(edit self, ring: RingId) { @tokenless.add(ring) }
 
 pub fn Network.has_lost_token(self, ring: RingId) -> Bool { @tokenless.has(ring) }
 
-pub fn Network.send(edit self, now: Millis, from: Computer, take send: Send) {
+pub fn Network.send_all(edit self, now: Millis, from: Computer, take sends: List<Send>) {
+  claim identical(@sent, old @sent + old sends)
+
+  for send in take sends { @send(now, from, send) }
+}
+
+fn Network.send(edit self, now: Millis, from: Computer, take send: Send) {
+  claim identical(@sent, old @sent + [old send])
+
+  @sent = proof_only(@sent + [send])
   match take send {
     :to_one(to, packet) => @launch(now, Flight { from, to, packet: Frozen.of(packet) })
     :to_all(packet) => {
@@ -53,6 +77,8 @@ pub fn Network.send(edit self, now: Millis, from: Computer, take send: Send) {
 }
 
 fn Network.launch(edit self, now: Millis, take flight: Flight) {
+  proved require was_sent(flight.to, flight.packet, @sent)
+
   // A computer that's alone on its ring passes the token to itself, without using the network.
   var delay = 1
   if flight.to != flight.from {
@@ -65,6 +91,8 @@ fn Network.launch(edit self, now: Millis, take flight: Flight) {
 
 // Returns the packets that arrive in this millisecond. A split also cuts off those on their way.
 pub fn Network.take_arrivals(edit self, now: Millis) -> List<Flight> {
+  claim every flight in result { was_sent(flight.to, flight.packet, @sent) }
+
   var flights = @in_flight.swap_remove(now) else return []
   flights.retain(flight => @connects(flight.from, flight.to) and not @is_lost_token(flight.packet))
   flights
