@@ -1,6 +1,9 @@
 // The simulator. It plays a script against a room of computers, one millisecond at a time.
+import ./history {
+  delivers_posts_once, has_one_order, journals_agree, numbers_events_once, step_numbers_events_once,
+}
 import ./ledger { Entry }
-import ./network { Network }
+import ./network { Network, was_sent }
 import ./node { Node, Packet, Send }
 import ./ring { Computer, Event, Message, Millis }
 import ./script { Action, Script }
@@ -25,6 +28,7 @@ type Lounge {
   posts: List<Post> = [],
   now: Millis = 0,
 }
+  claim numbers_events_once(@nodes, @posts, @network.sent)
 
 // What the simulator sees for itself, without being told by the computers.
 type Watch {
@@ -39,6 +43,11 @@ const patience = 100
 
 // The same script and seed always give the same run.
 pub fn play(script: Script, seed: Int) -> Run {
+  claim every one in result.journals {
+    delivers_posts_once(one, result.posts)
+      and every other in result.journals { has_one_order(one, other) }
+  }
+
   var lounge = Lounge {
     nodes: List.filled_by(script.computers, index => Node.new(0, index + 1)),
     network: Network.new(script.computers, seed),
@@ -51,6 +60,14 @@ pub fn play(script: Script, seed: Int) -> Run {
   }
 
   while not lounge.is_at_rest() and not lounge.is_stuck() { lounge.step() }
+  prove every one in lounge.nodes {
+    every other in lounge.nodes {
+      delivers_posts_once(one.ledger.journal, lounge.posts)
+        and has_one_order(one.ledger.journal, other.ledger.journal)
+    }
+  } by {
+    journals_agree(lounge.nodes, lounge.posts, lounge.network.sent)
+  }
 
   Run {
     journals: lounge.nodes.map(node => node.ledger.journal),
@@ -80,20 +97,50 @@ fn Lounge.act(edit self, action: Action) {
 }
 
 fn Lounge.step(edit self) {
-  for flight in @network.take_arrivals(@now) { @hand_over(flight.to, flight.packet) }
+  flights = @network.take_arrivals(@now)
+  for flight in flights {
+    invariant every each in flights { was_sent(each.to, each.packet, @network.sent) }
+
+    @hand_over(flight.to, flight.packet)
+  }
+
   for computer in 1..=@nodes.size { @wake(computer) }
   @now += 1
 }
 
 fn Lounge.hand_over(edit self, to: Computer, packet: Packet) {
+  proved require was_sent(to, packet, @network.sent)
+  claim @network.sent.size >= old @network.sent.size
+    and identical(@network.sent[..old @network.sent.size], old @network.sent)
+
+  spec before = @nodes
   sends = @nodes[to - 1].receive(@now, packet)
+  proof step_numbers_events_once(
+    before,
+    @posts,
+    @network.sent,
+    to - 1,
+    packet,
+    @nodes[to - 1],
+    sends,
+  )
   @watch.observe_sends(@now, @nodes[to - 1], sends)
   if packet is :message(message) { @watch.observe(@now, @nodes[to - 1], message) }
   @network.send_all(@now, to, sends)
 }
 
 fn Lounge.wake(edit self, computer: Computer) {
+  spec before = @nodes
   sends = @nodes[computer - 1].tick(@now)
+  proof step_numbers_events_once(
+    before,
+    @posts,
+    @network.sent,
+    computer - 1,
+    none,
+    @nodes[computer - 1],
+    sends,
+  )
   @watch.observe_sends(@now, @nodes[computer - 1], sends)
   @network.send_all(@now, computer, sends)
 }
