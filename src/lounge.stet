@@ -1,6 +1,7 @@
 // The simulator. It plays a script against a room of computers, one millisecond at a time.
 import ./history {
-  delivers_posts_once, has_one_order, journals_agree, numbers_events_once, step_numbers_events_once,
+  delivers_posts_once, has_one_numbering, has_one_order, journals_agree, numbers_events_once,
+  step_numbers_events_once, step_uses_numbers_once, uses_numbers_once,
 }
 import ./ledger { Entry }
 import ./network { Network, was_sent }
@@ -29,6 +30,7 @@ type Lounge {
   now: Millis = 0,
 }
   claim numbers_events_once(@nodes, @posts, @network.sent)
+  claim uses_numbers_once(@nodes, @network.sent)
 
 // What the simulator sees for itself, without being told by the computers.
 type Watch {
@@ -44,8 +46,9 @@ const patience = 100
 // The same script and seed always give the same run.
 pub fn play(script: Script, seed: Int) -> Run {
   claim every one in result.journals {
-    delivers_posts_once(one, result.posts)
-      and every other in result.journals { has_one_order(one, other) }
+    delivers_posts_once(one, result.posts) and every other in result.journals {
+      has_one_order(one, other) and has_one_numbering(one, other)
+    }
   }
 
   var lounge = Lounge {
@@ -124,6 +127,7 @@ fn Lounge.hand_over(edit self, to: Computer, packet: Packet) {
     @nodes[to - 1],
     sends,
   )
+  proof step_uses_numbers_once(before, @posts, @network.sent, to - 1, packet, @nodes[to - 1], sends)
   @watch.observe_sends(@now, @nodes[to - 1], sends)
   if packet is :message(message) { @watch.observe(@now, @nodes[to - 1], message) }
   @network.send_all(@now, to, sends)
@@ -133,6 +137,15 @@ fn Lounge.wake(edit self, computer: Computer) {
   spec before = @nodes
   sends = @nodes[computer - 1].tick(@now)
   proof step_numbers_events_once(
+    before,
+    @posts,
+    @network.sent,
+    computer - 1,
+    none,
+    @nodes[computer - 1],
+    sends,
+  )
+  proof step_uses_numbers_once(
     before,
     @posts,
     @network.sent,

@@ -242,7 +242,7 @@ fn Node.take_token(edit self, now: Millis, token: Token) -> List<Send> {
   }
 
   claim if (old self).awaits(token) {
-    may_take(old self, token) and is_turn(old self, token, self, result)
+    could_take(old self, token.ring.id, token.hop) and is_turn(old self, token, self, result)
   } else {
     identical(self, old self) and result.is_empty()
   }

@@ -2,18 +2,21 @@
 // methods are proved to keep to this, and history.stet goes on from there to the whole room.
 part of node
 
-// `packet` is none for a tick, on which a leader may make a new ring's token and take it itself.
+// `packet` is none for a tick.
 pub spec fn is_step(before: Node, packet: Packet?, after: Node, sends: [Send]) -> Bool {
   is_waiting(before, packet, after, sends) or any token: Token {
-    may_take(before, token)
-      and is_turn(before, token, after, sends)
-      and if packet is some(given) {
-        given is :token(got) and identical(got, token)
-      } else {
-        token.ring.id.leader == before.me
-          and token.ring.id.number > before.ring.id.number
-          and last_number(token) == 0
-      }
+    takes_token(before, packet, token) and is_turn(before, token, after, sends)
+  }
+}
+
+// The token is the packet, except that on a tick a leader may make one for a new ring.
+pub spec fn takes_token(node: Node, packet: Packet?, token: Token) -> Bool {
+  if packet is some(given) {
+    given is :token(got) and identical(got, token) and could_take(node, token.ring.id, token.hop)
+  } else {
+    token.ring.id.leader == node.me
+      and token.ring.id.number > node.ring.id.number
+      and last_number(token) == 0
   }
 }
 
@@ -89,10 +92,6 @@ pub spec fn passed_on(node: Node) -> Pass? {
 
 pub spec fn last_number(token: Token) -> Int {
   if token.cargo is :ordering(ordering) { ordering.last_number } else { 0 }
-}
-
-pub spec fn may_take(node: Node, token: Token) -> Bool {
-  could_take(node, token.ring.id, token.hop)
 }
 
 // Whether a computer could take such a token, now or later. Once it couldn't, it never can again.
