@@ -18,6 +18,7 @@ pub type Gather {
   next_join: Millis,
   deadline: Millis,
 }
+  claim @own.candidates.has(@own.sender) and not @own.failed.has(@own.sender)
 
 pub fn Gather.new(now: Millis, me: Computer, last_ring: Ring) -> Gather {
   var candidates = Set.of(last_ring.members)
@@ -34,11 +35,13 @@ pub fn Gather.join(self) -> Join { @own }
 
 // The ring that this computer has in mind.
 pub fn Gather.members(self) -> List<Computer> {
+  claim result.has(@own.sender)
+
   @own.candidates.difference(@own.failed).keys().sorted()
 }
 
 pub fn Gather.hear(edit self, now: Millis, join: Join) {
-  if @own.failed.has(join.sender) { return }
+  if join.sender == @own.sender or @own.failed.has(join.sender) { return }
   @highest_ring_number = max(@highest_ring_number, join.ring_number)
 
   if not @own.candidates.has_all(join.candidates) or not @own.failed.has_all(join.failed) {

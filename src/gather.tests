@@ -64,3 +64,9 @@ test "a computer that nobody answers proposes a ring of its own" {
   var gather = announced(4, Ring.solo(4, 2))
   expect gather.tick(10) == proposal(3, [4])
 }
+
+test "a computer never gives up on itself, whatever it hears" {
+  var gather = announced(1, trio())
+  gather.hear(1, join(1, [1, 2, 3], [1]))
+  expect gather.members() == [1, 2, 3]
+}

@@ -30,6 +30,31 @@ pub type Ledger {
   claim every i in 1..@journal.size { may_come_next(@journal[i - 1], @journal[i]) }
   claim @journal.last() is some(latest) and latest.ring == @ring.id
   claim every entry in @journal { is_behind(entry, @ring.id, @delivered, @safe) }
+  claim every method { goes_on_from(old self, self) }
+  claim every pub method {
+    if has_no_gap(old self) { has_no_gap(self) }
+  }
+
+// What has been shown is never changed or taken back.
+pub spec fn goes_on_from(before: Ledger, after: Ledger) -> Bool {
+  before.journal.is_prefix_of(after.journal)
+    and every at in before.journal.size..after.journal.size {
+      after.journal[at].ring == before.ring.id or after.journal[at].ring == after.ring.id
+    }
+}
+
+// Every message that's counted as delivered is in the journal. That's false only during `settle`.
+pub spec fn has_no_gap(ledger: Ledger) -> Bool {
+  every number in 1..=ledger.delivered { has_delivered(ledger, number) }
+}
+
+spec fn has_delivered(ledger: Ledger, number: Int) -> Bool {
+  any entry in ledger.journal {
+    entry.notice is :delivered(message)
+      and message.stamp.ring == ledger.ring.id
+      and message.stamp.number == number
+  }
+}
 
 // The one order that all computers follow: by ring, and then by the number within the ring.
 spec fn precedes(first: Stamp, second: Stamp) -> Bool {

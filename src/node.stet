@@ -7,7 +7,7 @@
 part steps
 
 import ./gather { Gather, Join }
-import ./ledger { Ledger, carries_out, has_leftovers, knows }
+import ./ledger { Ledger, carries_out, has_leftovers, has_no_gap, knows }
 import ./ordering { Ordering, numbers_one_of }
 import ./recovery { Recovery, adds_own_report, is_ready_for }
 import ./ring { Computer, Event, Message, Millis, Ring, RingId }
@@ -34,6 +34,8 @@ pub type Node {
   next_beacon: Millis = 0,
 }
   claim @ledger.ring.id.number <= @ring.id.number
+  claim has_no_gap(@ledger)
+  claim @ring.members.has(@me)
   claim if @phase is :recovering(relay) | :ready(relay, _) {
     relay.token.ring == @ring and @ledger.ring.id.number < @ring.id.number
   }
@@ -44,6 +46,13 @@ pub type Node {
   }
   claim if @phase is :gathering(gather) { gather.join().sender == @me }
   claim if @phase is :running(relay) { relay.token.ring == @ring and @ledger.ring == @ring }
+
+  // Nothing else can deliver a message, settle a ring or mark anything safe.
+  claim every pub method except [tick, receive] {
+    every at in old @ledger.journal.size..@ledger.journal.size {
+      @ledger.journal[at].notice is :crashed | :started
+    }
+  }
 
 pub fn Node.new(now: Millis, me: Computer) -> Node {
   ring = Ring.solo(me, 0)
@@ -272,7 +281,7 @@ fn Node.awaits(self, token: Token) -> Bool {
 }
 
 fn Node.recover(edit self, now: Millis, token: Token, take recovery: Recovery) -> List<Send> {
-  proved require token.ring.id.number > @ledger.ring.id.number
+  proved require token.ring.id.number > @ledger.ring.id.number and token.ring.members.has(@me)
   claim if @ledger.ring != old @ledger.ring { settles_by(old recovery.reports, old self, @ledger) }
   claim if token.cargo is :recovery(_) { is_turn(old self, token, self, result) }
 
@@ -297,6 +306,7 @@ fn Node.order(
   take ordering: Ordering,
   settlement: Settlement?,
 ) -> List<Send> {
+  proved require token.ring.members.has(@me)
   proved require if settlement is some(agreed) {
     token.ring.id.number > @ledger.ring.id.number and has_leftovers(@ledger, agreed)
   } else {
