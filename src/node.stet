@@ -7,7 +7,7 @@
 part steps
 
 import ./gather { Gather, Join }
-import ./ledger { Ledger, carries_out, has_leftovers, has_no_gap, knows }
+import ./ledger { Ledger, all_hold, carries_out, goes_on_from, has_leftovers, has_no_gap, knows }
 import ./ordering { Ordering, numbers_one_of }
 import ./recovery { Recovery, adds_own_report, is_ready_for }
 import ./ring { Computer, Event, Message, Millis, Ring, RingId }
@@ -246,12 +246,10 @@ fn Node.breaks_ring(self, join: Join) -> Bool {
 }
 
 fn Node.take_token(edit self, now: Millis, token: Token) -> List<Send> {
-  claim if @ledger.ring != old @ledger.ring {
-    settles_by(reports_on(token, old self), old self, @ledger)
-  }
-
   claim if (old self).awaits(token) {
-    could_take(old self, token.ring.id, token.hop) and is_turn(old self, token, self, result)
+    could_take(old self, token.ring.id, token.hop)
+      and is_turn(old self, token, self, result)
+      and is_truthful(old self, token, self, result)
   } else {
     identical(self, old self) and result.is_empty()
   }
@@ -282,8 +280,8 @@ fn Node.awaits(self, token: Token) -> Bool {
 
 fn Node.recover(edit self, now: Millis, token: Token, take recovery: Recovery) -> List<Send> {
   proved require token.ring.id.number > @ledger.ring.id.number and token.ring.members.has(@me)
-  claim if @ledger.ring != old @ledger.ring { settles_by(old recovery.reports, old self, @ledger) }
-  claim if token.cargo is :recovery(_) { is_turn(old self, token, self, result) }
+  proved require token.cargo is :recovery(given) and identical(given, recovery)
+  claim is_turn(old self, token, self, result) and is_truthful(old self, token, self, result)
 
   turn = recovery.visit(@me, token.ring.members, @ledger)
   sends = broadcast(turn.broadcasts)
@@ -316,6 +314,18 @@ fn Node.order(
   claim @ledger.ring == token.ring
   claim if last_number(token) == old ordering.last_number { is_turn(old self, token, self, result) }
   claim if settlement is some(agreed) { carries_out(agreed, old @ledger, @ledger.journal) }
+  claim goes_on_from(old @ledger, @ledger) and sends_only(token_of(self), result)
+  claim @phase is :running(relay)
+    and relay.token.cargo is :ordering(passed)
+    and (not has_marked_safe(old @ledger, @ledger)
+      or all_hold(token.ring.members, passed.held_through, @ledger.safe))
+    and every member, number in passed.held_through {
+      if member == @me {
+        number == @ledger.delivered
+      } else {
+        (old ordering).held_through.get(member) == number
+      }
+    }
 
   if settlement is some(agreed) { @ledger.settle(now, agreed, token.ring) }
   sends = broadcast(ordering.visit(now, @me, edit @ledger, edit @outbox))

@@ -4,9 +4,12 @@ part of node
 
 // `packet` is none for a tick.
 pub spec fn is_step(before: Node, packet: Packet?, after: Node, sends: [Send]) -> Bool {
-  is_waiting(before, packet, after, sends) or any token: Token {
-    takes_token(before, packet, token) and is_turn(before, token, after, sends)
-  }
+  (is_waiting(before, packet, after, sends) and marks_nothing(before, after, sends))
+    or any token: Token {
+      takes_token(before, packet, token)
+        and is_turn(before, token, after, sends)
+        and is_truthful(before, token, after, sends)
+    }
 }
 
 // The token is the packet, except that on a tick a leader may make one for a new ring.
@@ -16,7 +19,9 @@ pub spec fn takes_token(node: Node, packet: Packet?, token: Token) -> Bool {
   } else {
     token.ring.id.leader == node.me
       and token.ring.id.number > node.ring.id.number
-      and last_number(token) == 0
+      and token.cargo is :recovery(recovery)
+      and recovery.reports.is_empty()
+      and recovery.ready.is_empty()
   }
 }
 
@@ -98,4 +103,68 @@ pub spec fn last_number(token: Token) -> Int {
 pub spec fn could_take(node: Node, ring: RingId, hop: Int) -> Bool {
   ring.number > node.ring.id.number
     or (passed_on(node) is some(pass) and ring == pass.ring and hop >= pass.hop)
+}
+
+// Without the token, a computer marks nothing safe, and a token that it sends again is unchanged.
+pub spec fn marks_nothing(before: Node, after: Node, sends: [Send]) -> Bool {
+  goes_on_from(before.ledger, after.ledger)
+    and after.ledger.ring == before.ledger.ring
+    and after.ledger.safe == before.ledger.safe
+    and (token_of(after) is none or identical(token_of(after), token_of(before)))
+    and sends_only(token_of(before), sends)
+}
+
+// With the token, it writes only the truth there, and marks safe only what the token shows.
+pub spec fn is_truthful(before: Node, token: Token, after: Node, sends: [Send]) -> Bool {
+  passed = token_of(after) else return false
+  passed.ring == token.ring
+    and goes_on_from(before.ledger, after.ledger)
+    and sends_only(passed, sends)
+    and match passed.cargo {
+      :recovery(recovery) => token.cargo is :recovery(got)
+        and identical(after.ledger, before.ledger)
+        and not after.is_running()
+        and is_honest_turn(got, recovery, token.ring, after)
+      :ordering(ordering) => after.is_running()
+        and overstates_nobody(ordering, token, after)
+        and (not has_marked_safe(before.ledger, after.ledger)
+          or all_hold(token.ring.members, ordering.held_through, after.ledger.safe))
+        and if before.ledger.ring == token.ring {
+          token.cargo is :ordering(_)
+        } else {
+          settles_when_ready(before, token, after.ledger)
+        }
+    }
+}
+
+spec fn overstates_nobody(passed: Ordering, token: Token, node: Node) -> Bool {
+  every member, number in passed.held_through {
+    if member == node.me {
+      number == node.ledger.delivered
+    } else {
+      shows_held(token, member, number)
+    }
+  }
+}
+
+pub spec fn settles_when_ready(before: Node, token: Token, after: Ledger) -> Bool {
+  settles_by(reports_on(token, before), before, after) and match token.cargo {
+    :recovery(recovery) => every member in token.ring.members {
+      member == before.me or recovery.ready.has(member)
+    }
+    :ordering(_) => before.phase is :ready(_, _) and before.ring == token.ring
+  }
+}
+
+spec fn sends_only(token: Token?, sends: [Send]) -> Bool {
+  every send in sends {
+    if send is :to_one(_, :token(sent)) { identical(some(sent), token) }
+  }
+}
+
+pub spec fn token_of(node: Node) -> Token? {
+  match node.phase {
+    :recovering(relay) | :ready(relay, _) | :running(relay) => relay.token
+    :off | :gathering(_) => none
+  }
 }
