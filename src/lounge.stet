@@ -1,7 +1,6 @@
 // The simulator. It plays a script against a room of computers, one millisecond at a time.
 import ./history {
-  delivers_posts_once, has_one_numbering, has_one_order, journals_agree, numbers_events_once,
-  step_numbers_events_once, step_uses_numbers_once, uses_numbers_once,
+  Room, Step, delivers_posts_once, has_one_numbering, has_one_order, journals_agree, stays_sound,
 }
 import ./ledger { Entry }
 import ./network { Network, was_sent }
@@ -29,8 +28,9 @@ type Lounge {
   posts: List<Post> = [],
   now: Millis = 0,
 }
-  claim numbers_events_once(@nodes, @posts, @network.sent)
-  claim uses_numbers_once(@nodes, @network.sent)
+  claim Room { nodes: @nodes, posts: @posts, sent: @network.sent }.is_sound()
+
+spec fn Lounge.room(self) -> Room { Room { nodes: @nodes, posts: @posts, sent: @network.sent } }
 
 // What the simulator sees for itself, without being told by the computers.
 type Watch {
@@ -63,14 +63,7 @@ pub fn play(script: Script, seed: Int) -> Run {
   }
 
   while not lounge.is_at_rest() and not lounge.is_stuck() { lounge.step() }
-  prove every one in lounge.nodes {
-    every other in lounge.nodes {
-      delivers_posts_once(one.ledger.journal, lounge.posts)
-        and has_one_order(one.ledger.journal, other.ledger.journal)
-    }
-  } by {
-    journals_agree(lounge.nodes, lounge.posts, lounge.network.sent)
-  }
+  proof journals_agree(lounge.room())
 
   Run {
     journals: lounge.nodes.map(node => node.ledger.journal),
@@ -116,44 +109,24 @@ fn Lounge.hand_over(edit self, to: Computer, packet: Packet) {
   claim @network.sent.size >= old @network.sent.size
     and identical(@network.sent[..old @network.sent.size], old @network.sent)
 
-  spec before = @nodes
+  spec before = @room()
   sends = @nodes[to - 1].receive(@now, packet)
-  proof step_numbers_events_once(
-    before,
-    @posts,
-    @network.sent,
-    to - 1,
-    packet,
-    @nodes[to - 1],
-    sends,
-  )
-  proof step_uses_numbers_once(before, @posts, @network.sent, to - 1, packet, @nodes[to - 1], sends)
+  proof stays_sound(before, Step { at: to - 1, packet, node: @nodes[to - 1], sends })
   @watch.observe_sends(@now, @nodes[to - 1], sends)
   if packet is :message(message) { @watch.observe(@now, @nodes[to - 1], message) }
   @network.send_all(@now, to, sends)
 }
 
 fn Lounge.wake(edit self, computer: Computer) {
-  spec before = @nodes
+  spec before = @room()
   sends = @nodes[computer - 1].tick(@now)
-  proof step_numbers_events_once(
-    before,
-    @posts,
-    @network.sent,
-    computer - 1,
-    none,
-    @nodes[computer - 1],
+  proof stays_sound(before, Step {
+    at: computer - 1,
+    packet: none,
+    node: @nodes[computer - 1],
     sends,
-  )
-  proof step_uses_numbers_once(
-    before,
-    @posts,
-    @network.sent,
-    computer - 1,
-    none,
-    @nodes[computer - 1],
-    sends,
-  )
+  })
+
   @watch.observe_sends(@now, @nodes[computer - 1], sends)
   @network.send_all(@now, computer, sends)
 }
