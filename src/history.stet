@@ -1,19 +1,21 @@
 // What's true of the whole room, however its computers take their steps and whichever of the
 // packets that were sent they get. The simulator is proved to keep it true. None of this is ever
 // run.
-part numbering
+part numbering, tokens
 
 import ./ledger { Entry, knows }
 import ./lounge { Post }
 import ./network { was_sent }
 import ./node {
-  Node, Packet, Pass, Send, could_take, is_sent, is_step, is_turn, last_number, pass_in, pass_of,
-  passed_on, takes_token,
+  Node, Packet, Pass, Send, could_take, is_sent, is_step, is_truthful, is_turn, is_waiting,
+  marks_nothing, token_of, last_number, pass_in, pass_of, passed_on, takes_token,
 }
-import ./ring { Computer, Event, Message, RingId }
+import ./recovery { have_all_reported }
+import ./ring { Computer, Event, Message, Ring, RingId }
 import ./token { Token }
 
-pub spec data Room { nodes: List<Node>, posts: List<Post>, sent: List<Send> }
+// `seen` has each computer as it was before and after each of its steps so far.
+pub spec data Room { nodes: List<Node>, posts: List<Post>, sent: List<Send>, seen: List<Node> }
 
 // The computer at this index gets a packet, or a tick if that's none. It becomes `node`, and sends.
 pub spec data Step { at: Int, packet: Packet?, node: Node, sends: List<Send> }
@@ -26,7 +28,12 @@ spec fn Room.allows(self, step: Step) -> Bool {
 
 pub spec fn Room.after(self, step: Step) -> Room {
   if not (0 <= step.at < @nodes.size) { return self }
-  Room { ..self, nodes: @nodes.with_item_at(step.at, step.node), sent: @sent + step.sends }
+  Room {
+    ..self,
+    nodes: @nodes.with_item_at(step.at, step.node),
+    sent: @sent + step.sends,
+    seen: @seen + [@nodes[step.at], step.node],
+  }
 }
 
 // Whether the step is a turn with this token.
@@ -34,9 +41,21 @@ spec fn Room.takes(self, step: Step, token: Token) -> Bool {
   @allows(step)
     and takes_token(@nodes[step.at], step.packet, token)
     and is_turn(@nodes[step.at], token, step.node, step.sends)
+    and is_truthful(@nodes[step.at], token, step.node, step.sends)
 }
 
-pub spec fn Room.is_sound(self) -> Bool { numbers_events_once(self) and uses_numbers_once(self) }
+spec fn Room.waits(self, step: Step) -> Bool {
+  @allows(step)
+    and is_waiting(@nodes[step.at], step.packet, step.node, step.sends)
+    and marks_nothing(@nodes[step.at], step.node, step.sends)
+}
+
+pub spec fn Room.is_sound(self) -> Bool {
+  numbers_events_once(self)
+    and uses_numbers_once(self)
+    and names_rings_once(self)
+    and keeps_reports(self)
+}
 
 pub proof fn stays_sound(room: Room, step: Step) {
   require room.is_sound() and room.allows(step)
@@ -44,6 +63,12 @@ pub proof fn stays_sound(room: Room, step: Step) {
 
   step_numbers_events_once(room, step)
   step_uses_numbers_once(room, step)
+  if room.waits(step) { wait_keeps_tokens(room, step) }
+  prove every token: Token {
+    if room.takes(step, token) { room.after(step).is_sound() }
+  } by {
+    turn_keeps_tokens(room, step, token)
+  }
 }
 
 // Two computers never deliver the same pair of events in opposite orders, whatever their numbers.

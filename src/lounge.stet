@@ -27,10 +27,13 @@ type Lounge {
   watch: Watch,
   posts: List<Post> = [],
   now: Millis = 0,
+  seen: ProofOnly<List<Node>> = proof_only([]),
 }
-  claim Room { nodes: @nodes, posts: @posts, sent: @network.sent }.is_sound()
+  claim Room { nodes: @nodes, posts: @posts, sent: @network.sent, seen: @seen }.is_sound()
 
-spec fn Lounge.room(self) -> Room { Room { nodes: @nodes, posts: @posts, sent: @network.sent } }
+spec fn Lounge.room(self) -> Room {
+  Room { nodes: @nodes, posts: @posts, sent: @network.sent, seen: @seen }
+}
 
 // What the simulator sees for itself, without being told by the computers.
 type Watch {
@@ -111,7 +114,10 @@ fn Lounge.hand_over(edit self, to: Computer, packet: Packet) {
 
   spec before = @room()
   sends = @nodes[to - 1].receive(@now, packet)
-  proof stays_sound(before, Step { at: to - 1, packet, node: @nodes[to - 1], sends })
+  spec step = Step { at: to - 1, packet, node: @nodes[to - 1], sends }
+  proof stays_sound(before, step)
+  @seen = proof_only(before.after(step).seen)
+
   @watch.observe_sends(@now, @nodes[to - 1], sends)
   if packet is :message(message) { @watch.observe(@now, @nodes[to - 1], message) }
   @network.send_all(@now, to, sends)
@@ -120,12 +126,9 @@ fn Lounge.hand_over(edit self, to: Computer, packet: Packet) {
 fn Lounge.wake(edit self, computer: Computer) {
   spec before = @room()
   sends = @nodes[computer - 1].tick(@now)
-  proof stays_sound(before, Step {
-    at: computer - 1,
-    packet: none,
-    node: @nodes[computer - 1],
-    sends,
-  })
+  spec step = Step { at: computer - 1, packet: none, node: @nodes[computer - 1], sends }
+  proof stays_sound(before, step)
+  @seen = proof_only(before.after(step).seen)
 
   @watch.observe_sends(@now, @nodes[computer - 1], sends)
   @network.send_all(@now, computer, sends)

@@ -61,9 +61,13 @@ pub spec fn is_ready_for(
   members: [Computer],
   ledger: Ledger,
 ) -> Bool {
-  (every member in members { reports.any(report => report.computer == member) })
+  have_all_reported(members, reports)
     and is_plan(settlement, ledger.ring, reports)
     and has_leftovers(ledger, settlement)
+}
+
+pub spec fn have_all_reported(members: [Computer], reports: [Report]) -> Bool {
+  every member in members { reports.any(report => report.computer == member) }
 }
 
 fn Recovery.has_report_from(self, computer: Computer) -> Bool {
