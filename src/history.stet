@@ -1,17 +1,19 @@
 // What's true of the whole room, however its computers take their steps and whichever of the
 // packets that were sent they get. The simulator is proved to keep it true. None of this is ever
 // run.
-part numbering, tokens
+part numbering, safety, tokens
 
-import ./ledger { Entry, knows }
+import ./ledger { Entry, Ledger, all_hold, holds_through, knows }
 import ./lounge { Post }
 import ./network { was_sent }
 import ./node {
-  Node, Packet, Pass, Send, could_take, is_sent, is_step, is_truthful, is_turn, is_waiting,
-  marks_nothing, token_of, last_number, pass_in, pass_of, passed_on, takes_token,
+  Node, Packet, Pass, Send, could_take, has_marked_safe, is_sent, is_step, is_truthful, is_turn,
+  is_waiting, marks_nothing, token_of, reports_on, settles_when_ready, last_number, pass_in,
+  pass_of, passed_on, takes_token,
 }
-import ./recovery { have_all_reported }
+import ./recovery { adds_own_report, have_all_reported, is_ready_for }
 import ./ring { Computer, Event, Message, Ring, RingId }
+import ./settlement { Report, Settlement, is_plan, is_unbroken }
 import ./token { Token }
 
 // `seen` has each computer as it was before and after each of its steps so far.
@@ -55,6 +57,10 @@ pub spec fn Room.is_sound(self) -> Bool {
     and uses_numbers_once(self)
     and names_rings_once(self)
     and keeps_reports(self)
+    and are_tokens_true(self)
+    and are_reports_current(self)
+    and runs_once_fetched(self)
+    and marks_only_held(self)
 }
 
 pub proof fn stays_sound(room: Room, step: Step) {
@@ -63,12 +69,30 @@ pub proof fn stays_sound(room: Room, step: Step) {
 
   step_numbers_events_once(room, step)
   step_uses_numbers_once(room, step)
-  if room.waits(step) { wait_keeps_tokens(room, step) }
+  if room.waits(step) {
+    wait_keeps_tokens(room, step)
+    wait_keeps_safety(room, step)
+  }
+
   prove every token: Token {
     if room.takes(step, token) { room.after(step).is_sound() }
   } by {
     turn_keeps_tokens(room, step, token)
+    turn_keeps_safety(room, step, token)
   }
+}
+
+// A message is marked safe only once every member of its ring has really held it, whether that ring
+// was running or being settled. The room is sound after every step, so none of them got it later.
+pub proof fn safe_is_held(room: Room, node: Node, entry: Entry, ring: Ring) {
+  require room.is_sound() and any other in room.nodes { identical(other, node) }
+  require node.ledger.journal.has(entry) and is_ring(ring, room) and ring.id == entry.ring
+  claim if entry.notice is :safe(_, last) and last >= 1 {
+    every member in ring.members { has_held(member, ring.id, last, room.seen) }
+  }
+
+  prove are_marks_true(node.ledger, room.seen)
+  prove every other in room.seen { is_ring(other.ledger.ring, room) }
 }
 
 // Two computers never deliver the same pair of events in opposite orders, whatever their numbers.

@@ -48,6 +48,11 @@ pub spec fn has_no_gap(ledger: Ledger) -> Bool {
   every number in 1..=ledger.delivered { has_delivered(ledger, number) }
 }
 
+// Whether each of this ring's messages up to `last` has been delivered, or is waiting its turn.
+pub spec fn holds_through(ledger: Ledger, last: Int) -> Bool {
+  every number in 1..=last { has_delivered(ledger, number) or ledger.held.has(number) }
+}
+
 spec fn has_delivered(ledger: Ledger, number: Int) -> Bool {
   any entry in ledger.journal {
     entry.notice is :delivered(message)
@@ -290,7 +295,7 @@ pub fn Ledger.settle(edit self, now: Millis, settlement: Settlement, take next: 
   @journal.push(Entry { at: now, ring: @ring.id, notice: :settling(settlement.survivors) })
   while @delivered < settlement.last {
     invariant @ring == old @ring and @safe == old @safe and @delivered >= old @delivered
-    invariant @journal.size > old @journal.size
+    invariant @journal.size > old @journal.size and learns_nothing(old self, self)
     invariant every at in old @journal.size..@journal.size {
       is_called_for(@journal[at].notice, settlement, old self)
     }

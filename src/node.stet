@@ -180,7 +180,7 @@ pub fn Node.receive(edit self, now: Millis, packet: Packet) -> List<Send> {
 }
 
 // Whether any more of the ring that the computer is now on has been marked safe.
-spec fn has_marked_safe(before: Ledger, after: Ledger) -> Bool {
+pub spec fn has_marked_safe(before: Ledger, after: Ledger) -> Bool {
   after.safe != if after.ring == before.ring { before.safe } else { 0 }
 }
 
@@ -198,7 +198,7 @@ spec fn shows_ready(token: Token, member: Computer) -> Bool {
 }
 
 // Once a ring runs, its token has no reports, so a computer goes by those that it last passed on.
-spec fn reports_on(token: Token, node: Node) -> [Report] {
+pub spec fn reports_on(token: Token, node: Node) -> [Report] {
   if token.cargo is :recovery(recovery) { return recovery.reports }
   if node.phase is :ready(relay, _) and relay.token.cargo is :recovery(recovery) {
     return recovery.reports

@@ -176,7 +176,7 @@ spec fn is_held(number: Int, ring: RingId, reports: [Report]) -> Bool {
 }
 
 // Whether the survivors hold every message up to this one, between them.
-spec fn is_unbroken(last: Int, ring: RingId, reports: [Report]) -> Bool {
+pub spec fn is_unbroken(last: Int, ring: RingId, reports: [Report]) -> Bool {
   every number in 1..=last { is_held(number, ring, reports) }
 }
 
