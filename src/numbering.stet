@@ -137,12 +137,6 @@ proof fn turn_replaces_token(room: Room, step: Step, token: Token) {
       pass == passed_on(step.node) or (is_live(pass, room) and pass.ring != token.ring.id)
     }
   }
-
-  prove every pass: Pass {
-    if is_live(pass, room) and pass.ring == token.ring.id {
-      pass == pass_of(room.nodes[step.at].me, token)
-    }
-  }
 }
 
 proof fn turn_uses_numbers_once(room: Room, step: Step, token: Token) {

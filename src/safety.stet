@@ -152,7 +152,6 @@ proof fn turn_keeps_safety(room: Room, step: Step, taken: Token) {
 
   passed = token_of(step.node) else return
   later = room.after(step)
-  turn_adds_one_token(room, step, taken, passed)
   held_stays_held(room.seen, later.seen)
   turn_passes_truth(room, step, taken, passed)
   turn_keeps_reports_current(room, step, taken, passed)
@@ -189,6 +188,7 @@ proof fn ready_has_fetched(
 
   claim has_fetched(node.me, reports, seen)
 
+  // The plan gives up nothing before the first gap, and the computer lacks nothing else.
   prove every last: Int {
     if is_unbroken(last, node.ledger.ring.id, reports) { holds_through(node.ledger, last) }
   }
@@ -325,7 +325,6 @@ proof fn turn_marks_truly(room: Room, step: Step, taken: Token, passed: Token) {
   seen = room.after(step).seen
   held_stays_held(room.seen, seen)
   turn_passes_truth(room, step, taken, passed)
-  prove identical(seen[room.seen.size], node) and identical(seen[room.seen.size + 1], step.node)
   prove are_marks_true(node.ledger, seen)
   if passed.cargo is :ordering(ordering) and has_marked_safe(node.ledger, ledger) {
     prove ledger.ring == passed.ring
@@ -333,10 +332,6 @@ proof fn turn_marks_truly(room: Room, step: Step, taken: Token, passed: Token) {
     prove every member in ledger.ring.members {
       has_held(member, ledger.ring.id, ledger.safe, seen)
     }
-
-    prove is_safe(ledger.ring.id, ledger.safe, seen)
-  } else {
-    prove ledger.safe == 0 or (ledger.ring == node.ledger.ring and ledger.safe == node.ledger.safe)
   }
 
   prove is_safe(ledger.ring.id, ledger.safe, seen)

@@ -38,7 +38,6 @@ pub fn Settlement.plan(old_ring: Ring, reports: [Report]) -> Settlement {
     survivors.has(computer) == survives(computer, old_ring.id, reports)
   }
 
-  prove every number in 1..=delivered { is_held(number, old_ring.id, reports) }
   prove every number, sender in senders { is_from(sender, number, old_ring.id, reports) }
   prove every number, _ in senders { is_held(number, old_ring.id, reports) }
   prove every number: Int {

@@ -71,16 +71,6 @@ proof fn wait_adds_no_token(room: Room, step: Step) {
   claim every token: Token {
     if is_live_token(token, room.after(step)) { is_live_token(token, room) }
   }
-
-  prove every to: Computer {
-    every token: Token {
-      was_passed(to, token, room.after(step)) == was_passed(to, token, room)
-    }
-  }
-
-  prove every pass: Pass {
-    if is_live(pass, room.after(step)) { is_live(pass, room) }
-  }
 }
 
 proof fn turn_adds_one_token(room: Room, step: Step, taken: Token, passed: Token) {
