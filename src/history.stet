@@ -7,9 +7,9 @@ import ./ledger { Entry, Ledger, all_hold, holds_through, knows }
 import ./lounge { Post }
 import ./network { was_sent }
 import ./node {
-  Node, Packet, Pass, Send, could_take, has_marked_safe, is_sent, is_step, is_truthful, is_turn,
-  is_waiting, marks_nothing, token_of, reports_on, settles_when_ready, last_number, pass_in,
-  pass_of, passed_on, takes_token,
+  Node, Packet, Pass, Send, could_take, has_marked_safe, is_lapse, is_queueing, is_sent, is_step,
+  is_truthful, is_turn, is_waiting, marks_nothing, token_of, reports_on, settles_when_ready,
+  last_number, pass_in, pass_of, passed_on, takes_token,
 }
 import ./recovery { adds_own_report, have_all_reported, is_ready_for }
 import ./ring { Computer, Event, Message, Ring, RingId }
@@ -80,6 +80,57 @@ pub proof fn stays_sound(room: Room, step: Step) {
     turn_keeps_tokens(room, step, token)
     turn_keeps_safety(room, step, token)
   }
+}
+
+pub proof fn outlasts_post(room: Room, post: Post, node: Node) {
+  require room.is_sound() and post.computer <= room.nodes.size and post.event.id == room.posts.size
+  require is_queueing(room.nodes[post.computer - 1], post.event, node)
+
+  spec later = Room {
+    ..room,
+    nodes: room.nodes.with_item_at(post.computer - 1, node),
+    posts: room.posts + [post],
+  }
+
+  claim later.is_sound()
+
+  prove every pass: Pass { is_live(pass, later) == is_live(pass, room) }
+  prove every token: Token { has_token(token, later) == has_token(token, room) }
+  prove every token: Token {
+    if is_live_token(token, later) { is_live_token(token, room) }
+  }
+
+  prove every ring: Ring {
+    if is_ring(ring, later) { is_ring(ring, room) }
+  }
+
+  prove numbers_events_once(later)
+  prove uses_numbers_once(later)
+  prove names_rings_once(later) and keeps_reports(later)
+}
+
+pub proof fn outlasts_lapse(room: Room, at: Int, node: Node) {
+  require room.is_sound() and 0 <= at < room.nodes.size and is_lapse(room.nodes[at], node)
+  claim Room { ..room, nodes: room.nodes.with_item_at(at, node) }.is_sound()
+
+  later = Room { ..room, nodes: room.nodes.with_item_at(at, node) }
+  prove every pass: Pass {
+    if is_live(pass, later) { is_live(pass, room) }
+  }
+
+  prove every token: Token { has_token(token, later) == has_token(token, room) }
+  prove every token: Token {
+    if is_live_token(token, later) { is_live_token(token, room) }
+  }
+
+  prove every ring: Ring {
+    if is_ring(ring, later) {
+      is_ring(ring, room) or (ring == node.ring and not has_begun(ring.id, room))
+    }
+  }
+
+  prove numbers_events_once(later) and uses_numbers_once(later)
+  prove names_rings_once(later) and keeps_reports(later)
 }
 
 // A message is marked safe only once every member of its ring has really held it, whether that ring

@@ -1,6 +1,7 @@
 // The simulator. It plays a script against a room of computers, one millisecond at a time.
 import ./history {
-  Room, Step, delivers_posts_once, has_one_numbering, has_one_order, journals_agree, stays_sound,
+  Room, Step, delivers_posts_once, has_one_numbering, has_one_order, journals_agree, outlasts_lapse,
+  outlasts_post, stays_sound,
 }
 import ./ledger { Entry }
 import ./network { Network, was_sent }
@@ -78,15 +79,23 @@ pub fn play(script: Script, seed: Int) -> Run {
 }
 
 fn Lounge.act(edit self, action: Action) {
+  spec before = @room()
   @watch.last_progress = @now
   match action {
     :post(computer, text) => {
       event = Event { id: @posts.size, text }
       @nodes[computer - 1].post(event)
+      proof outlasts_post(before, Post { computer, event }, @nodes[computer - 1])
       @posts.push(Post { computer, event })
     }
-    :crash(computer) => @nodes[computer - 1].crash(@now)
-    :restart(computer) => @nodes[computer - 1].restart(@now)
+    :crash(computer) => {
+      @nodes[computer - 1].crash(@now)
+      proof outlasts_lapse(before, computer - 1, @nodes[computer - 1])
+    }
+    :restart(computer) => {
+      @nodes[computer - 1].restart(@now)
+      proof outlasts_lapse(before, computer - 1, @nodes[computer - 1])
+    }
     :split(sides) => @network.split(sides)
     :heal => @network.split([])
     :lose_token => for node in @nodes { @network.lose_token(node.ring.id) }

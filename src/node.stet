@@ -7,7 +7,9 @@
 part steps
 
 import ./gather { Gather, Join }
-import ./ledger { Ledger, all_hold, carries_out, goes_on_from, has_leftovers, has_no_gap, knows }
+import ./ledger {
+  Ledger, all_hold, carries_out, goes_on_from, has_leftovers, has_no_gap, knows, learns_nothing,
+}
 import ./ordering { Ordering, numbers_one_of }
 import ./recovery { Recovery, adds_own_report, is_ready_for }
 import ./ring { Computer, Event, Message, Millis, Ring, RingId }
@@ -64,10 +66,14 @@ pub fn Node.is_running(self) -> Bool { @phase is :running(_) }
 
 // Queues an event, to be numbered and broadcast when the token next comes by on a running ring.
 pub fn Node.post(edit self, take event: Event) {
+  claim is_queueing(old self, old event, self)
+
   if @is_on() { @outbox.push_back(event) }
 }
 
 pub fn Node.crash(edit self, now: Millis) {
+  claim is_lapse(old self, self)
+
   if not @is_on() { return }
   @ledger.note_crash(now)
   @outbox.clear()
@@ -76,6 +82,8 @@ pub fn Node.crash(edit self, now: Millis) {
 
 // If the computer is on, it crashes first.
 pub fn Node.restart(edit self, now: Millis) {
+  claim is_lapse(old self, self)
+
   @crash(now)
   @ring = Ring.solo(@me, @ring.id.number + 1)
   @ledger.restart(now, @ring)

@@ -168,3 +168,31 @@ pub spec fn token_of(node: Node) -> Token? {
     :off | :gathering(_) => none
   }
 }
+
+// A crash or a restart only forgets, except that a restart begins a ring of one with a new number.
+pub spec fn is_lapse(before: Node, after: Node) -> Bool {
+  after.me == before.me
+    and token_of(after) is none
+    and (after.outbox.is_empty() or after.outbox.items() == before.outbox.items())
+    and learns_nothing(before.ledger, after.ledger)
+    and (every entry in after.ledger.journal {
+      entry.notice is :crashed | :started or before.ledger.journal.has(entry)
+    })
+    and if after.ring == before.ring {
+      after.ledger.ring == before.ledger.ring and after.ledger.safe == before.ledger.safe
+    } else {
+      after.ring.id.leader == after.me
+        and after.ring.id.number > before.ring.id.number
+        and after.ledger.ring == after.ring
+        and after.ledger.safe == 0
+    }
+}
+
+// A post changes nothing but the outbox, and only adds its event there.
+pub spec fn is_queueing(before: Node, event: Event, after: Node) -> Bool {
+  after.me == before.me
+    and after.ring == before.ring
+    and identical(after.ledger, before.ledger)
+    and identical(after.phase, before.phase)
+    and after.outbox.items() == before.outbox.items() + if before.is_on() { [event] } else { [] }
+}
