@@ -67,3 +67,55 @@ test "a repeated or forged delivery is noticed" {
   expect broken(run_of([delivers(3)], [])) == [:posted_once]
   expect broken(run_of([:delivered(message(1, sender: 2))], [])) == [:posted_once]
 }
+
+test "a fault is noticed at whichever computer it's in" {
+  (notices, rule): (List<Notice>, Rule) = each(
+    ([:safe(1, 1)], :safe_is_held),
+    ([:joined([1])], :settled_first),
+    ([delivers(3)], :posted_once),
+  )
+  var run = run_of([], [])
+  run.journals[each(0..3)] = journal_of(notices)
+  expect broken(run) == [rule]
+}
+
+test "opposite orders are noticed between any two computers" {
+  first = each(0..3)
+  var run = run_of([], [])
+  run.journals[first] = journal_of([delivers(1), delivers(2)])
+  run.journals[(first + each(1, 2)) % 3] = journal_of([delivers(2), delivers(1)])
+  expect broken(run) == [:same_order]
+}
+
+test "a safe mark is checked for each of its messages at each member" {
+  var run = run_of([delivers(1), delivers(2), :safe(1, 2)], [])
+  run.first_held[each(0..3)].swap_remove(each(1, 2))
+  expect broken(run) == [:safe_is_held]
+}
+
+test "a delivery on one ring doesn't excuse a safe mark with its number on the next" {
+  run = run_of([delivers(1), :settled([1]), :joined([1]), :safe(1, 1)], [])
+  expect broken(run) == [:safe_is_held]
+}
+
+test "a message that a safe mark passes over still has to be settled" {
+  run = run_of([delivers(1), delivers(2), :safe(2, 2), :settled([]), :joined([1])], [])
+  expect broken(run) == [:settled_first]
+}
+
+test "joining a ring whose number isn't higher is noticed" {
+  run = run_of([:settled([]), :joined([1]), :settled([]), :joined([1])], [])
+  expect broken(run) == [:settled_first]
+}
+
+test "survivors that deliver as many messages, but not the same ones, are noticed" {
+  next = Notice.joined([1, 2])
+  run = run_of([delivers(1), :settled([1]), next], [delivers(2), :settled([2]), next])
+  expect broken(run) == [:same_leftovers]
+}
+
+test "a delivery whose text has changed is noticed" {
+  var altered = message(1)
+  altered.event.text = "something else"
+  expect broken(run_of([:delivered(altered)], [])) == [:posted_once]
+}
