@@ -2,6 +2,7 @@ import ./audit { Rule }
 import ./invent { invent }
 import ./network { Percent }
 import ./ring { Stamp }
+import ./samples
 import ./script { Cue }
 
 fn play_cues(computers: Int, cues: [(Millis, Action)], seed: Int) -> Run {
@@ -78,6 +79,50 @@ test "a computer on its own delivers its events" {
 test "a run ends even if the room can never come to rest" {
   run = play_cues(2, [(0, :loss(100)), (0, :post(1, "a"))], 1)
   expect not run.is_at_rest and run.texts(1) == ["a"] and run.texts(2).is_empty()
+}
+
+test "cues happen in the order of their times, and then in the order written" {
+  run = play_cues(1, [(200, :post(1, "c")), (100, :post(1, "b")), (100, :post(1, "a"))], 1)
+  expect run.texts(1) == ["b", "a", "c"]
+}
+
+test "a lost token is lost on both sides of a split" {
+  run = play_cues(4, [(0, :split([[1, 2]])), (100, :lose_token)], 1)
+  expect run.rings(1) == [[1, 2], [1, 2]] and run.rings(3) == [[3, 4], [3, 4]]
+}
+
+test "a delay slows an event on its way, by no more than it says" {
+  var waits = List<Millis>()
+  for seed in 0..40 {
+    run = play_cues(2, [(100, :delay(12)), (100, :post(1, "a"))], seed)
+    waits.push(run.first_held[1][0] - run.first_held[0][0])
+  }
+
+  expect waits.min() == 1 and waits.max() == 12
+}
+
+test "a run that's stuck is stopped after 100 token timeouts" {
+  run = play_cues(2, [(0, :loss(100))], 1)
+  expect not run.is_at_rest and run.ended_at == 100 * token_timeout(2)
+}
+
+test "a run isn't stopped while events are still getting through" {
+  set_time_limit(120s)
+  run = play_cues(1, List.filled(30_000, (0, Action.post(1, "event"))), 1)
+  expect run.is_at_rest and run.ended_at > 100 * token_timeout(1)
+}
+
+// The audit of safe marks is only as good as these times.
+test "the simulator sees an event held when it's sent or arrives, and not if it's ignored" {
+  run = play_cues(3, [(100, :post(1, "a"))], 1)
+  for index, journal in run.journals {
+    delivery = journal.first_where(entry => entry.notice is :delivered(_))
+    expect delivery is not none and run.first_held[index].get(0) == delivery?.at
+  }
+
+  var watch = Watch { first_held: [Map()] }
+  watch.observe(5, Node.new(0, 1), samples.message(1))
+  expect watch.first_held[0].is_empty()
 }
 
 // The rest of this file throws generated faults at a room, close enough together that many strike

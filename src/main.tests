@@ -46,6 +46,15 @@ test "a run that broke a rule names it, and exits with 1" with scenarios {
   })
 }
 
+test "an event that's posted at a computer that's off is counted as undelivered" with scenarios {
+  with_tool(() => {
+    outcome = run_command("run", input: "computers 3\n0 crash pc3\n9 post pc3 a\n9 post pc1 b\n")
+    expect outcome.stdout.contains(
+      "Events posted: 2. Deliveries: 2. Events that nobody delivered: 1."
+    )
+  })
+}
+
 test "a bad script is refused before anything is played" with scenarios {
   with_tool(() => {
     expect run_command("run missing") == refusal("\"missing\": no such file or folder")
