@@ -18,6 +18,7 @@
 5. No computer delivers an event twice, or one that nobody posted.
 6. Once the faults stop, computers that can reach each other end up on one ring, and each has
    delivered every event that it posted since it last started.
+7. An event gets at most one number, and a ring never gives one number to two events.
 
 ## Other rules that a user would notice
 - A computer sends at most four events on each turn with the token, and none until every member has

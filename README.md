@@ -46,31 +46,59 @@ and an action. Lines that begin with `#` are comments.
 | `800 delay 10` | From now on, a packet takes from 1 ms up to this. It's 3 at first |
 
 ## What's proved, and what's tested
-Proved, whatever packets a computer is given:
-- Two computers never deliver the same pair of numbered messages in opposite orders, even across
-  splits and restarts.
-- While a ring runs, a computer marks a message safe only if it has delivered it, and that ring's
-  token shows that every other member holds it. The token that it passes on says just what it has
+**Proved of the whole room,** for any script and seed, with any number of computers:
+- Two computers never deliver the same pair of events in opposite orders, even across splits and
+  restarts. No event is delivered under two numbers, and no two events under one.
+- No computer delivers an event twice, or one that its sender didn't post.
+- By the time that a message is marked safe, every member of its ring has really held it. That
+  includes leftovers that are marked while a ring is settled.
+
+These rest on a network that may lose, delay or repeat packets, but never forges or alters one, or
+gives a token to the wrong computer. The simulated network is proved to be one. They also rest on a
+computer keeping its ring number through a crash.
+
+**Proved of one computer,** whatever packets it's given:
+- While a ring runs, it marks a message safe only if it has delivered it, and that ring's token
+  shows that every other member holds it. The token that it passes on says just what it has
   delivered, and shows no more of the others than the token that it got.
-- Between deliveries from two rings, a computer has settled the first or has restarted, and it never
-  goes back to an earlier ring. Settling delivers or gives up each leftover in the survivors' plan.
-- That plan never gives up a message that a survivor reported as delivered. If a member is gone, it
-  calls nothing safe beyond what a survivor reported as safe.
+- Its report on its old ring says just what it has delivered, marked safe and got waiting, and who
+  sent what's waiting. It changes nobody else's report, and says that it's ready only once all have
+  reported and it holds its leftovers.
+- It settles only when the next ring's token shows that all the others are ready, or comes to it
+  already running. It then carries out the plan for the reports on that token: each leftover is
+  delivered or given up as planned, and nothing else is delivered or marked safe on the old ring.
+- That plan gives up a message only if no survivor holds it, or if it follows such a one and its
+  sender is gone, and it gives up all of those. If every member survives, it calls safe just the
+  messages before the first gap. If one is gone, it calls safe just what a survivor reported as safe.
+- Between deliveries from two rings, it has settled the first or has restarted, and it never goes
+  back to an earlier ring. What it has shown is never changed.
 
-Audited at the end of every run, and tested under generated faults, but not proved:
-- Every member really held each message before it was marked safe, leftovers included.
+**Proved of the command:** the exit code is never 0 if the audit found a broken rule.
+
+The proofs stop at the journals, and don't cover how those are worded or printed. They say what
+never happens, so computers that did nothing would satisfy them, and they don't rule out a panic.
+
+**Audited at the end of every run,** and tested under generated faults, but not proved:
 - Computers that move together from one ring to the next have delivered the same messages on it.
-- Only posted events are delivered, once each, and in one order when compared by event and not by
-  number.
+- A ring's "unconfirmed" list has just the delivered messages that weren't marked safe.
 
-Only tested: that rings form and merge once the faults stop, that a computer's own events get
-delivered, that each sender's events keep their order, and the network, scripts, audit and printing.
+The audit also checks the rules on order, safety, settling and posted events again, on each run.
+
+**Only tested:**
+- Once the faults stop, computers that can reach each other end up on one ring, and each has
+  delivered its own events. The tests check that from the script and the journals.
+- Each sender's events keep their order, and no computer delivers a message without those that its
+  sender had already delivered on that ring.
+- Scripts, the faults that they cause, the audit itself and the printing.
 
 ## The code
 [src/node.stet](src/node.stet) has the rules that one computer follows, and is the place to start.
 It uses `gather` to agree on members, `token` to pass the token, `recovery` and `settlement` to
 finish an old ring, `ordering` to run a new one, and `ledger` for its messages and deliveries.
 `lounge` and `network` are the simulator.
+
+Five files hold only proofs, and are never run. `steps` says what one step of a computer may do, and
+`history`, with its parts `numbering`, `tokens` and `safety`, goes from there to the whole room.
 
 A million events among 5 computers take about 2 seconds. A room of 100 takes about a second, and
 one of 400 over a minute.

@@ -1,6 +1,8 @@
-// What's true of the whole room, however its computers take their steps and whichever of the
-// packets that were sent they get. The simulator is proved to keep it true. None of this is ever
-// run.
+// What's true of the whole room, whichever of the packets that were sent each computer gets, and
+// whenever. The simulator is proved to keep it true. None of this is ever run.
+//
+// The rules for users are `safe_is_held` and `journals_agree`. They follow from `Room.is_sound`,
+// which each step of a computer preserves, given only what steps.stet says of that step.
 part numbering, safety, tokens
 
 import ./ledger { Entry, Ledger, all_hold, holds_through, knows }
@@ -8,8 +10,8 @@ import ./lounge { Post }
 import ./network { was_sent }
 import ./node {
   Node, Packet, Pass, Send, could_take, has_marked_safe, is_lapse, is_queueing, is_sent, is_step,
-  is_truthful, is_turn, is_waiting, marks_nothing, token_of, reports_on, settles_when_ready,
-  last_number, pass_in, pass_of, passed_on, takes_token,
+  is_truthful, is_turn, is_waiting, last_number, marks_nothing, pass_in, pass_of, passed_on,
+  reports_on, settles_when_ready, takes_token, token_of,
 }
 import ./recovery { adds_own_report, have_all_reported, is_ready_for }
 import ./ring { Computer, Event, Message, Ring, RingId }

@@ -28,8 +28,10 @@ type Lounge {
   watch: Watch,
   posts: List<Post> = [],
   now: Millis = 0,
+  // The computers' past states, so that a proof can say what each has held.
   seen: ProofOnly<List<Node>> = proof_only([]),
 }
+  // Among other things, every member has held each message that any computer has marked safe.
   claim Room { nodes: @nodes, posts: @posts, sent: @network.sent, seen: @seen }.is_sound()
 
 spec fn Lounge.room(self) -> Room {

@@ -160,6 +160,7 @@ pub fn Node.receive(edit self, now: Millis, packet: Packet) -> List<Send> {
     }
   }
 
+  // So does a new ring's token, while the old rings are being settled.
   claim every send in result {
     if send is :to_one(_, :token(passed)) and passed.cargo is :recovery(after) {
       packet is :token(token)
