@@ -65,11 +65,12 @@ computer keeping its ring number through a crash.
   sent what's waiting. It changes nobody else's report, and says that it's ready only once all have
   reported and it holds its leftovers.
 - It settles only when the next ring's token shows that all the others are ready, or comes to it
-  already running. It then carries out the plan for the reports on that token: each leftover is
-  delivered or given up as planned, and nothing else is delivered or marked safe on the old ring.
+  already running. It then carries out the plan for the reports that the token collected: each
+  leftover is delivered or given up as planned, and nothing else is delivered or marked safe on the
+  old ring.
 - That plan gives up a message only if no survivor holds it, or if it follows such a one and its
-  sender is gone, and it gives up all of those. If every member survives, it calls safe just the
-  messages before the first gap. If one is gone, it calls safe just what a survivor reported as safe.
+  sender is gone, and it delivers none of those. If every member survives, it calls safe just the
+  messages before the first gap. If one is gone, it calls safe just what a survivor reported safe.
 - Between deliveries from two rings, it has settled the first or has restarted, and it never goes
   back to an earlier ring. What it has shown is never changed.
 
