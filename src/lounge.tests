@@ -44,6 +44,21 @@ test "a second lost token, just as the ring re-forms, strands no event" {
   for computer in 1..=4 { expect run.texts(computer) == ["a"] }
 }
 
+// pc3's message is cut off on its way, so pc1's is past a gap. Then the next ring's token is lost
+// when pc1 has settled and pc2 hasn't.
+test "a survivor's event isn't given up because its sender settled first" {
+  cues: List<(Millis, Action)> = [
+    (123, :post(3, "cut off")),
+    (123, :post(1, "kept")),
+    (129, :split([[3]])),
+    (354, :lose_token),
+  ]
+  run = play_cues(3, cues, 1)
+  expect run.rings(1) == [[1, 2, 3], [1, 2], [1, 2]] and run.rings(2) == [[1, 2, 3], [1, 2]]
+  expect run.texts(1) == ["kept"]
+  expect run.texts(2) == ["kept"]
+}
+
 test "the leader's crash leaves a smaller ring, which it rejoins when it restarts" (seed: Int) {
   cues: List<(Millis, Action)> = [
     (100, :crash(1)),
