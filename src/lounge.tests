@@ -187,9 +187,12 @@ fn script_of(beats: [Beat]) -> Script {
     at += 7 + beat.pause
   }
 
-  cues.push(Cue { at, action: :loss(0) })
-  cues.push(Cue { at, action: :delay(3) })
-  Script { computers: room_size, cues }
+  mended_at(at, cues)
+}
+
+fn mended_at(at: Millis, cues: List<Cue>) -> Script {
+  mending = [Cue { at, action: :loss(0) }, Cue { at, action: :delay(3) }]
+  Script { computers: room_size, cues: cues + mending }
 }
 
 fn deliveries_in(entries: [Entry]) -> List<Message> {
@@ -287,6 +290,23 @@ fn expect_leftovers_by_sender(run: Run) {
   }
 }
 
+// A computer that says it settled a ring among some others has delivered nothing on that ring which
+// they go without. They may settle it later and in other company, and only a crash lets them off.
+fn expect_settled_among_to_hold(run: Run) {
+  for journal in run.journals {
+    for entry in journal {
+      :settling(survivors) = entry.notice else continue
+      own = deliveries_in(journal.filter(other => other.ring == entry.ring))
+      for survivor in survivors {
+        stay = run.journals[survivor - 1].filter(other => other.ring == entry.ring)
+        if stay.any(other => other.notice is :crashed) { continue }
+        theirs = deliveries_in(stay)
+        expect own.filter(message => not theirs.has(message)) == []
+      }
+    }
+  }
+}
+
 // The sender of each message that any computer delivered.
 fn Run.senders(self) -> Map<Stamp, Computer> {
   messages = @journals.flat_map(journal => deliveries_in(journal))
@@ -315,6 +335,7 @@ fn expect_every_rule(script: Script, seed: Int) {
   expect run.is_at_rest
   expect_one_ring_on_each_side(script, run)
   expect_leftovers_by_sender(run)
+  expect_settled_among_to_hold(run)
   expect_no_reply_without_its_cause(run)
 
   for computer in 1..=script.computers {
@@ -366,19 +387,21 @@ test "a run doesn't end on a ring whose token is lost" {
   expect run.is_at_rest and run.rings(1) == [[1, 2], [1, 2]]
 }
 
-// Generated scripts seldom leave a gap. Here two busy computers are cut off under heavy loss.
+// Generated scripts seldom leave a gap. Here a busy room splits under heavy loss.
+fn cues_with_gaps(split_at: Millis, side: List<Computer>) -> List<Cue> {
+  var cues: List<Cue> = [Cue { at: 90, action: :loss(40) }]
+  for turn in 0..24 {
+    cues.push(Cue { at: 90, action: :post(turn % room_size + 1, "event") })
+  }
+
+  cues + [Cue { at: split_at, action: :split([side]) }, Cue { at: split_at, action: :loss(0) }]
+}
+
 test "a departed sender's message is given up if it follows one that no survivor holds" {
   set_time_limit(120s)
   var held_but_given_up = 0, delivered_past_gap = 0
   for seed in 0..40 {
-    var cues: List<Cue> = [Cue { at: 90, action: :loss(40) }]
-    for turn in 0..24 {
-      cues.push(Cue { at: 90, action: :post(turn % 4 + 1, "event") })
-    }
-
-    cues.push(Cue { at: 110 + seed, action: :split([[1, 3]]) })
-    cues.push(Cue { at: 110 + seed, action: :loss(0) })
-    script = Script { computers: 4, cues }
+    script = Script { computers: room_size, cues: cues_with_gaps(110 + seed, [1, 3]) }
     expect_every_rule(script, seed)
 
     run = play(script, seed)
@@ -393,4 +416,36 @@ test "a departed sender's message is given up if it follows one that no survivor
 
   // These runs have to reach both sides of the rule, or they'd show nothing.
   expect held_but_given_up > 0 and delivered_past_gap > 0
+}
+
+type Mishaps = List<Mishap> where it.size <= 4
+
+// The first time, from `start` on, that a computer settles a ring along with others.
+fn Run.next_joint_settling(self, start: Millis) -> Millis? {
+  @journals
+    .filter_map(
+      journal => journal.first_where(entry => {
+        entry.at >= start and entry.notice is :settling(survivors) and survivors.size > 1
+      })?.at
+    )
+    .min()
+}
+
+// Survivors settle within a few milliseconds of each other, so a fault seldom falls in between by
+// chance. But a run repeats itself, so each mishap can be aimed by playing the script so far.
+test "every rule holds through mishaps that strike when only some survivors have settled" (
+  cut_off: Seat,
+  pause: Pause,
+  mishaps: Mishaps,
+  seed: Int,
+) {
+  set_time_limit(120s)
+  var at = 100 + pause / 2, cues = cues_with_gaps(at, [cut_off])
+  for mishap in mishaps {
+    action = mishap.action() else continue
+    at = 1 + (play(mended_at(at + 300, cues), seed).next_joint_settling(at) else break)
+    cues.push(Cue { at, action })
+  }
+
+  expect_every_rule(mended_at(at + 300, cues), seed)
 }
