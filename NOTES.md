@@ -19,6 +19,8 @@
 6. Once the faults stop, computers that can reach each other end up on one ring, and each has
    delivered every event that it posted since it last started.
 7. An event gets at most one number, and a ring never gives one number to two events.
+8. If a computer settles a ring among some others, each of them delivers all that it delivered on
+   that ring, unless that one crashes first.
 
 ## Other rules that a user would notice
 - A computer sends at most four events on each turn with the token, and none until every member has
@@ -27,6 +29,9 @@
 - Crashing a computer that's off does nothing. Restarting one that's on crashes it first.
 - A leftover that no survivor holds is given up. So is any later one whose sender is gone, since it
   may be a reply to the lost one. The survivors' own messages are always delivered.
+- If the next ring breaks while the old one is being settled, a computer that was ready to settle
+  still delivers all that it was ready to, even if a sender has since gone or has settled first. So
+  do those that it then settles with. It may deliver more, if a missing message turns up.
 - If every member survives into the next ring, its token shows that all hold the leftovers, and
   they're marked safe. If that token is lost too, some computers may leave them unconfirmed.
 - A token is sent again every 10 ms, and is given up after 50 ms plus 10 ms for each member. The

@@ -61,16 +61,18 @@ computer keeping its ring number through a crash.
 - While a ring runs, it marks a message safe only if it has delivered it, and that ring's token
   shows that every other member holds it. The token that it passes on says just what it has
   delivered, and shows no more of the others than the token that it got.
-- Its report on its old ring says just what it has delivered, marked safe and got waiting, and who
-  sent what's waiting. It changes nobody else's report, and says that it's ready only once all have
-  reported and it holds its leftovers.
+- Its report on its old ring says just what it has delivered, marked safe, promised and got waiting,
+  and who sent what's waiting. It changes nobody else's report, and says that it's ready only once
+  all have reported and it holds its leftovers.
+- If the next ring breaks while it's ready, it promises the leftovers that it was ready to deliver,
+  since another computer may have delivered them already. It promises nothing else.
 - It settles only when the next ring's token shows that all the others are ready, or comes to it
   already running. It then carries out the plan for the reports that the token collected: each
   leftover is delivered or given up as planned, and nothing else is delivered or marked safe on the
   old ring.
-- That plan gives up a message only if no survivor holds it, or if it follows such a one and its
-  sender is gone, and it delivers none of those. If every member survives, it calls safe just the
-  messages before the first gap. If one is gone, it calls safe just what a survivor reported safe.
+- That plan gives up just the messages that no survivor holds, and any later one whose sender is
+  gone and that no survivor has promised. If every member survives, it calls safe just the messages
+  before the first gap. If one is gone, it calls safe just what a survivor reported safe.
 - Between deliveries from two rings, it has settled the first or has restarted, and it never goes
   back to an earlier ring. What it has shown is never changed.
 
@@ -88,6 +90,7 @@ The audit also checks the rules on order, safety, settling and posted events aga
 **Only tested:**
 - Once the faults stop, computers that can reach each other end up on one ring, and each has
   delivered its own events. The tests check that from the script and the journals.
+- When a computer settles a ring "among" others, they all deliver what it did, unless they crash.
 - Each sender's events keep their order, and no computer delivers a message without those that its
   sender had already delivered on that ring.
 - Scripts, the faults that they cause, the audit itself and the printing.

@@ -23,6 +23,8 @@ pub type Ledger {
   pub readonly delivered: Int = 0,  // Every message of this ring up to here is delivered.
   pub readonly safe: Int = 0,       // Every message of this ring up to here has been marked safe.
   held: Map<Int, Message> = Map(),  // This ring's messages that aren't safe yet, by number.
+  // Leftovers that it must deliver, whoever it settles with.
+  pub readonly promised: Set<Int> = Set(),
 }
   claim 0 <= @safe <= @delivered
   claim every number, message in @held { message.stamp == Stamp { ring: @ring.id, number } }
@@ -255,7 +257,14 @@ pub fn Ledger.report(self, me: Computer) -> Report {
     if number > @delivered { waiting[number] = message.sender }
   }
 
-  Report { computer: me, ring: @ring.id, delivered: @delivered, safe: @safe, waiting }
+  Report {
+    computer: me,
+    ring: @ring.id,
+    delivered: @delivered,
+    safe: @safe,
+    waiting,
+    promised: @promised,
+  }
 }
 
 // A report lists just the messages that are held and not yet delivered, each with its real sender.
@@ -264,6 +273,7 @@ pub spec fn is_report_of(report: Report, me: Computer, ledger: Ledger) -> Bool {
     and report.ring == ledger.ring.id
     and report.delivered == ledger.delivered
     and report.safe == ledger.safe
+    and report.promised == ledger.promised
     and every number: Int {
       report.waiting.get(number)
         == if number > ledger.delivered { ledger.held.get(number)?.sender } else { none }
@@ -281,6 +291,22 @@ pub spec fn has_leftovers(ledger: Ledger, settlement: Settlement) -> Bool {
   every number in ledger.delivered + 1..=settlement.last {
     settlement.given_up.has(number) or ledger.held.has(number)
   }
+}
+
+// Binds this computer to deliver what a settlement keeps, even if it ends up settling by another.
+pub fn Ledger.promise(edit self, settlement: Settlement) {
+  claim every number: Int {
+    @promised.has(number)
+      == ((old @promised).has(number) or is_left_to_deliver(number, settlement, self))
+  }
+
+  for number in @delivered + 1..=settlement.last {
+    if not settlement.given_up.has(number) { @promised.add(number) }
+  }
+}
+
+pub spec fn is_left_to_deliver(number: Int, settlement: Settlement, ledger: Ledger) -> Bool {
+  ledger.delivered < number <= settlement.last and not settlement.given_up.has(number)
 }
 
 // Finishes the old ring as its survivors agreed, and joins the next. No leftover may be missing.

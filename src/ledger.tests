@@ -67,6 +67,16 @@ test "leftovers are delivered or given up before the next ring is joined" {
   expect delivered_numbers(ledger) == [1, 2, 4]
 }
 
+test "promises add up, and are reported until the ring ends" {
+  var ledger = ledger_with([1, 3, 4, 5])
+  ledger.promise(Settlement { survivors: [1, 2], last: 4, given_up: Set.of([2, 3]), safe: 0 })
+  ledger.promise(Settlement { survivors: [1, 3], last: 3, given_up: Set.of([2]), safe: 0 })
+  expect ledger.report(1).promised == Set.of([3, 4])
+
+  ledger.restart(9, Ring.solo(1, 2))
+  expect ledger.report(1).promised.is_empty()
+}
+
 test "a restart forgets the old ring's messages" {
   var ledger = ledger_with([1, 3])
   ledger.restart(9, Ring.solo(1, 2))

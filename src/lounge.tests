@@ -267,23 +267,29 @@ fn expect_one_ring_on_each_side(script: Script, run: Run) {
   }
 }
 
-// Once a computer has given up a leftover, it delivers only the survivors' own. And it gives up
-// none of theirs.
+// Once a computer has given up a leftover, it delivers only the survivors' own, and it gives up
+// none of theirs. But if a ring came in between and broke, its survivors' messages may be kept too.
 fn expect_leftovers_by_sender(run: Run) {
   senders = run.senders()
   for journal in run.journals {
     var survivors = List<Computer>(), is_past_gap = false
-    for entry in journal {
+    var kept = Set<Computer>(), dropped = Set<Computer>()
+    for at, entry in journal {
       match entry.notice {
         :settling(listed) => survivors = listed
         :given_up(number) => {
           is_past_gap = true
-          if senders.get(Stamp { ring: entry.ring, number }) is some(sender) {
-            expect not survivors.has(sender)
-          }
+          if senders.get(Stamp { ring: entry.ring, number }) is some(sender) { dropped.add(sender) }
         }
-        :delivered(message) => if is_past_gap { expect survivors.has(message.sender) }
-        :settled(_) => is_past_gap = false
+        :delivered(message) => if is_past_gap { kept.add(message.sender) }
+        :settled(_) => {
+          expect not dropped.has_any(Set.of(survivors)) and not dropped.has_any(kept)
+          is_first_try = journal[at + 1].ring.number == entry.ring.number + 1
+          if is_first_try { expect Set.of(survivors).has_all(kept) }
+          is_past_gap = false
+          kept.clear()
+          dropped.clear()
+        }
         else => {}
       }
     }

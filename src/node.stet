@@ -8,7 +8,8 @@ part steps
 
 import ./gather { Gather, Join }
 import ./ledger {
-  Ledger, all_hold, carries_out, goes_on_from, has_leftovers, has_no_gap, knows, learns_nothing,
+  Ledger, all_hold, carries_out, goes_on_from, has_leftovers, has_no_gap, is_left_to_deliver, knows,
+  learns_nothing,
 }
 import ./ordering { Ordering, numbers_one_of }
 import ./recovery { Recovery, adds_own_report, is_ready_for }
@@ -55,6 +56,22 @@ pub type Node {
       @ledger.journal[at].notice is :crashed | :started
     }
   }
+
+  // If the next ring breaks while it's ready, it promises just the leftovers that it was ready to
+  // deliver. Nothing else changes its promises until it leaves the old ring.
+  claim every pub method {
+    if @ledger.ring == old @ledger.ring {
+      every number: Int {
+        @ledger.promised.has(number)
+          == (old @ledger.promised.has(number)
+            or (@phase is :gathering(_) and is_ready_to_deliver(old self, number)))
+      }
+    }
+  }
+
+spec fn is_ready_to_deliver(node: Node, number: Int) -> Bool {
+  node.phase is :ready(_, settlement) and is_left_to_deliver(number, settlement, node.ledger)
+}
 
 pub fn Node.new(now: Millis, me: Computer) -> Node {
   ring = Ring.solo(me, 0)
@@ -239,7 +256,11 @@ spec fn is_honest_turn(before: Recovery, after: Recovery, ring: Ring, node: Node
     }
 }
 
-fn Node.start_gathering(edit self, now: Millis) { @phase = :gathering(Gather.new(now, @me, @ring)) }
+fn Node.start_gathering(edit self, now: Millis) {
+  // It has told the others that it's ready, so some of them may have settled already.
+  if @phase is :ready(_, settlement) { @ledger.promise(settlement) }
+  @phase = :gathering(Gather.new(now, @me, @ring))
+}
 
 fn Node.hear_join(edit self, now: Millis, join: Join) {
   if @phase is not :gathering(_) and @breaks_ring(join) { @start_gathering(now) }

@@ -9,6 +9,7 @@ pub data Report {
   delivered: Int,
   safe: Int,
   waiting: Map<Int, Computer>,  // The sender of each message that it holds and hasn't delivered.
+  promised: Set<Int>,  // Leftovers that it has already agreed to deliver, on a ring that broke.
 }
 
 pub data Settlement {
@@ -33,9 +34,13 @@ pub fn Settlement.plan(old_ring: Ring, reports: [Report]) -> Settlement {
 
   own = reports.filter(report => report.ring == old_ring.id)
   survivors = own.map(report => report.computer)
-  Pool { delivered, safe, senders } = Pool.of(own)
+  Pool { delivered, safe, senders, promised } = Pool.of(own)
   prove every computer: Computer {
     survivors.has(computer) == survives(computer, old_ring.id, reports)
+  }
+
+  prove every number: Int {
+    promised.has(number) == is_promised(number, old_ring.id, reports)
   }
 
   prove every number, sender in senders { is_from(sender, number, old_ring.id, reports) }
@@ -64,25 +69,29 @@ pub fn Settlement.plan(old_ring: Ring, reports: [Report]) -> Settlement {
   prove not is_held(unbroken + 1, old_ring.id, reports)
 
   // Past the first message that no survivor holds, an absent sender's message may be a reply to
-  // that one. A survivor's can't be, since no survivor has delivered it.
+  // that one. A survivor's can't be, since no survivor has delivered it. Nor can a promised one,
+  // since an earlier plan kept it.
   var given_up = Set<Int>()
   for number in unbroken + 1..=last {
-    is_kept = senders.get(number) is some(sender) and survivors.has(sender)
+    is_kept =
+      senders.get(number) is some(sender) and (survivors.has(sender) or promised.has(number))
     if not is_kept { given_up.add(number) }
   }
 
   prove every number: Int {
     given_up.has(number)
       == (unbroken < number <= last
-        and not (senders.get(number) is some(sender) and survivors.has(sender)))
+        and not (senders.get(number) is some(sender)
+          and (survivors.has(sender) or promised.has(number))))
   }
 
   has_everyone = old_ring.members.all(member => survivors.has(member))
   Settlement { survivors, last, given_up, safe: if has_everyone { unbroken } else { safe } }
 }
 
-// The furthest that any survivor has delivered and has marked safe, and what waits at any of them.
-data Pool { delivered: Int, safe: Int, senders: Map<Int, Computer> }
+// The furthest that any survivor has delivered and has marked safe, and what any of them has
+// waiting or has promised.
+data Pool { delivered: Int, safe: Int, senders: Map<Int, Computer>, promised: Set<Int> }
 
 fn Pool.of(reports: [Report]) -> Pool {
   claim result.delivered >= 0 and result.safe >= 0
@@ -100,14 +109,19 @@ fn Pool.of(reports: [Report]) -> Pool {
     any report in reports { report.waiting.get(number) == sender }
   }
 
-  var senders = Map<Int, Computer>(), delivered = 0, safe = 0
+  claim every number: Int {
+    result.promised.has(number) == reports.any(report => report.promised.has(number))
+  }
+
+  var senders = Map<Int, Computer>(), promised = Set<Int>(), delivered = 0, safe = 0
   for report in reports {
     delivered = max(delivered, report.delivered)
     safe = max(safe, report.safe)
     for number, sender in report.waiting { senders[number] = sender }
+    promised.add_all(report.promised)
   }
 
-  Pool { delivered, safe, senders }
+  Pool { delivered, safe, senders, promised }
 }
 
 // All that `plan` promises, for the claims of the code that carries a settlement out.
@@ -125,7 +139,8 @@ spec fn names_survivors(settlement: Settlement, ring: RingId, reports: [Report])
 }
 
 // The leftovers reach as far as the last message that a survivor holds. One of them is given up if
-// no survivor holds it, or if it follows such a one and its sender is gone. The rest are delivered.
+// no survivor holds it, or if it follows such a one, its sender is gone and no survivor has
+// promised it. The rest are delivered.
 spec fn gives_up_rightly(settlement: Settlement, ring: RingId, reports: [Report]) -> Bool {
   (settlement.last == 0 or is_held(settlement.last, ring, reports))
     and (every number: Int {
@@ -135,12 +150,15 @@ spec fn gives_up_rightly(settlement: Settlement, ring: RingId, reports: [Report]
       number <= settlement.last
         and not is_unbroken(number, ring, reports)
         and (not is_held(number, ring, reports) or any sender: Computer {
-          is_from(sender, number, ring, reports) and not settlement.survivors.has(sender)
+          is_from(sender, number, ring, reports)
+            and not settlement.survivors.has(sender)
+            and not is_promised(number, ring, reports)
         })
     })
     and every number in 1..=settlement.last {
       settlement.given_up.has(number)
         or is_unbroken(number, ring, reports)
+        or (is_held(number, ring, reports) and is_promised(number, ring, reports))
         or any sender in settlement.survivors { is_from(sender, number, ring, reports) }
     }
 }
@@ -177,6 +195,10 @@ spec fn is_held(number: Int, ring: RingId, reports: [Report]) -> Bool {
 // Whether the survivors hold every message up to this one, between them.
 pub spec fn is_unbroken(last: Int, ring: RingId, reports: [Report]) -> Bool {
   every number in 1..=last { is_held(number, ring, reports) }
+}
+
+spec fn is_promised(number: Int, ring: RingId, reports: [Report]) -> Bool {
+  any report in reports { report.ring == ring and report.promised.has(number) }
 }
 
 spec fn is_from(sender: Computer, number: Int, ring: RingId, reports: [Report]) -> Bool {
