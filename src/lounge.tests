@@ -72,6 +72,14 @@ test "the leader's crash leaves a smaller ring, which it rejoins when it restart
   expect run.rings(3) == [[1, 2, 3], [2, 3], [1, 2, 3]]
 }
 
+test "a computer's journal keeps what it delivered before a restart" (seed: Int) {
+  run = play_cues(2, [(50, :post(2, "before")), (100, :restart(1)), (500, :post(2, "after"))], seed)
+  expect run.texts(1) == ["before", "after"]
+  lapses = run.journals[0].filter(entry => entry.notice is :started | :crashed)
+  expect lapses.map(entry => (entry.at, entry.notice))
+    == [(0, :started), (100, :crashed), (100, :started)]
+}
+
 test "both sides of a split carry on, and merge when it heals" (seed: Int) {
   cues: List<(Millis, Action)> = [
     (100, :split([[1, 3]])),

@@ -50,6 +50,9 @@ pub type Node {
   claim if @phase is :gathering(gather) { gather.join().sender == @me }
   claim if @phase is :running(relay) { relay.token.ring == @ring and @ledger.ring == @ring }
 
+  // What it has shown outlasts a restart, or the rules about journals would cover only the latest.
+  claim every pub method { (old @ledger.journal).is_prefix_of(@ledger.journal) }
+
   // Nothing else can deliver a message, settle a ring or mark anything safe.
   claim every pub method except [tick, receive] {
     every at in old @ledger.journal.size..@ledger.journal.size {
