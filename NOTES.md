@@ -9,6 +9,9 @@
   safe among the survivors.
 - **Do both sides of a split carry on?** Here they do, as in Totem, with no need for a majority.
   Neither side is told later what the other delivered meanwhile.
+- **How slow a network must it cope with?** Here the timers are fixed, and suit a few milliseconds.
+  With 40 computers and a `delay` of 25, no ring ever runs, and nothing is delivered. The timers
+  could instead follow the script's `delay`, or grow each time that a ring breaks.
 
 ## Rules that must always hold
 1. Two computers never deliver the same pair of messages in opposite orders.
@@ -35,12 +38,13 @@
 - If every member survives into the next ring, its token shows that all hold the leftovers, and
   they're marked safe. If that token is lost too, some computers may leave them unconfirmed.
 - A token is sent again every 10 ms, and is given up after 50 ms plus 10 ms for each member. The
-  timers don't adapt, so rings keep breaking at about 50% loss or a `delay` of about 40, and may
-  never form beyond that.
+  timers don't adapt, so rings keep breaking from 30 or 40% loss, or from a `delay` of about 35 with
+  3 computers and about 20 with 10 or more. A little beyond that, a large room forms no ring at all.
 - A script's lines may be in any order, and those with the same time happen in the order written. A
   split replaces the one before it. Numbers have to fit in 32 bits.
 - After the last line, a run goes on until the room is at rest: each side is one ring, with nothing
-  left to send or to mark safe. If no event reaches any computer for 100 token timeouts, it stops
-  and says so. That isn't a broken rule, so the exit code is still 0.
+  left to send or to mark safe. It doesn't wait to see whether `loss` or `delay` would break that
+  ring later. If no event reaches any computer for 100 token timeouts, it stops and says so. That
+  isn't a broken rule, so the exit code is still 0.
 - An invented script ends by restarting crashed computers and mending the network.
 - Control characters in an event's text are shown as U+FFFD.

@@ -70,9 +70,10 @@ computer keeping its ring number through a crash.
   already running. It then carries out the plan for the reports that the token collected: each
   leftover is delivered or given up as planned, and nothing else is delivered or marked safe on the
   old ring.
-- That plan gives up just the messages that no survivor holds, and any later one whose sender is
-  gone and that no survivor has promised. If every member survives, it calls safe just the messages
-  before the first gap. If one is gone, it calls safe just what a survivor reported safe.
+- That plan delivers every leftover that a survivor holds, with one exception: past a message that
+  none of them holds, it gives up those whose sender is gone, unless a survivor has promised them.
+  If every member survives, it calls safe just the messages before the first gap. If one is gone, it
+  calls safe just what a survivor reported safe.
 - Between deliveries from two rings, it has settled the first or has restarted, and it never goes
   back to an earlier ring. What it has shown is never changed.
 
@@ -105,4 +106,5 @@ Five files hold only proofs, and are never run. `steps` says what one step of a 
 `history`, with its parts `numbering`, `tokens` and `safety`, goes from there to the whole room.
 
 A million events among 5 computers take about 2 seconds. A room of 100 takes about a second, and
-one of 400 over a minute.
+one of 400 over a minute. Every millisecond is simulated, even an idle one, so a four-hour script
+takes about 4 seconds with 5 computers, and 15 with 30.
