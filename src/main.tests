@@ -65,6 +65,23 @@ test "a bad script is refused before anything is played" with scenarios {
   })
 }
 
+test "a script with more than 200 computers is refused" with scenarios {
+  with_tool(() => {
+    expect run_command("run", input: "computers 201\n100 post pc1 Ann wins\n")
+      == refusal("line 1: a room has at most 200 computers")
+  })
+}
+
+test "invent makes a room of 200 computers, but no larger" with scenarios {
+  with_tool(() => {
+    expect run_command("invent --computers 200 --events 0 --faults 0")
+      == CommandResult { stdout: "computers 200\n100 loss 0%\n100 heal\n" }
+    count = each("201", "4294967295", "4294967296", "99999999999999999999")
+    expect run_command("invent --computers {count}")
+      == refusal("--computers must be 1 to 200 (see --help)")
+  })
+}
+
 test "a reader that goes away ends the tool with 141" with scenarios {
   with_tool(() => {
     process = start_command("run final.txt")
