@@ -6,6 +6,10 @@
 import ./network { Delay, Percent }
 import ./ring { Computer, Millis, name_of, names_of }
 
+pub const max_computers = 200
+
+pub type ComputerCount = Int where 1 <= it <= max_computers
+
 pub type Action =
   | post(Computer, Text)
   | crash(Computer)
@@ -19,7 +23,7 @@ pub type Action =
 pub data Cue { at: Millis, action: Action }
 
 // The cues may be in any order, and name only computers from 1 to `computers`.
-pub data Script { computers: Int, cues: List<Cue> }
+pub data Script { computers: ComputerCount, cues: List<Cue> }
 
 pub table Problem | message: Str {
   no_header       | "a script begins with the number of computers, as in: computers 3"
