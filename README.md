@@ -31,8 +31,9 @@ The output ends with an audit of the run. The exit code is 0 if every rule held,
 broken, 2 for a bad script or option, and 3 if output was lost.
 
 ## Scripts
-The first line is `computers N`, which makes pc1 to pcN. Each other line is a time in milliseconds
-and an action. Lines that begin with `#` are comments.
+The first line is `computers N`, which makes pc1 to pcN. A room has at most 200 computers, here and
+in `invent --computers`. Each other line is a time in milliseconds and an action. Lines that begin
+with `#` are comments.
 
 | Line | What happens |
 |-|-|
@@ -106,5 +107,5 @@ Five files hold only proofs, and are never run. `steps` says what one step of a 
 `history`, with its parts `numbering`, `tokens` and `safety`, goes from there to the whole room.
 
 A million events among 5 computers take about 2 seconds. A room of 100 takes about a second, and
-one of 400 over a minute. Every millisecond is simulated, even an idle one, so a four-hour script
+one of 200 about 3. Every millisecond is simulated, even an idle one, so a four-hour script
 takes about 4 seconds with 5 computers, and 15 with 30.

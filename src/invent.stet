@@ -1,9 +1,7 @@
 // Makes up scripts. Posts cluster just before the faults, since that's what leaves leftovers.
 import random
 import ./ring { Computer, Millis }
-import ./script { Action, Cue, Script }
-
-pub type ComputerCount = u32 where it >= 1
+import ./script { Action, ComputerCount, Cue, Script }
 
 const first_fault_at: Millis = 100
 

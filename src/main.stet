@@ -3,10 +3,10 @@ import cli
 import io
 import system
 import ./audit { Rule }
-import ./invent { ComputerCount }
+import ./invent
 import ./lounge { Run }
 import ./report
-import ./script
+import ./script { ComputerCount, max_computers }
 
 // Simulates a gaming lounge whose computers order events with a circulating token.
 data Options { command: Command }
@@ -41,11 +41,17 @@ fn main() -> u8 {
     every lounge.play(_, _) returned run { keeps_every_rule(run) }
   }
 
-  options = cli.read<Options>("lounge") catch e { return cli.report(e) }
+  options = cli.read<Options>("lounge") catch e { return cli.report(with_room_limit(e)) }
   match options.command {
     :run(file, run_options) => run_script(file, run_options)
     :invent(invent_options) => print_invented(invent_options)
   }
+}
+
+// Of a number that doesn't fit in an Int, cli would say only that it's out of range.
+fn with_room_limit(take e: cli.Error) -> cli.Error {
+  if e.reason is not :invalid or "{e.name}" != "--computers" { return e }
+  cli.invalid("lounge", "--computers must be 1 to {max_computers}")
 }
 
 fn run_script(file: cli.File?, options: RunOptions) -> u8 {

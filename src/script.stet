@@ -27,6 +27,7 @@ pub data Script { computers: ComputerCount, cues: List<Cue> }
 
 pub table Problem | message: Str {
   no_header       | "a script begins with the number of computers, as in: computers 3"
+  too_many        | "a room has at most {max_computers} computers"
   bad_time        | "expected a time in milliseconds, from 0 to 4294967295"
   bad_action      | "expected post, crash, restart, split, heal, lose-token, loss or delay"
   bad_computer    | "expected one of the script's computers, as in pc1"
@@ -40,7 +41,7 @@ pub table Problem | message: Str {
 pub data BadLine { number: Int, problem: Problem }
 
 pub fn parse(text: Str) -> Script {
-  var computers: Int? = none, cues = List<Cue>()
+  var computers: ComputerCount? = none, cues = List<Cue>()
   lines = text.lines()
   for index, line in lines {
     if line.is_blank() or line.trim().starts_with("#") { continue }
@@ -59,11 +60,11 @@ pub fn parse(text: Str) -> Script {
   Script { computers: count, cues }
 }
 
-fn parse_header(line: Str) -> Int {
+fn parse_header(line: Str) -> ComputerCount {
   (word, rest) = cut_word(line)
-  count = parse_number(rest) else fail Problem.no_header
+  count = rest.bytes.parse_size_clamped() else fail Problem.no_header
   if word != "computers" or count == 0 { fail Problem.no_header }
-  count
+  ComputerCount.of(count) else fail Problem.too_many
 }
 
 fn parse_cue(line: Str, computers: Int) -> Cue {

@@ -60,3 +60,9 @@ test "a script has to begin with its computers" {
   text = each("", "computers", "computers 0", "computers many", "rooms 3", "5 heal")
   expect parse(text) fails BadLine { problem: :no_header, .. }
 }
+
+test "a room has from 1 to 200 computers" {
+  expect parse("computers 1").computers == 1 and parse("computers 200").computers == 200
+  count = each("201", "4294967295", "4294967296", "99999999999999999999")
+  expect parse("computers {count}") fails BadLine { number: 1, problem: :too_many }
+}
