@@ -1,14 +1,6 @@
 # Notes
 
 ## Open questions about the spec
-- **Is a message delivered before it's safe?** The spec speaks of both. Here a message is delivered
-  as soon as all those before it are, and is marked safe later.
-- **Can a leftover be safe when the ring has lost a member?** Here "every ring member" means the
-  ring that numbered the message. If one of them is gone before the token shows that it holds the
-  message, the message is settled as "unconfirmed", and is never marked safe. Totem would call it
-  safe among the survivors.
-- **Do both sides of a split carry on?** Here they do, as in Totem, with no need for a majority.
-  Neither side is told later what the other delivered meanwhile.
 - **How slow a network must it cope with?** Here the timers are fixed, and suit a few milliseconds.
   With 40 computers and a `delay` of 25, no ring ever runs, and nothing is delivered. The timers
   could instead follow the script's `delay`, or grow each time that a ring breaks.
@@ -26,6 +18,11 @@
    that ring, unless that one crashes first.
 
 ## Other rules that a user would notice
+- A message is delivered first, as soon as all those before it are, and is marked safe later.
+- "Every ring member" means the ring that numbered the message. If one of them is gone before the
+  token shows that it holds the message, the message is settled as "unconfirmed", and is never
+  marked safe. One computer may mark a message safe that another lists as unconfirmed.
+- Both sides of a split carry on, with no need for a majority. Neither is told later what it missed.
 - A computer sends at most four events on each turn with the token, and none until every member has
   joined the ring. Waiting events carry over to the next ring, but a crash loses them.
 - An event that's posted at a computer that's off is lost. The summary counts it as undelivered.
@@ -46,5 +43,6 @@
   left to send or to mark safe. It doesn't wait to see whether `loss` or `delay` would break that
   ring later. If no event reaches any computer for 100 token timeouts, it stops and says so. That
   isn't a broken rule, so the exit code is still 0.
+- Idle time is simulated in full, and a script's times have no limit but their 32 bits.
 - An invented script ends by restarting crashed computers and mending the network.
 - Control characters in an event's text are shown as U+FFFD.
