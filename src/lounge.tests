@@ -124,6 +124,13 @@ test "a delay slows an event on its way, by no more than it says" {
   expect waits.min() == 1 and waits.max() == 12
 }
 
+test "a slow network that loses nothing delivers an event, and the room comes to rest" {
+  (computers, longest) = each((40, u32(25)), (10, u32(50)), (3, u32(50)))
+  run = play_cues(computers, [(0, :delay(longest)), (100, :post(1, "Ann wins"))], 1)
+  expect run.is_at_rest
+  for computer in 1..=computers { expect run.texts(computer) == ["Ann wins"] }
+}
+
 test "a run that's stuck is stopped after 100 token timeouts" {
   run = play_cues(2, [(0, :loss(100))], 1)
   expect not run.is_at_rest and run.ended_at == 100 * token_timeout(2)
