@@ -350,8 +350,9 @@ fn expect_no_reply_without_its_cause(run: Run) {
   }
 }
 
-fn expect_every_rule(script: Script, seed: Int) {
-  run = play(script, seed)
+fn expect_every_rule(script: Script, seed: Int) { expect_every_rule_of(script, play(script, seed)) }
+
+fn expect_every_rule_of(script: Script, run: Run) {
   expect Rule.all.filter(rule => not rule.is_kept(run)) == []
   expect run.is_at_rest
   expect_one_ring_on_each_side(script, run)
@@ -469,4 +470,52 @@ test "every rule holds through mishaps that strike when only some survivors have
   }
 
   expect_every_rule(mended_at(at + 300, cues), seed)
+}
+
+type Slack = u32 where it <= 99
+type Stretch = Int where 1 <= it <= 10
+
+// The same mishaps, further apart, on a network that's slow before them and stays slow after them.
+// Generated numbers lean toward 0, so `slack` counts down from the longest delay that's promised.
+fn slow_script_of(beats: [Beat], slack: Slack, stretch: Stretch) -> Script {
+  slowdown = Action.delay(100 - slack)
+  cues = script_of(beats).cues.map(cue => Cue { ..cue, at: cue.at * stretch })
+  first: List<Cue> = [Cue { at: 0, action: slowdown }]
+  last = Cue { at: cues[cues.size - 1].at, action: slowdown }
+  Script { computers: room_size, cues: first + cues + [last] }
+}
+
+test "a slow room comes to rest after any mishaps, however early its last line is" (
+  beats: Beats,
+  slack: Slack,
+  stretch: Stretch,
+  seed: Int,
+) {
+  set_time_limit(120s)
+  expect_every_rule(slow_script_of(beats, slack, stretch), seed)
+}
+
+test "a minute after any mishaps, each side of a slow room is on a ring that stays" (
+  beats: Beats,
+  slack: Slack,
+  stretch: Stretch,
+  seed: Int,
+) {
+  set_time_limit(240s)
+  var script = slow_script_of(beats, slack, stretch)
+  deadline = script.cues[script.cues.size - 1].at + 60_000
+  for at in [deadline, deadline + 5000] {
+    for computer in 1..=room_size {
+      script.cues.push(Cue { at, action: :post(computer, "late") })
+    }
+  }
+
+  run = play(script, seed)
+  expect_every_rule_of(script, run)
+  for side in final_sides(script) {
+    for computer in side {
+      expect run.last_stay(computer)[0].at <= deadline
+      expect run.texts(computer).count(text => text == "late") == 2 * side.size
+    }
+  }
 }

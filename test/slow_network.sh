@@ -21,3 +21,32 @@ expect_rest 80000 2 9 'computers 10' '0 delay 100' '5000 split pc1 pc2 pc3 pc4' 
   '66000 post pc1 Ann wins' '66000 post pc5 Bo wins' '80000 delay 100'
 expect_rest 120700 1 4 'computers 5' '0 delay 100' '60000 delay 3' '120000 crash pc5' \
   '120001 post pc1 Ann wins' '120700 heal'
+
+# Plays the file `script` with this seed, and then idles. Within a minute of its last line, each
+# computer has to be on the ring that it ends on, and it mustn't have given up on that ring since.
+expect_lasting_ring() {
+  last=$(tail -n 1 script | cut -d ' ' -f 1)
+  echo "$((last + 70000)) loss 0" >> script
+  if ! "$PROGRAM" run script --seed "$1" > out \
+    || ! grep -q "room came to rest at $((last + 70000)) ms" out \
+    || ! awk -v deadline=$((last + 60000)) '$3 == "joins" && $1 > deadline { exit 1 }' out; then
+    echo "no lasting ring with seed $1:"
+    grep -v ' post ' script
+    exit 1
+  fi
+}
+
+# Invented faults, as they are and up to ten times as far apart, in rooms of 2 to 40.
+for seed in $(seq 1 39); do
+  "$PROGRAM" invent --computers $((1 + seed)) --events 40 --faults 8 --seed "$seed" |
+    awk -v delay=$((seed % 3 ? 100 : 2 * seed)) -v stretch=$((1 + seed % 10)) \
+      'NR == 1 { print; print "0 delay " delay; next } { $1 *= stretch; print }' > script
+  expect_lasting_ring "$seed"
+done
+
+# A room breaks into many sides, and heals just as they're giving up on each other.
+for heal_at in $(seq 16000 200 19000); do
+  sides=$(seq 1 40 | awk '{ printf "pc%d %s", $1, ($1 % 5 || $1 == 40) ? "" : "| " }')
+  printf '%s\n' 'computers 40' '0 delay 100' "10000 split $sides" "$heal_at heal" > script
+  expect_lasting_ring "$heal_at"
+done
