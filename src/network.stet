@@ -12,6 +12,7 @@ pub data Flight { from: Computer, to: Computer, packet: Frozen<Packet> }
 pub type Network {
   computers: Int,
   rng: random.Rng,
+  ping_rng: random.Rng,  // Pings and echoes draw apart, so they never change another packet's luck.
   pub loss: Percent = 0,  // The chance that each receiver misses a packet.
   pub max_delay: Delay = 3,  // A packet takes from 1 ms up to this.
   sides: Map<Computer, Int> = Map(),  // Those that aren't listed are together on one more side.
@@ -35,7 +36,7 @@ spec fn is_for(to: Computer, packet: Packet, send: Send) -> Bool {
 }
 
 pub fn Network.new(computers: Int, seed: Int) -> Network {
-  Network { computers, rng: random.new(seed) }
+  Network { computers, rng: random.new(seed), ping_rng: random.stream(seed, 1) }
 }
 
 // This replaces any earlier split, so a split with no sides heals the room.
@@ -82,8 +83,10 @@ fn Network.launch(edit self, now: Millis, take flight: Flight) {
   // A computer that's alone on its ring passes the token to itself, without using the network.
   var delay = 1
   if flight.to != flight.from {
-    if not @connects(flight.from, flight.to) or @rng.below(100) < @loss { return }
-    delay = @rng.between(1, @max_delay)
+    if not @connects(flight.from, flight.to) { return }
+    edit rng = if flight.packet is :ping(_, _) | :echo(_) { @ping_rng } else { @rng }
+    if rng.below(100) < @loss { return }
+    delay = rng.between(1, @max_delay)
   }
 
   @in_flight.get_or_insert(now + delay, []).push(flight)

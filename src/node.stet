@@ -12,13 +12,21 @@ import ./ledger {
   learns_nothing,
 }
 import ./ordering { Ordering, numbers_one_of }
+import ./pace { Pace }
 import ./recovery { Recovery, adds_own_report, is_ready_for }
 import ./ring { Computer, Event, Message, Millis, Ring, RingId }
 import ./settlement { Report, Settlement }
 import ./timing { beacon_interval }
 import ./token { Cargo, Relay, Token }
 
-pub type Packet = token(Token) | message(Message) | join(Join) | beacon(leader: Computer)
+pub type Packet =
+  | token(Token)
+  | message(Message)
+  | join(Join)
+  | beacon(leader: Computer)
+  | ping(sender: Computer, sent_at: Millis)  // The time is by the sender's own clock.
+  | echo(sent_at: Millis)                    // It answers a ping, and gives that time back.
+
 pub type Send = to_one(Computer, Packet) | to_all(Packet)
 
 type Phase =
@@ -34,6 +42,7 @@ pub type Node {
   pub readonly ring: Ring,  // The latest that it agreed to be on. Its number outlasts a crash.
   pub readonly outbox: Deque<Event> = Deque(),  // Events that wait for the token.
   phase: Phase,
+  pace: Pace,
   next_beacon: Millis = 0,
 }
   claim @ledger.ring.id.number <= @ring.id.number
@@ -78,7 +87,13 @@ spec fn is_ready_to_deliver(node: Node, number: Int) -> Bool {
 
 pub fn Node.new(now: Millis, me: Computer) -> Node {
   ring = Ring.solo(me, 0)
-  Node { me, ledger: Ledger.new(now, ring), phase: :gathering(Gather.new(now, me, ring)), ring }
+  Node {
+    me,
+    ledger: Ledger.new(now, ring),
+    phase: :gathering(Gather.new(now, me, ring)),
+    pace: Pace.new(now),
+    ring,
+  }
 }
 
 pub fn Node.is_on(self) -> Bool { @phase is not :off }
@@ -107,6 +122,7 @@ pub fn Node.restart(edit self, now: Millis) {
   @crash(now)
   @ring = Ring.solo(@me, @ring.id.number + 1)
   @ledger.restart(now, @ring)
+  @pace = Pace.new(now)
   @start_gathering(now)
 }
 
@@ -144,6 +160,7 @@ pub fn Node.tick(edit self, now: Millis) -> List<Send> {
     }
   }
 
+  if @is_on() and @pace.tick(now) { sends.push(:to_all(:ping(@me, now))) }
   sends
 }
 
@@ -199,6 +216,8 @@ pub fn Node.receive(edit self, now: Millis, packet: Packet) -> List<Send> {
     :token(token) => return @take_token(now, token)
     :join(join) => @hear_join(now, join)
     :beacon(leader) => if @is_running() and not @ring.members.has(leader) { @start_gathering(now) }
+    :ping(sender, sent_at) => return [:to_one(sender, :echo(sent_at))]
+    :echo(sent_at) => @pace.hear_echo(now, sent_at)
     :message(message) => {
       @ledger.store(message)
       if @is_running() { @ledger.deliver_ready(now) }

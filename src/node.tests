@@ -118,6 +118,18 @@ test "a computer takes a new ring's token only if it has the same members in min
   expect node.receive(502, proposal([1, 2])) is [:to_one(1, :token(_))]
 }
 
+test "a computer times a round trip by its own clock, whatever the other's says" {
+  var one = Node.new(500, 1), other = Node.new(90_000, 2)
+  expect one.tick(500).has(:to_all(:ping(1, 500)))
+  expect other.receive(90_040, :ping(1, 500)) == [:to_one(1, :echo(500))]
+  expect one.receive(570, :echo(500)).is_empty() and one.pace.round_trip == 70
+
+  one.crash(580)
+  expect one.tick(1500).is_empty() and one.receive(1501, :ping(2, 91_000)).is_empty()
+  one.restart(1502)
+  expect one.pace.round_trip == 0
+}
+
 fn proposal(members: List<Computer>) -> Packet {
   ring = Ring { id: RingId { number: 2, leader: 1 }, members }
   :token(Token { ring, hop: 1, cargo: :recovery(Recovery {}) })
