@@ -16,7 +16,7 @@ pub type Gather {
   highest_ring_number: Int,
   has_announced: Bool = false,
   next_join: Millis,
-  deadline: Millis,
+  round_began_at: Millis,
 }
   claim @own.candidates.has(@own.sender) and not @own.failed.has(@own.sender)
 
@@ -25,7 +25,7 @@ pub fn Gather.new(now: Millis, me: Computer, last_ring: Ring) -> Gather {
   candidates.add(me)
   Gather {
     next_join: now,
-    deadline: now + agreement_timeout(candidates.size),
+    round_began_at: now,
     highest_ring_number: last_ring.id.number,
     own: Join { sender: me, candidates, failed: Set(), ring_number: last_ring.id.number },
   }
@@ -62,7 +62,7 @@ pub fn Gather.hear(edit self, now: Millis, join: Join) {
 
 fn Gather.start_round(edit self, now: Millis) {
   @agreed.clear()
-  @deadline = now + agreement_timeout(@own.candidates.size)
+  @round_began_at = now
 }
 
 fn Gather.has_agreed(self, computer: Computer) -> Bool {
@@ -72,7 +72,7 @@ fn Gather.has_agreed(self, computer: Computer) -> Bool {
 pub type Step = wait | announce | propose(Ring)
 
 // Says what to do now. Once all agree, the lowest member leads, and proposes the ring.
-pub fn Gather.tick(edit self, now: Millis) -> Step {
+pub fn Gather.tick(edit self, now: Millis, round_trip: Millis) -> Step {
   if now < @next_join { return :wait }
   @next_join = now + resend_interval
 
@@ -89,7 +89,7 @@ pub fn Gather.tick(edit self, now: Millis) -> Step {
   }
 
   // Those who did agree have to do so again, in case the leader has crashed since.
-  if now >= @deadline {
+  if now - @round_began_at >= agreement_timeout(@own.candidates.size, round_trip) {
     @own.failed.extend(members.filter(member => not @has_agreed(member)))
     @start_round(now)
   }

@@ -195,5 +195,5 @@ fn Lounge.is_with_all_it_can_reach(self, node: Node) -> Bool {
 }
 
 fn Lounge.is_stuck(self) -> Bool {
-  @now - @watch.last_progress >= patience * token_timeout(@nodes.size)
+  @now - @watch.last_progress >= patience * token_timeout(@nodes.size, 0)
 }

@@ -133,13 +133,13 @@ test "a slow network that loses nothing delivers an event, and the room comes to
 
 test "a run that's stuck is stopped after 100 token timeouts" {
   run = play_cues(2, [(0, :loss(100))], 1)
-  expect not run.is_at_rest and run.ended_at == 100 * token_timeout(2)
+  expect not run.is_at_rest and run.ended_at == 100 * token_timeout(2, 0)
 }
 
 test "a run isn't stopped while events are still getting through" {
   set_time_limit(120s)
   run = play_cues(1, List.filled(30_000, (0, Action.post(1, "event"))), 1)
-  expect run.is_at_rest and run.ended_at > 100 * token_timeout(1)
+  expect run.is_at_rest and run.ended_at > 100 * token_timeout(1, 0)
 }
 
 // The audit of safe marks is only as good as these times.
@@ -518,4 +518,21 @@ test "a minute after any mishaps, each side of a slow room is on a ring that sta
       expect run.texts(computer).count(text => text == "late") == 2 * side.size
     }
   }
+}
+
+// However a room came to be fast, whether or not it has had faults and loss since.
+test "a fast room gets over a fault within twice the time that fixed timers took" {
+  set_time_limit(120s)
+  past: List<(Millis, Action)> = each(
+    [],
+    List.filled_by(20, turn => (100 + 90 * turn, Action.lose_token)) + [(2500, :heal)],
+    [(100, :loss(60)), (2000, :loss(0)), (3000, :heal)],
+    [(0, :delay(100)), (5000, :delay(3)), (64_999, :heal)],
+    [(0, :delay(100_000)), (5000, :delay(3)), (64_999, :heal)],
+  )
+
+  (fault, took) = each((Action.lose_token, 120), (Action.crash(5), 270), (Action.split([[1]]), 270))
+  at = 1 + (past.last()?.0 else 1000)
+  run = play_cues(5, past + [(at, fault)], 1)
+  expect run.is_at_rest and at < run.ended_at <= at + 2 * took
 }

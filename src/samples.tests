@@ -1,6 +1,10 @@
 // Values that the tests of several modules start from.
 import ./ledger { Ledger }
-import ./ring { Computer, Event, Message, Ring, RingId, Stamp }
+import ./ring { Computer, Event, Message, Millis, Ring, RingId, Stamp }
+
+// The longest round trips at `delay 3` and at `delay 100`.
+pub const fast: Millis = 6
+pub const slow: Millis = 200
 
 pub fn trio() -> Ring {
   Ring { id: RingId { number: 1, leader: 1 }, members: [1, 2, 3] }

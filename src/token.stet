@@ -15,7 +15,7 @@ pub type Relay {
   pub readonly token: Token,
   pub readonly next_member: Computer,
   resend_at: Millis,
-  lost_at: Millis,
+  passed_at: Millis,
 }
 
 // Passes on the token that this computer has just had its turn with.
@@ -24,7 +24,7 @@ pub fn Relay.new(now: Millis, me: Computer, take token: Token) -> Relay {
   Relay {
     next_member: members.first_where(member => member > me) else members[0],
     resend_at: now + resend_interval,
-    lost_at: now + token_timeout(members.size),
+    passed_at: now,
     token: Token { ..token, hop: token.hop + 1 },
   }
 }
@@ -36,8 +36,8 @@ pub fn Relay.awaits(self, token: Token) -> Bool {
 
 pub type Step = wait | resend | give_up
 
-pub fn Relay.tick(edit self, now: Millis) -> Step {
-  if now >= @lost_at { return :give_up }
+pub fn Relay.tick(edit self, now: Millis, round_trip: Millis) -> Step {
+  if now - @passed_at >= token_timeout(@token.ring.members.size, round_trip) { return :give_up }
   if now < @resend_at { return :wait }
   @resend_at = now + resend_interval
   :resend

@@ -1,4 +1,4 @@
-import ./samples { trio }
+import ./samples { fast, slow, trio }
 
 fn token_at(hop: Int) -> Token { Token { ring: trio(), hop, cargo: :ordering(Ordering {}) } }
 
@@ -17,6 +17,14 @@ test "a stale copy, or another ring's token, isn't taken" {
 
 test "the token is sent again until it's given up for lost" {
   var relay = Relay.new(0, 1, token_at(0))
-  expect relay.tick(9) == :wait and relay.tick(10) == :resend and relay.tick(11) == :wait
-  expect relay.tick(79) == :resend and relay.tick(80) == :give_up
+  expect relay.tick(9, fast) == :wait
+    and relay.tick(10, fast) == :resend
+    and relay.tick(11, fast) == :wait
+  expect relay.tick(79, fast) == :resend and relay.tick(80, fast) == :give_up
+}
+
+test "the wait for a token follows the round trip, even one that's timed while it's away" {
+  var relay = Relay.new(0, 1, token_at(0))
+  expect relay.tick(70, fast) == :resend and relay.tick(549, slow) == :resend
+  expect relay.tick(550, slow) == :give_up
 }

@@ -22,6 +22,10 @@ expect_rest 80000 2 9 'computers 10' '0 delay 100' '5000 split pc1 pc2 pc3 pc4' 
 expect_rest 120700 1 4 'computers 5' '0 delay 100' '60000 delay 3' '120000 crash pc5' \
   '120001 post pc1 Ann wins' '120700 heal'
 
+# With fixed timers, 40 computers got over a crash in 1,150 ms. Twice that is allowed.
+expect_rest 122300 1 39 'computers 40' '0 delay 100' '60000 delay 3' '120000 crash pc40' \
+  '120001 post pc1 Ann wins' '122300 heal'
+
 # Plays the file `script` with this seed, and then idles. Within a minute of its last line, each
 # computer has to be on the ring that it ends on, and it mustn't have given up on that ring since.
 expect_lasting_ring() {
