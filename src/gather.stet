@@ -40,8 +40,14 @@ pub fn Gather.members(self) -> List<Computer> {
   @own.candidates.difference(@own.failed).keys().sorted()
 }
 
-pub fn Gather.hear(edit self, now: Millis, join: Join) {
+pub fn Gather.hear(edit self, now: Millis, join: Join, round_trip: Millis) {
   if join.sender == @own.sender or @own.failed.has(join.sender) { return }
+
+  // On a slow network, joins outlive the attempt that they were sent for. If we gave up on their
+  // sender in return, our joins would outlive ours, and the room could go on like that for ever.
+  // So we wait for it to form its ring and come back, or else to run out of time.
+  if join.failed.has(@own.sender) and round_trip > resend_interval { return }
+
   @highest_ring_number = max(@highest_ring_number, join.ring_number)
 
   if not @own.candidates.has_all(join.candidates) or not @own.failed.has_all(join.failed) {

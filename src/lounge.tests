@@ -131,6 +131,14 @@ test "a slow network that loses nothing delivers an event, and the room comes to
   for computer in 1..=computers { expect run.texts(computer) == ["Ann wins"] }
 }
 
+// The pairs hear of each other again just as some of them have given up on the rest.
+test "the sides of a slow room don't keep giving up on each other after it heals" {
+  set_time_limit(120s)
+  pairs = List.filled_by(6, pair => List.filled_by(2, seat => Computer(2 * pair + seat + 1)))
+  run = play_cues(12, [(0, :delay(100)), (4000, :split(pairs)), (6545, :heal)], 1)
+  expect run.is_at_rest and run.ended_at < 60_000
+}
+
 test "a run that's stuck is stopped after 100 token timeouts" {
   run = play_cues(2, [(0, :loss(100))], 1)
   expect not run.is_at_rest and run.ended_at == 100 * token_timeout(2, 0)

@@ -288,7 +288,7 @@ fn Node.start_gathering(edit self, now: Millis) {
 
 fn Node.hear_join(edit self, now: Millis, join: Join) {
   if @phase is not :gathering(_) and @breaks_ring(join) { @start_gathering(now) }
-  if edit @phase is :gathering(gather) { gather.hear(now, join) }
+  if edit @phase is :gathering(gather) { gather.hear(now, join, @pace.round_trip) }
 }
 
 // A member's join counts unless it was sent before this ring was agreed. An outsider's has to wait
