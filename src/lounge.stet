@@ -46,8 +46,9 @@ type Watch {
 }
 
 // A run goes on after its last cue until the room is at rest. Under heavy loss that may never
-// happen, so it also ends after this many token timeouts without progress.
-const patience = 100
+// happen, so it also ends after this long without progress. A slow room has a minute to form its
+// ring, and then needs a few laps of it. A very large room gets 100 of a fast network's timeouts.
+fn patience(computers: Int) -> Millis { max(90_000, 100 * token_timeout(computers, 0)) }
 
 // The same script and seed always give the same run.
 pub fn play(script: Script, seed: Int) -> Run {
@@ -194,6 +195,4 @@ fn Lounge.is_with_all_it_can_reach(self, node: Node) -> Bool {
   })
 }
 
-fn Lounge.is_stuck(self) -> Bool {
-  @now - @watch.last_progress >= patience * token_timeout(@nodes.size, 0)
-}
+fn Lounge.is_stuck(self) -> Bool { @now - @watch.last_progress >= patience(@nodes.size) }

@@ -139,15 +139,26 @@ test "the sides of a slow room don't keep giving up on each other after it heals
   expect run.is_at_rest and run.ended_at < 60_000
 }
 
-test "a run that's stuck is stopped after 100 token timeouts" {
+test "a run isn't stopped while a small room is still being patient" {
+  cues: List<(Millis, Action)> = [(0, :delay(3000)), (30_000, :delay(100)), (30_000, :crash(2))]
+  run = play_cues(2, cues, 1)
+  expect run.is_at_rest and 40_000 < run.ended_at <= 90_000
+}
+
+test "a run that's stuck is stopped after 90 seconds" {
   run = play_cues(2, [(0, :loss(100))], 1)
-  expect not run.is_at_rest and run.ended_at == 100 * token_timeout(2, 0)
+  expect not run.is_at_rest and run.ended_at == 90_000
+}
+
+test patience {
+  40  => 90_000
+  200 => 205_000
 }
 
 test "a run isn't stopped while events are still getting through" {
   set_time_limit(120s)
-  run = play_cues(1, List.filled(30_000, (0, Action.post(1, "event"))), 1)
-  expect run.is_at_rest and run.ended_at > 100 * token_timeout(1, 0)
+  run = play_cues(2, [(0, Action.delay(100))] + List.filled(6000, (0, Action.post(1, "event"))), 1)
+  expect run.is_at_rest and run.ended_at > 90_000
 }
 
 // The audit of safe marks is only as good as these times.
