@@ -118,6 +118,15 @@ test "a computer takes a new ring's token only if it has the same members in min
   expect node.receive(502, proposal([1, 2])) is [:to_one(1, :token(_))]
 }
 
+test "a member's join from before the last ring ran doesn't shut anyone out of the next" {
+  var node = copy running_pair().nodes[1]
+  _ = node.tick(500)
+  ring_number = each(0, 1)
+  join = Join { sender: 1, candidates: Set.of([1, 2, 3]), failed: Set.of([3]), ring_number }
+  _ = node.receive(501, :join(join))
+  expect node.tick(502) is [:to_all(:join(own))] and own.failed.has(3) == (ring_number == 1)
+}
+
 test "a computer times a round trip by its own clock, whatever the other's says" {
   var one = Node.new(500, 1), other = Node.new(90_000, 2)
   expect one.tick(500).has(:to_all(:ping(1, 500)))
