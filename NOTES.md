@@ -1,21 +1,26 @@
 # Notes
 
 ## Open questions about the spec
-- **How slow a network must it cope with?** Here the timers are fixed, and suit a few milliseconds.
-  With 40 computers and a `delay` of 25, no ring ever runs, and nothing is delivered. The timers
-  could instead follow the script's `delay`, or grow each time that a ring breaks.
+- **Should `delay` have a limit too?** It has none, and the simulator holds every packet that's on
+  its way. At `delay 4294967295`, that takes 2 GB with 100 computers, so about 17 GB with 200.
 
 ## Rules that must always hold
-1. Two computers never deliver the same pair of messages in opposite orders.
-2. A message is marked safe only after the token shows that all members hold it.
+1. Two computers never deliver the same pair of messages in opposite orders, however long they wait.
+2. A message is marked safe only after the token shows that all members hold it, however long that
+   takes.
 3. Leftovers from an old ring are settled before any new ring's messages.
 4. Computers that move together from one ring to the next have delivered the same messages on it.
 5. No computer delivers an event twice, or one that nobody posted.
 6. Once the faults stop, computers that can reach each other end up on one ring, and each has
-   delivered every event that it posted since it last started.
+   delivered every event that it posted since it last started. With up to 40 computers, a `delay` of
+   up to 100 and no loss, they're on that ring within 60,000 ms of the last fault or change of
+   delay, the ring stays, and the run comes to rest however early its last line is.
 7. An event gets at most one number, and a ring never gives one number to two events.
 8. If a computer settles a ring among some others, each of them delivers all that it delivered on
    that ring, unless that one crashes first.
+9. At `delay 3`, in a room that was always fast or has been for 60,000 ms, a new ring follows a lost
+   token, a crash or a split in at most twice the time that fixed timers take. For a crash, they
+   take about 280 ms with 5 computers, and 1,150 ms with 40.
 
 ## Other rules that a user would notice
 - A message is delivered first, as soon as all those before it are, and is marked safe later.
@@ -34,15 +39,23 @@
   do those that it then settles with. It may deliver more, if a missing message turns up.
 - If every member survives into the next ring, its token shows that all hold the leftovers, and
   they're marked safe. If that token is lost too, some computers may leave them unconfirmed.
-- A token is sent again every 10 ms, and is given up after 50 ms plus 10 ms for each member. The
-  timers don't adapt, so rings keep breaking from 30 or 40% loss, or from a `delay` of about 35 with
-  3 computers and about 20 with 10 or more. A little beyond that, a large room forms no ring at all.
+- Each computer pings the others once a second, and goes by the slowest round trip of its last 20
+  pings. It isn't told the `delay`, so a sudden slowdown may break a ring. A restart forgets them.
+- A token is sent again every 10 ms. It's given up after 50 ms plus 10 ms for each member or, if
+  that's longer, 50 ms plus a round trip plus half of one for each member.
+- The limits, as measured with up to 40 computers. At `delay 100`, the lasting ring usually takes
+  under 4 seconds, and the worst of thousands of random scripts took 19. At `delay 300` the worst
+  took 33, at 500 a few take over a minute, and at 1,000 a third do, or never get there.
+- Loss doesn't lengthen the timeouts. At `delay 3`, rings keep breaking from 20% loss with 3
+  computers, and from 30% with 40, which seldom form one at 60%. At `delay 100` they last up to 50%.
+- With no faults, 200 computers come to rest after 32 seconds at `delay 100`, and 120 at 1,000.
 - A script's lines may be in any order, and those with the same time happen in the order written. A
   split replaces the one before it. Numbers have to fit in 32 bits.
 - After the last line, a run goes on until the room is at rest: each side is one ring, with nothing
   left to send or to mark safe. It doesn't wait to see whether `loss` or `delay` would break that
-  ring later. If no event reaches any computer for 100 token timeouts, it stops and says so. That
-  isn't a broken rule, so the exit code is still 0.
+  ring later. If no event reaches any computer for 90 seconds, it stops and says so. From 86
+  computers up, it waits 5 seconds plus one for each. Stopping isn't a broken rule, so the exit code
+  is still 0.
 - Idle time is simulated in full, and a script's times have no limit but their 32 bits.
 - An invented script ends by restarting crashed computers and mending the network.
 - Control characters in an event's text are shown as U+FFFD.

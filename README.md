@@ -3,7 +3,8 @@
 The computers of a gaming lounge put tournament events in one order, with no server. As in the
 Totem protocol, a token goes round a ring of them, hands out message numbers, collects requests for
 missing messages and shows which are safe. When the ring splits or re-forms, the survivors settle
-its unfinished messages first. This program simulates such a room, and prints what each computer saw.
+its unfinished messages first. On a slow network, the computers learn to wait longer for each other.
+This program simulates such a room, and prints what each computer saw.
 
 ## Running it
     stet build
@@ -47,7 +48,7 @@ with `#` are comments.
 | `800 delay 10` | From now on, a packet takes from 1 ms up to this. It's 3 at first |
 
 ## What's proved, and what's tested
-**Proved of the whole room,** for any script and seed, with any number of computers:
+**Proved of the whole room,** for any script and seed, whatever the size of the room or the timeouts:
 - Two computers never deliver the same pair of events in opposite orders, even across splits and
   restarts. No event is delivered under two numbers, and no two events under one.
 - No computer delivers an event twice, or one that its sender didn't post.
@@ -78,6 +79,10 @@ computer keeping its ring number through a crash.
 - Between deliveries from two rings, it has settled the first or has restarted, and it never goes
   back to an earlier ring. What it has shown is never changed.
 
+**Proved of the token's timeout:** it outlasts a lap in which no hop takes more than half of the
+round trip that it's given, and round trips of up to 6 ms, as at `delay 3`, add nothing to it. Timing
+the round trips is only tested.
+
 **Proved of the command:** the exit code is never 0 if the audit found a broken rule.
 
 The proofs stop at the journals, and don't cover how those are worded or printed. They say what
@@ -92,6 +97,8 @@ The audit also checks the rules on order, safety, settling and posted events aga
 **Only tested:**
 - Once the faults stop, computers that can reach each other end up on one ring, and each has
   delivered its own events. The tests check that from the script and the journals.
+- With up to 40 computers, a `delay` of up to 100 and no loss, that takes at most a minute, and the
+  ring stays. A room that's fast again is as quick to get over a fault as [NOTES.md](NOTES.md) asks.
 - When a computer settles a ring "among" others, they all deliver what it did, unless they crash.
 - Each sender's events keep their order, and no computer delivers a message without those that its
   sender had already delivered on that ring.
@@ -101,11 +108,13 @@ The audit also checks the rules on order, safety, settling and posted events aga
 [src/node.stet](src/node.stet) has the rules that one computer follows, and is the place to start.
 It uses `gather` to agree on members, `token` to pass the token, `recovery` and `settlement` to
 finish an old ring, `ordering` to run a new one, and `ledger` for its messages and deliveries.
-`lounge` and `network` are the simulator.
+`pace` times the network, and `timing` turns that into timeouts. `lounge` and `network` are the
+simulator.
 
 Five files hold only proofs, and are never run. `steps` says what one step of a computer may do, and
 `history`, with its parts `numbering`, `tokens` and `safety`, goes from there to the whole room.
 
 A million events among 5 computers take about 2 seconds. A room of 100 takes about a second, and
-one of 200 about 3. Every millisecond is simulated, even an idle one, so a four-hour script
-takes about 4 seconds with 5 computers, and 15 with 30.
+one of 200 about 3, or 40 at `delay 100`, or minutes under heavy loss. Every millisecond is
+simulated, even an idle one, so a four-hour script takes about 5 seconds with 5 computers, and 35
+with 30.

@@ -539,7 +539,7 @@ test "a minute after any mishaps, each side of a slow room is on a ring that sta
   }
 }
 
-// However a room came to be fast, whether or not it has had faults and loss since.
+// Neither many faults, nor loss, nor a slow spell that ended a minute ago may leave it sluggish.
 test "a fast room gets over a fault within twice the time that fixed timers took" {
   set_time_limit(120s)
   past: List<(Millis, Action)> = each(
