@@ -145,17 +145,16 @@ pub fn Node.tick(edit self, now: Millis) -> List<Send> {
     sends.push(:to_all(:beacon(@me)))
   }
 
+  round_trip = @pace.round_trip
   match edit @phase {
     :off => {}
-    :gathering(gather) => match gather.tick(now, @pace.round_trip) {
+    :gathering(gather) => match gather.tick(now, round_trip) {
       :wait => {}
       :announce => sends.push(:to_all(:join(gather.join())))
       :propose(ring) =>
         return @take_token(now, Token { ring, hop: 0, cargo: :recovery(Recovery {}) })
     }
-    :recovering(relay) | :ready(relay, _) | :running(relay) => match relay.tick(
-      now, @pace.round_trip,
-    ) {
+    :recovering(relay) | :ready(relay, _) | :running(relay) => match relay.tick(now, round_trip) {
       :wait => {}
       :resend => sends.push(pass_on(relay))
       :give_up => @start_gathering(now)
