@@ -1,8 +1,7 @@
 # Notes
 
 ## Open questions about the spec
-- **Should `delay` have a limit too?** It has none, and the simulator holds every packet that's on
-  its way. At `delay 4294967295`, that takes 2 GB with 100 computers, so about 17 GB with 200.
+None.
 
 ## Rules that must always hold
 1. Two computers never deliver the same pair of messages in opposite orders, however long they wait.
@@ -21,13 +20,32 @@
 9. At `delay 3`, in a room that was always fast or has been for 60,000 ms, a new ring follows a lost
    token, a crash or a split in at most twice the time that fixed timers take. For a crash, they
    take about 280 ms with 5 computers, and 1,150 ms with 40.
+10. A record only grows, even through a crash. It holds all that its computer has delivered or
+    learned, and only events that somebody delivered, once each.
+11. Two records never have a pair of events in opposite orders, and none contradicts any computer's
+    order of delivery.
+12. A computer learns only while its ring is running. It never learns an event that it has, or
+    delivers one that it has learned. Learning marks nothing safe.
+13. Once the faults stop, computers that are on and can reach each other end up with the same record.
+14. A packet carries at most 50 events.
+15. Live events don't wait for catching up. With 12 computers at `delay 3` and no loss, one that
+    missed 10,000 events has them within 10,000 ms of joining the ring. Meanwhile, at ten posts a
+    second, each is delivered everywhere within 100 ms.
+16. A million events without faults take at most twice as long to simulate as they did before
+    computers kept records.
 
 ## Other rules that a user would notice
 - A message is delivered first, as soon as all those before it are, and is marked safe later.
 - "Every ring member" means the ring that numbered the message. If one of them is gone before the
   token shows that it holds the message, the message is settled as "unconfirmed", and is never
   marked safe. One computer may mark a message safe that another lists as unconfirmed.
-- Both sides of a split carry on, with no need for a majority. Neither is told later what it missed.
+- Both sides of a split carry on, with no need for a majority. Each learns what it missed once
+  they're on one ring again.
+- Computers on one ring give each other whatever their records lack, whoever posted it and however
+  they came by it. That includes an unconfirmed message, and one that the learner gave up.
+- Only events of earlier rings are learned. Those of the ring that's running are delivered.
+- Catching up suffers the same loss, delay and splits as all else. If a fault interrupts it, what
+  was learned stays.
 - A computer sends at most four events on each turn with the token, and none until every member has
   joined the ring. Waiting events carry over to the next ring, but a crash loses them.
 - An event that's posted at a computer that's off is lost. The summary counts it as undelivered.
@@ -50,12 +68,12 @@
   computers, and from 30% with 40, which seldom form one at 60%. At `delay 100` they last up to 50%.
 - With no faults, 200 computers come to rest after 32 seconds at `delay 100`, and 120 at 1,000.
 - A script's lines may be in any order, and those with the same time happen in the order written. A
-  split replaces the one before it. Numbers have to fit in 32 bits.
-- After the last line, a run goes on until the room is at rest: each side is one ring, with nothing
-  left to send or to mark safe. It doesn't wait to see whether `loss` or `delay` would break that
-  ring later. If no event reaches any computer for 90 seconds, it stops and says so. From 86
-  computers up, it waits 5 seconds plus one for each. Stopping isn't a broken rule, so the exit code
-  is still 0.
+  split replaces the one before it. Numbers have to fit in 32 bits, and a `delay` is at most 5000.
+- After the last line, a run goes on until the room is at rest: each side is one ring, with one
+  record and nothing left to send or to mark safe. It doesn't wait to see whether `loss` or `delay`
+  would break that ring later. If no event reaches any computer for 90 seconds, live or by learning,
+  it stops and says so. From 86 computers up, it waits 5 seconds plus one for each. Stopping isn't a
+  broken rule, so the exit code is still 0.
 - Idle time is simulated in full, and a script's times have no limit but their 32 bits.
 - An invented script ends by restarting crashed computers and mending the network.
 - Control characters in an event's text are shown as U+FFFD.
