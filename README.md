@@ -45,7 +45,7 @@ with `#` are comments.
 | `500 split pc1 pc2 \| pc3` | The room splits. Any computers that aren't listed form one more side |
 | `600 heal` | The split ends |
 | `700 loss 20%` | From now on, each receiver misses this share of packets, tokens included |
-| `800 delay 10` | From now on, a packet takes from 1 ms up to this. It's 3 at first |
+| `800 delay 10` | From now on, a packet takes from 1 ms up to this. It's 3 at first, and at most 5000 |
 
 ## What's proved, and what's tested
 **Proved of the whole room,** for any script and seed, whatever the size of the room or the timeouts:

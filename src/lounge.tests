@@ -547,7 +547,7 @@ test "a fast room gets over a fault within twice the time that fixed timers took
     List.filled_by(20, turn => (100 + 90 * turn, Action.lose_token)) + [(2500, :heal)],
     [(100, :loss(60)), (2000, :loss(0)), (3000, :heal)],
     [(0, :delay(100)), (5000, :delay(3)), (64_999, :heal)],
-    [(0, :delay(100_000)), (5000, :delay(3)), (64_999, :heal)],
+    [(0, :delay(5000)), (5000, :delay(3)), (64_999, :heal)],
   )
 
   (fault, took) = each((Action.lose_token, 120), (Action.crash(5), 270), (Action.split([[1]]), 270))

@@ -72,6 +72,13 @@ test "a script with more than 200 computers is refused" with scenarios {
   })
 }
 
+test "a script with a delay of more than 5000 is refused" with scenarios {
+  with_tool(() => {
+    expect run_command("run", input: "computers 3\n0 delay {each("5001", "4294967296")}\n")
+      == refusal("line 2: expected a delay in milliseconds, from 1 to 5000")
+  })
+}
+
 test "invent makes a room of 200 computers, but no larger" with scenarios {
   with_tool(() => {
     expect run_command("invent --computers 200 --events 0 --faults 0")

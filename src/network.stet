@@ -3,8 +3,10 @@ import random
 import ./node { Packet, Send }
 import ./ring { Computer, Millis, RingId }
 
+pub const longest_delay = 5000
+
 pub type Percent = Int where 0 <= it <= 100
-pub type Delay = u32 where it >= 1
+pub type Delay = u32 where 1 <= it <= longest_delay
 
 // The copies of a broadcast share one packet.
 pub data Flight { from: Computer, to: Computer, packet: Frozen<Packet> }

@@ -3,7 +3,7 @@
 //     computers 3
 //     100 post pc1 Round one begins
 //     150 split pc1 pc2 | pc3
-import ./network { Delay, Percent }
+import ./network { Delay, Percent, longest_delay }
 import ./ring { Computer, Millis, name_of, names_of }
 
 pub const max_computers = 200
@@ -34,7 +34,7 @@ pub table Problem | message: Str {
   no_text         | "expected the event's text"
   bad_split       | "each side of a split needs a computer, and none can be listed twice"
   bad_loss        | "expected a percentage from 0 to 100"
-  bad_delay       | "expected a delay in milliseconds, from 1 to 4294967295"
+  bad_delay       | "expected a delay in milliseconds, from 1 to {longest_delay}"
   extra_words     | "this action takes nothing more"
 }
 

@@ -50,6 +50,8 @@ test problem_with {
   "5 loss 100"            => none
   "5 loss 101"            => :bad_loss
   "5 delay 0"             => :bad_delay
+  "5 delay 5000"          => none
+  "5 delay 5001"          => :bad_delay
   "5 delay long"          => :bad_delay
   "5 loss some"           => :bad_loss
   "5 heal pc1"            => :extra_words
