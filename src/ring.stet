@@ -19,6 +19,10 @@ pub data Event { id: Int, text: Text }
 // A message's place in the order. Each ring numbers its messages from 1.
 pub data Stamp { ring: RingId, number: Int }
 
+// Stamps go by ring number, then by leader, then by message number.
+RingId is Ordered
+Stamp is Ordered
+
 pub data Message { stamp: Stamp, sender: Computer, event: Event }
 
 // The ring that a computer is on when it starts, before it has heard from any other.
