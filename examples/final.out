@@ -56,3 +56,4 @@ ok: every member held each message before it was marked safe
 ok: each old ring was settled before the next ring's messages
 ok: computers that changed ring together had delivered the same messages
 ok: each delivery was of a posted event, and none was repeated
+ok: each record held only delivered events, once each and in order

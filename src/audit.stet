@@ -2,7 +2,7 @@
 // simulator saw, and calls none of the protocol's code.
 import ./ledger { Entry }
 import ./lounge { Run }
-import ./ring { Computer, RingId }
+import ./ring { Computer, Message, RingId }
 
 pub table Rule   | wording: Str {
   same_order     | "no two computers delivered a pair of messages in opposite orders"
@@ -10,6 +10,7 @@ pub table Rule   | wording: Str {
   settled_first  | "each old ring was settled before the next ring's messages"
   same_leftovers | "computers that changed ring together had delivered the same messages"
   posted_once    | "each delivery was of a posted event, and none was repeated"
+  true_records   | "each record held only delivered events, once each and in order"
 }
 
 pub fn Rule.is_kept(self, run: Run) -> Bool {
@@ -19,6 +20,7 @@ pub fn Rule.is_kept(self, run: Run) -> Bool {
     :settled_first => run.journals.all(journal => settles_first(journal))
     :same_leftovers => survivors_agree(run)
     :posted_once => run.journals.all(journal => delivers_posts_once(journal, run))
+    :true_records => has_true_records(run)
   }
 }
 
@@ -122,4 +124,31 @@ fn delivers_posts_once(journal: [Entry], run: Run) -> Bool {
   }
 
   true
+}
+
+fn has_true_records(run: Run) -> Bool {
+  var delivered = Map<Int, Message>()
+  for journal in run.journals {
+    for entry in journal {
+      :delivered(message) = entry.notice else continue
+      if not delivered.has(message.event.id) { delivered[message.event.id] = message }
+    }
+  }
+
+  // `delivered` has one message for each event, so an event that's repeated is out of order too.
+  run.records.all(record => {
+    record.all(message => delivered.get(message.event.id) == message) and is_in_order(record)
+  })
+}
+
+fn is_in_order(record: [Message]) -> Bool {
+  for at in 1..record.size {
+    if place_of(record[at - 1]) >= place_of(record[at]) { return false }
+  }
+
+  true
+}
+
+fn place_of(message: Message) -> (Int, Int, Int) {
+  (message.stamp.ring.number, message.stamp.ring.leader, message.stamp.number)
 }

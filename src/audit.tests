@@ -1,6 +1,7 @@
 // Each test spoils a good run by hand, to show that the audit would notice.
 import ./ledger { Notice }
 import ./lounge { Post }
+import ./ring { Event }
 import ./samples { message, trio }
 
 const next_ring = RingId { number: 2, leader: 1 }
@@ -22,6 +23,7 @@ fn run_of(first: [Notice], second: [Notice]) -> Run {
   Run {
     posts: List.filled_by(3, id => Post { computer: 1, event: message(id).event }),
     journals: [journal_of(first), journal_of(second), journal_of([])],
+    records: [[], [], []],
     first_held: List.filled(3, Map.of_pairs([(1, 5), (2, 5)])),
     ended_at: 20,
     is_at_rest: true,
@@ -118,4 +120,29 @@ test "a delivery whose text has changed is noticed" {
   var altered = message(1)
   altered.event.text = "something else"
   expect broken(run_of([:delivered(altered)], [])) == [:posted_once]
+}
+
+test "a record may hold what only another computer delivered, but nothing else" {
+  var run = run_of([delivers(1)], [delivers(2)])
+  run.records = List.filled(3, [message(1), message(2)])
+  expect broken(run).is_empty()
+
+  run.records[each(0..3)] = each(
+    [message(0)],
+    [message(1, sender: 2)],
+    [Message { ..message(1), stamp: message(3).stamp }],
+    [Message { ..message(1), event: Event { id: 1, text: "something else" } }],
+    [message(1), message(1)],
+    [message(2), message(1)],
+  )
+  expect broken(run) == [:true_records]
+}
+
+test "a record's order goes by ring number and then leader, ahead of message number" {
+  var first = message(2), second = message(1)
+  (first.stamp.ring, second.stamp.ring) = each(
+    (RingId { number: 1, leader: 3 }, RingId { number: 2, leader: 1 }),
+    (RingId { number: 1, leader: 2 }, RingId { number: 1, leader: 10 }),
+  )
+  expect is_in_order([first, second]) and not is_in_order([second, first])
 }

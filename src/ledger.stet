@@ -1,5 +1,6 @@
-// One computer's messages, and its journal of what it has delivered. Only this module can write
-// the journal, so the claims here hold whatever the rest of the protocol or the network does.
+// One computer's messages, its journal of what it has shown, and its record. Only this module can
+// write them, so the claims here hold whatever the rest of the protocol or the network does.
+import ./record { Record }
 import ./ring { Computer, Message, Millis, Ring, RingId, Stamp }
 import ./settlement { Report, Settlement }
 
@@ -19,6 +20,7 @@ pub data Entry { at: Millis, ring: RingId, notice: Notice }
 
 pub type Ledger {
   pub readonly journal: List<Entry>,
+  pub readonly record: Record,
   pub readonly ring: Ring,
   pub readonly delivered: Int = 0,  // Every message of this ring up to here is delivered.
   pub readonly safe: Int = 0,       // Every message of this ring up to here has been marked safe.
@@ -156,7 +158,11 @@ pub spec fn learns_nothing(before: Ledger, after: Ledger) -> Bool {
 }
 
 pub fn Ledger.new(now: Millis, take ring: Ring) -> Ledger {
-  Ledger { journal: [Entry { at: now, ring: ring.id, notice: :started }], ring }
+  Ledger {
+    journal: [Entry { at: now, ring: ring.id, notice: :started }],
+    record: Record.new(),
+    ring,
+  }
 }
 
 pub fn Ledger.holds(self, stamp: Stamp) -> Bool {
@@ -217,6 +223,7 @@ pub fn Ledger.deliver_ready(edit self, now: Millis) {
 fn Ledger.deliver_next(edit self, now: Millis) {
   message = @held.get(@delivered + 1) else panic("a message is delivered only once it's held")
   @journal.push(Entry { at: now, ring: @ring.id, notice: :delivered(message) })
+  _ = @record.add(message)
   @delivered += 1
 }
 
@@ -371,7 +378,7 @@ pub fn Ledger.note_crash(edit self, now: Millis) {
   @journal.push(Entry { at: now, ring: @ring.id, notice: :crashed })
 }
 
-// After a crash, nothing of the old ring is left. The journal is only the record of what was shown.
+// After a crash, only the record is left, since it's on disk. The journal just says what was shown.
 pub fn Ledger.restart(edit self, now: Millis, take solo: Ring) {
   proved require solo.id.number > @ring.id.number
 
@@ -385,7 +392,7 @@ fn Ledger.begin_ring(edit self, now: Millis, take notice: Notice, take ring: Rin
 
   var journal = replace(edit @journal, [])
   journal.push(Entry { at: now, ring: ring.id, notice })
-  self = Ledger { journal, ring }
+  self = Ledger { journal, record: replace(edit @record, Record.new()), ring }
 }
 
 spec fn disposes_of(entry: Entry, number: Int, settlement: Settlement) -> Bool {

@@ -65,6 +65,7 @@ test "leftovers are delivered or given up before the next ring is joined" {
   ledger.store(message(1))
   ledger.deliver_ready(8)
   expect delivered_numbers(ledger) == [1, 2, 4]
+  expect ledger.record.messages() == [message(1), message(2), message(4)]
 }
 
 test "promises add up, and are reported until the ring ends" {
@@ -77,9 +78,9 @@ test "promises add up, and are reported until the ring ends" {
   expect ledger.report(1).promised.is_empty()
 }
 
-test "a restart forgets the old ring's messages" {
+test "a restart forgets the old ring's messages, but for those in the record" {
   var ledger = ledger_with([1, 3])
   ledger.restart(9, Ring.solo(1, 2))
   expect not ledger.holds(stamp(3)) and ledger.report(1).waiting.is_empty()
-  expect ledger.journal.last()?.notice == :started
+  expect ledger.journal.last()?.notice == :started and ledger.record.messages() == [message(1)]
 }

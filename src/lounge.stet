@@ -16,6 +16,7 @@ pub data Post { computer: Computer, event: Event }
 pub data Run {
   posts: List<Post>,  // An event's id is its index here.
   journals: List<List<Entry>>,
+  records: List<List<Message>>,
   // When the simulator saw each computer come to hold an event.
   first_held: List<Map<Int, Millis>>,
   ended_at: Millis,
@@ -74,6 +75,7 @@ pub fn play(script: Script, seed: Int) -> Run {
 
   Run {
     journals: lounge.nodes.map(node => node.ledger.journal),
+    records: lounge.nodes.map(node => node.ledger.record.messages()),
     is_at_rest: lounge.is_at_rest(),
     ended_at: lounge.now,
     posts: take lounge.posts,

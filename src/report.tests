@@ -35,8 +35,8 @@ test "a journal shows the leftovers inside their ring's settlement" {
 }
 
 test "a summary says when a rule was broken, or the room never came to rest" {
-  run = Run { posts: [], journals: [], first_held: [], ended_at: 9, is_at_rest: false }
+  run = Run { posts: [], journals: [], records: [], first_held: [], ended_at: 9, is_at_rest: false }
   text = summary(run, [:safe_is_held])
   expect text.starts_with("The room had not come to rest when the run was stopped at 9 ms.\n")
-  expect text.contains("BROKEN: every member held") and text.count("ok: ") == 4
+  expect text.contains("BROKEN: every member held") and text.count("ok: ") == 5
 }
