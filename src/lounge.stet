@@ -73,10 +73,19 @@ pub fn play(script: Script, seed: Int) -> Run {
   while not lounge.is_at_rest() and not lounge.is_stuck() { lounge.step() }
   proof journals_agree(lounge.room())
 
+  is_at_rest = lounge.is_at_rest()
+
+  // Each computer is dropped once it's been read, so a long run is never held in memory twice.
+  var journals = List<List<Entry>>(), records = List<List<Message>>()
+  for node in take lounge.nodes {
+    journals.push(node.ledger.journal)
+    records.push(node.ledger.record.messages())
+  }
+
   Run {
-    journals: lounge.nodes.map(node => node.ledger.journal),
-    records: lounge.nodes.map(node => node.ledger.record.messages()),
-    is_at_rest: lounge.is_at_rest(),
+    journals,
+    records,
+    is_at_rest,
     ended_at: lounge.now,
     posts: take lounge.posts,
     first_held: take lounge.watch.first_held,
