@@ -21,7 +21,7 @@ fn journal_of(notices: [Notice]) -> List<Entry> {
 // All three computers came to hold events 1 and 2 at 5 ms.
 fn run_of(first: [Notice], second: [Notice]) -> Run {
   Run {
-    posts: List.filled_by(3, id => Post { computer: 1, event: message(id).event }),
+    posts: List.filled_by(3, id => Post { at: 0, computer: 1, event: message(id).event }),
     journals: [journal_of(first), journal_of(second), journal_of([])],
     records: [[], [], []],
     first_held: List.filled(3, Map.of_pairs([(1, 5), (2, 5)])),

@@ -10,11 +10,11 @@ import ./ring { Computer, Event, Message, Millis }
 import ./script { Action, Script }
 import ./timing { token_timeout }
 
-pub data Post { computer: Computer, event: Event }
+pub data Post { at: Millis, computer: Computer, event: Event }
 
 // All that there is to know about a finished run. Lists by computer have pc1 at index 0.
 pub data Run {
-  posts: List<Post>,  // An event's id is its index here.
+  posts: List<Post>,  // In the order that they happened. An event's id is its index here.
   journals: List<List<Entry>>,
   records: List<List<Message>>,
   // When the simulator saw each computer come to hold an event.
@@ -99,8 +99,9 @@ fn Lounge.act(edit self, action: Action) {
     :post(computer, text) => {
       event = Event { id: @posts.size, text }
       @nodes[computer - 1].post(event)
-      proof outlasts_post(before, Post { computer, event }, @nodes[computer - 1])
-      @posts.push(Post { computer, event })
+      post = Post { at: @now, computer, event }
+      proof outlasts_post(before, post, @nodes[computer - 1])
+      @posts.push(post)
     }
     :crash(computer) => {
       @nodes[computer - 1].crash(@now)

@@ -18,6 +18,7 @@ type Command =
 data RunOptions {
   seed: Int = 1,  // decides which packets are late or lost
   summary: Bool,  // leave out each computer's deliveries and membership changes
+  record: Bool,   // print the computers' records, and the events that nobody delivered
 }
 
 data InventOptions {
@@ -71,6 +72,11 @@ fn audit_and_print(run: Run, options: RunOptions) -> u8 {
   io.with_stdout(add => {
     if not options.summary {
       for index, journal in run.journals { add(report.journal_text(index + 1, journal)) }
+    }
+
+    if options.record {
+      for group in report.group_by_record(run) { add(report.record_text(group, run)) }
+      add(report.undelivered_text(run))
     }
 
     add(report.summary(run, broken))

@@ -29,12 +29,54 @@ test "--summary prints only how the run ended" with scenarios {
   })
 }
 
+test "--record prints the records between the journals and the summary" with scenarios {
+  with_tool(() => {
+    input = """
+      computers 4
+      0 split pc1 pc4 | pc2
+      3000 post pc1 Bo\u{7} is ready
+      3000 post pc1 Al is ready
+      2000 post pc4 Ann\u{7} wins
+      2000 post pc3 Ann\u{7} wins
+      2500 crash pc1
+      2600 post pc1 Cy wins
+      """
+    blocks = """
+      Record of pc1 pc4
+      1. pc4: Ann\u{fffd} wins
+
+      Record of pc2
+
+      Record of pc3
+      1. pc3: Ann\u{fffd} wins
+
+      Nobody delivered
+      2600 ms pc1: Cy wins
+      3000 ms pc1: Bo\u{fffd} is ready
+      3000 ms pc1: Al is ready
+
+
+      """
+    summary = run_command("run --summary", input: input).stdout
+    journals = run_command("run", input: input).stdout.trim_suffix(summary)
+    expect run_command("run --record", input: input).stdout == "{journals}{blocks}{summary}"
+    expect run_command("run --record --summary", input: input).stdout == blocks + summary
+  })
+}
+
+test "--record leaves out the last block if somebody delivered each event" with scenarios {
+  with_tool(() => {
+    outcome = run_command("run --record --summary", input: "computers 2\n50 post pc2 Kick-off\n")
+    expect outcome.stdout.starts_with("Record of pc1 pc2\n1. pc2: Kick-off\n\nThe room came")
+  })
+}
+
 // No script breaks a rule, so this plays one and then forgets that pc2 ever held its event.
 fn main_with_spoiled_run() -> u8 {
   parsed = script.parse("computers 2\n50 post pc1 Kick-off\n") catch _ { panic("it's valid") }
   var run = lounge.play(parsed, 1)
   run.first_held[1].clear()
-  audit_and_print(run, RunOptions { summary: each(true, false) })
+  audit_and_print(run, RunOptions { summary: each(true, false), record: each(true, false) })
 }
 
 test "a run that broke a rule names it, and exits with 1" with scenarios {

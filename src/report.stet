@@ -3,7 +3,7 @@ import printf
 import ./audit { Rule }
 import ./ledger { Entry }
 import ./lounge { Run }
-import ./ring { Computer, RingId, name_of, names_of }
+import ./ring { Computer, Event, RingId, name_of, names_of }
 
 // One computer's deliveries and membership changes, followed by a blank line.
 pub fn journal_text(computer: Computer, journal: [Entry]) -> Text {
@@ -31,10 +31,8 @@ fn describe(entry: Entry) -> Text {
     :started => "starts"
     :crashed => "crashes"
     :joined(members) => "joins {ring}: {names_of(members)}"
-    :delivered(message) => {
-      text = printf.replace_control_chars(message.event.text)
-      "delivers #{message.stamp.number} from {name_of(message.sender)}: {text}"
-    }
+    :delivered(message) =>
+      "delivers #{message.stamp.number} from {event_text(message.sender, message.event)}"
     :safe(first, last) if first == last => "marks #{first} safe"
     :safe(first, last) => "marks #{first} to #{last} safe"
     :settling(survivors) => "settles {ring} among {names_of(survivors)}"
@@ -45,16 +43,61 @@ fn describe(entry: Entry) -> Text {
   }
 }
 
-// How the run ended, and the audit's verdict on each rule.
-pub fn summary(run: Run, broken: [Rule]) -> Text {
-  var delivered = Set<Int>(), deliveries = 0
-  for journal in run.journals {
-    for entry in journal {
-      :delivered(message) = entry.notice else continue
-      delivered.add(message.event.id)
-      deliveries += 1
+fn event_text(sender: Computer, event: Event) -> Text {
+  "{name_of(sender)}: {printf.replace_control_chars(event.text)}"
+}
+
+// The computers that have the same record, with the groups in the order of their lowest members.
+pub fn group_by_record(run: Run) -> List<List<Computer>> {
+  var groups = List<List<Computer>>()
+  for index, record in run.records {
+    match groups.find_where(group => run.records[group[0] - 1] == record) {
+      some(at) => groups[at].push(index + 1)
+      none => groups.push([index + 1])
     }
   }
+
+  groups
+}
+
+// The record that these computers share, followed by a blank line.
+pub fn record_text(group: [Computer], run: Run) -> Text {
+  var text = "Record of {names_of(group)}\n"
+  for index, message in run.records[group[0] - 1] {
+    text.add("{index + 1}. {event_text(message.sender, message.event)}\n")
+  }
+
+  text + "\n"
+}
+
+// The events that would have to be posted again, followed by a blank line. It's empty if none
+// would.
+pub fn undelivered_text(run: Run) -> Text {
+  delivered = delivered_ids(run)
+  var lines = ""
+  for post in run.posts {
+    if delivered.has(post.event.id) { continue }
+    lines.add("{post.at} ms {event_text(post.computer, post.event)}\n")
+  }
+
+  if lines.is_empty() { "" } else { "Nobody delivered\n{lines}\n" }
+}
+
+fn delivered_ids(run: Run) -> Set<Int> {
+  var ids = Set<Int>()
+  for journal in run.journals {
+    for entry in journal {
+      if entry.notice is :delivered(message) { ids.add(message.event.id) }
+    }
+  }
+
+  ids
+}
+
+// How the run ended, and the audit's verdict on each rule.
+pub fn summary(run: Run, broken: [Rule]) -> Text {
+  delivered = delivered_ids(run)
+  deliveries = run.journals.sum(journal => journal.count(entry => entry.notice is :delivered(_)))
 
   var text = if run.is_at_rest {
     "The room came to rest at {run.ended_at} ms.\n"
