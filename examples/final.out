@@ -51,6 +51,7 @@ pc3
 
 The room came to rest at 720 ms.
 Events posted: 5. Deliveries: 13. Events that nobody delivered: 0.
+Events learned late: 0. Computers that lack an event: 1.
 ok: no two computers delivered a pair of messages in opposite orders
 ok: every member held each message before it was marked safe
 ok: each old ring was settled before the next ring's messages

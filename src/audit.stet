@@ -91,7 +91,7 @@ fn settles_first(journal: [Entry]) -> Bool {
         unfinished.clear()
         open_ring = none
       }
-      :started | :settling(_) | :given_up(_) => {}
+      :started | :learned(_) | :settling(_) | :given_up(_) => {}
     }
   }
 

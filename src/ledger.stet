@@ -10,6 +10,7 @@ pub type Notice =
   | crashed
   | joined(members: List<Computer>)
   | delivered(Message)
+  | learned(Message)                     // An earlier ring's message that it had missed.
   | safe(first: Int, last: Int)          // Every member of the ring holds these messages.
   | settling(survivors: List<Computer>)  // The ring has ended, and its leftovers come next.
   | given_up(number: Int)
@@ -227,6 +228,14 @@ fn Ledger.deliver_next(edit self, now: Millis) {
   @delivered += 1
 }
 
+// Adds a message that it missed to the record. Only an earlier ring's will do, since it may yet
+// have to deliver any other.
+pub fn Ledger.learn(edit self, now: Millis, message: Message) {
+  if message.stamp.ring.number < @ring.id.number and @record.add(message) {
+    @journal.push(Entry { at: now, ring: @ring.id, notice: :learned(message) })
+  }
+}
+
 // Marks as safe the messages that the token shows every member to hold. For each member that the
 // token has visited, `held_through` has the number up to which that member lacks nothing.
 pub fn Ledger.mark_safe(edit self, now: Millis, held_through: Map<Computer, Int>) {
@@ -370,7 +379,7 @@ spec fn is_called_for(notice: Notice, settlement: Settlement, before: Ledger) ->
     :given_up(number) => settlement.given_up.has(number)
     :safe(first, last) => first == before.safe + 1 and first <= last and last == settlement.safe
     :settled(_) => true
-    :started | :crashed | :joined(_) => false
+    :started | :crashed | :joined(_) | :learned(_) => false
   }
 }
 

@@ -84,3 +84,20 @@ test "a restart forgets the old ring's messages, but for those in the record" {
   expect not ledger.holds(stamp(3)) and ledger.report(1).waiting.is_empty()
   expect ledger.journal.last()?.notice == :started and ledger.record.messages() == [message(1)]
 }
+
+test "an earlier ring's message is learned once, unless it was delivered" {
+  var ledger = ledger_with([1])
+  ledger.restart(9, Ring.solo(1, 2))
+  for number in [3, 1, 3, 2] { ledger.learn(10, message(number)) }
+  expect ledger.journal[3..].map(entry => entry.notice)
+    == [:learned(message(3)), :learned(message(2))]
+  expect ledger.record.messages() == [message(1), message(2), message(3)]
+  expect ledger.delivered == 0 and ledger.safe == 0 and ledger.is_all_safe()
+}
+
+test "a message that may yet be delivered isn't learned" {
+  var ledger = ledger_with([]), early = message(1)
+  early.stamp.ring.number = each(1, 2)
+  ledger.learn(5, early)
+  expect ledger.journal.size == 1 and ledger.record.messages().is_empty()
+}

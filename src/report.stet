@@ -3,7 +3,7 @@ import printf
 import ./audit { Rule }
 import ./ledger { Entry }
 import ./lounge { Run }
-import ./ring { Computer, Event, RingId, name_of, names_of }
+import ./ring { Computer, Event, Message, RingId, name_of, names_of }
 
 // One computer's deliveries and membership changes, followed by a blank line.
 pub fn journal_text(computer: Computer, journal: [Entry]) -> Text {
@@ -26,13 +26,15 @@ pub fn journal_text(computer: Computer, journal: [Entry]) -> Text {
 }
 
 fn describe(entry: Entry) -> Text {
-  ring = "ring {entry.ring.number}/{name_of(entry.ring.leader)}"
+  ring = ring_text(entry.ring)
   match entry.notice {
     :started => "starts"
     :crashed => "crashes"
     :joined(members) => "joins {ring}: {names_of(members)}"
     :delivered(message) =>
       "delivers #{message.stamp.number} from {event_text(message.sender, message.event)}"
+    :learned(Message { stamp, sender, event }) =>
+      "learns #{stamp.number} of {ring_text(stamp.ring)} from {event_text(sender, event)}"
     :safe(first, last) if first == last => "marks #{first} safe"
     :safe(first, last) => "marks #{first} to #{last} safe"
     :settling(survivors) => "settles {ring} among {names_of(survivors)}"
@@ -42,6 +44,8 @@ fn describe(entry: Entry) -> Text {
       "leaves {ring}, with {unconfirmed.map(number => "#{number}").join(" ")} unconfirmed"
   }
 }
+
+fn ring_text(ring: RingId) -> Text { "ring {ring.number}/{name_of(ring.leader)}" }
 
 fn event_text(sender: Computer, event: Event) -> Text {
   "{name_of(sender)}: {printf.replace_control_chars(event.text)}"
@@ -98,6 +102,8 @@ fn delivered_ids(run: Run) -> Set<Int> {
 pub fn summary(run: Run, broken: [Rule]) -> Text {
   delivered = delivered_ids(run)
   deliveries = run.journals.sum(journal => journal.count(entry => entry.notice is :delivered(_)))
+  learned = run.journals.sum(journal => journal.count(entry => entry.notice is :learned(_)))
+  lacking = run.records.count(record => record.size < delivered.size)
 
   var text = if run.is_at_rest {
     "The room came to rest at {run.ended_at} ms.\n"
@@ -107,6 +113,7 @@ pub fn summary(run: Run, broken: [Rule]) -> Text {
 
   text.add("Events posted: {run.posts.size}. Deliveries: {deliveries}. ")
   text.add("Events that nobody delivered: {run.posts.size - delivered.size}.\n")
+  text.add("Events learned late: {learned}. Computers that lack an event: {lacking}.\n")
   for rule in Rule.all {
     text.add("{if broken.has(rule) { "BROKEN" } else { "ok" }}: {rule.wording}\n")
   }

@@ -1,6 +1,7 @@
 import ./ledger { Ledger }
-import ./ring { Event, Message, Ring }
-import ./samples { message, trio }
+import ./lounge { Post }
+import ./ring { Event, Ring }
+import ./samples { ledger_with, message, trio }
 import ./settlement { Settlement }
 
 test "a journal shows the leftovers inside their ring's settlement" {
@@ -12,6 +13,7 @@ test "a journal shows the leftovers inside their ring's settlement" {
   ledger.mark_safe(50, Map.of_pairs([(1, 2), (2, 3), (3, 2)]))
   settlement = Settlement { survivors: [2], last: 5, given_up: Set.of([4]), safe: 3 }
   ledger.settle(200, settlement, Ring.solo(2, 2))
+  ledger.learn(210, Message { ..message(4, sender: 3), event: Event { id: 4, text: "ding\u{7}" } })
   ledger.note_crash(1300)
 
   expect journal_text(2, ledger.journal) == """
@@ -28,6 +30,7 @@ test "a journal shows the leftovers inside their ring's settlement" {
         200 ms    marks #3 safe
         200 ms  leaves ring 1/pc1, with #5 unconfirmed
         200 ms  joins ring 2/pc2: pc2
+        210 ms  learns #4 of ring 1/pc1 from pc3: ding\u{fffd}
        1300 ms  crashes
 
 
@@ -39,4 +42,25 @@ test "a summary says when a rule was broken, or the room never came to rest" {
   text = summary(run, [:safe_is_held])
   expect text.starts_with("The room had not come to rest when the run was stopped at 9 ms.\n")
   expect text.contains("BROKEN: every member held") and text.count("ok: ") == 5
+}
+
+test "a summary counts what was learned apart from what was delivered" {
+  first = ledger_with([1, 2, 3])
+  var second = ledger_with([1])
+  second.restart(9, Ring.solo(2, 2))
+  for number in [2, 3] { second.learn(9, message(number)) }
+
+  ledgers = [first, second, ledger_with([1, 2])]
+  run = Run {
+    posts: List.filled_by(4, id => Post { at: 0, computer: 1, event: message(id).event }),
+    journals: ledgers.map(ledger => ledger.journal),
+    records: ledgers.map(ledger => ledger.record.messages()),
+    first_held: [],
+    ended_at: 9,
+    is_at_rest: true,
+  }
+
+  text = summary(run, [])
+  expect text.lines()[1] == "Events posted: 4. Deliveries: 6. Events that nobody delivered: 1."
+  expect text.lines()[2] == "Events learned late: 2. Computers that lack an event: 1."
 }
