@@ -7,7 +7,7 @@ pub data Span { ring: RingId, first: Int, last: Int }
 data Stretch { span: Span, messages: List<Message> }
 
 // It's kept in unbroken stretches, so a late event goes in the middle without moving all the rest.
-pub type Record { stretches: List<Stretch> = [] }
+pub type Record { stretches: List<Stretch> = [], pub readonly size: Int = 0 }
 
 pub fn Record.new() -> Record { Record {} }
 
@@ -23,13 +23,39 @@ pub fn Record.add(edit self, message: Message) -> Bool {
     if number == previous.span.last + 1 {
       previous.span.last = number
       previous.messages.push(message)
+      @size += 1
       return true
     }
   }
 
   span = Span { ring, first: number, last: number }
   @stretches.insert(at, Stretch { span, messages: [message] })
+  @size += 1
   true
 }
 
+// Says which messages it has, in order and without their events.
+pub fn Record.outline(self) -> List<Span> { @stretches.map(stretch => stretch.span) }
+
+// Its first messages that another record lacks, going by that one's outline.
+pub fn Record.missing_from(self, outline: [Span], limit: Size) -> List<Message> {
+  var found = List<Message>(), passed = 0
+  for stretch in @stretches {
+    var stamp = stretch.span.start()
+    while stamp.number <= stretch.span.last {
+      while passed < outline.size and outline[passed].end() < stamp { passed += 1 }
+      if passed < outline.size and outline[passed].start() <= stamp {
+        stamp.number = outline[passed].last + 1
+      } else {
+        if found.size == limit { return found }
+        found.push(stretch.messages[stamp.number - stretch.span.first])
+        stamp.number += 1
+      }
+    }
+  }
+
+  found
+}
+
 fn Span.start(self) -> Stamp { Stamp { ring: @ring, number: @first } }
+fn Span.end(self) -> Stamp { Stamp { ring: @ring, number: @last } }

@@ -30,4 +30,22 @@ test "whatever is added, a record has each message once, in order" (places: List
   }
 
   expect record.messages() == seen.sorted().map(place => message_at(place))
+  expect record.size == seen.size
+}
+
+fn record_of(places: [Place]) -> Record {
+  var record = Record.new()
+  for (ring, leader, number) in places { _ = record.add(message_at((ring, leader, number))) }
+  record
+}
+
+test "an outline shows just what another record could give" (
+  own: List<Place>,
+  theirs: List<Place>,
+  limit: u8,
+) {
+  one = record_of(own)
+  other = record_of(theirs)
+  lacked = one.messages().filter(message => not other.messages().has(message))
+  expect one.missing_from(other.outline(), limit) == lacked.first_items(limit)
 }
