@@ -46,12 +46,14 @@ pc3
     529 ms  settles ring 2/pc3 among pc3
     529 ms  leaves ring 2/pc3
     529 ms  joins ring 3/pc1: pc1 pc2 pc3
+    534 ms  learns #3 of ring 1/pc1 from pc2: Bo calls a timeout
+    534 ms  learns #1 of ring 2/pc1 from pc1: Bo takes the second round
     706 ms  delivers #1 from pc3: Ann wins the final
     716 ms  marks #1 safe
 
 The room came to rest at 720 ms.
 Events posted: 5. Deliveries: 13. Events that nobody delivered: 0.
-Events learned late: 0. Computers that lack an event: 1.
+Events learned late: 2. Computers that lack an event: 0.
 ok: no two computers delivered a pair of messages in opposite orders
 ok: every member held each message before it was marked safe
 ok: each old ring was settled before the next ring's messages

@@ -6,6 +6,7 @@ import ./history {
 import ./ledger { Entry }
 import ./network { Network, was_sent }
 import ./node { Node, Packet, Send }
+import ./record { Record }
 import ./ring { Computer, Event, Message, Millis }
 import ./script { Action, Script }
 import ./timing { token_timeout }
@@ -137,6 +138,7 @@ fn Lounge.hand_over(edit self, to: Computer, packet: Packet) {
     and identical(@network.sent[..old @network.sent.size], old @network.sent)
 
   spec before = @room()
+  had = @nodes[to - 1].ledger.record.size
   sends = @nodes[to - 1].receive(@now, packet)
   spec step = Step { at: to - 1, packet, node: @nodes[to - 1], sends }
   proof stays_sound(before, step)
@@ -144,6 +146,7 @@ fn Lounge.hand_over(edit self, to: Computer, packet: Packet) {
 
   @watch.observe_sends(@now, @nodes[to - 1], sends)
   if packet is :message(message) { @watch.observe(@now, @nodes[to - 1], message) }
+  if packet is :gift(_) and @nodes[to - 1].ledger.record.size > had { @watch.last_progress = @now }
   @network.send_all(@now, to, sends)
 }
 
@@ -173,7 +176,8 @@ fn Watch.observe(edit self, now: Millis, node: Node, message: Message) {
   }
 }
 
-// Whether each side of the room is one working ring, with nothing left to send or to mark safe.
+// Whether each side of the room is one working ring, with one record, and nothing left to send or
+// to mark safe.
 fn Lounge.is_at_rest(self) -> Bool {
   claim if result {
     every node in @nodes {
@@ -190,6 +194,7 @@ fn Lounge.is_at_rest(self) -> Bool {
   }
 
   @nodes.all(node => not node.is_on() or @is_idle(node))
+    and @has_one_record_on_each_ring()
     and @nodes.all(node => not node.is_on() or @is_with_all_it_can_reach(node))
 }
 
@@ -198,6 +203,20 @@ fn Lounge.is_idle(self, node: Node) -> Bool {
     and not @network.has_lost_token(node.ring.id)
     and node.outbox.is_empty()
     and node.ledger.is_all_safe()
+}
+
+// Comparing the sizes first keeps this quick during a long spell of catching up.
+fn Lounge.has_one_record_on_each_ring(self) -> Bool {
+  @all_match_their_leaders((own, leaders) => own.size == leaders.size)
+    and @all_match_their_leaders(
+      (own, leaders) => own.missing_from(leaders.outline(), 1).is_empty()
+    )
+}
+
+fn Lounge.all_match_their_leaders(self, matches: fn(Record, Record) -> Bool) -> Bool {
+  @nodes.all(node => {
+    not node.is_on() or matches(node.ledger.record, @nodes[node.ring.id.leader - 1].ledger.record)
+  })
 }
 
 fn Lounge.is_with_all_it_can_reach(self, node: Node) -> Bool {

@@ -294,7 +294,8 @@ fn expect_one_ring_on_each_side(script: Script, run: Run) {
     for computer in side {
       stay = run.last_stay(computer)
       expect stay[0].notice == :joined(side) and stay[0].ring == run.last_stay(side[0])[0].ring
-      expect stay[1..].all(entry => entry.notice is :delivered(_) | :safe(_, _))
+      expect stay[1..].all(entry => entry.notice is :delivered(_) | :safe(_, _) | :learned(_))
+      expect run.records[computer - 1] == run.records[side[0] - 1]
       expect deliveries_in(stay) == deliveries_in(run.last_stay(side[0]))
       expect count_safe(stay) == deliveries_in(stay).size
     }
@@ -369,6 +370,35 @@ fn expect_no_reply_without_its_cause(run: Run) {
   }
 }
 
+// A plain model of a record: all that the journal says was delivered or learned, sorted. So it has
+// lost nothing, and since the audit finds no event in it twice, nothing was learned needlessly.
+fn expect_records_to_match_journals(run: Run) {
+  for index, journal in run.journals {
+    var shown = List<Message>(), is_running = false
+    for entry in journal {
+      match entry.notice {
+        :joined(_) => is_running = true
+        :started | :crashed | :settling(_) => is_running = false
+        :delivered(message) => shown.push(message)
+        :learned(message) => {
+          expect is_running
+          shown.push(message)
+        }
+        :safe(_, _) | :given_up(_) | :settled(_) => {}
+      }
+    }
+
+    record = run.records[index]
+    expect record
+      == shown.sorted_by(one => (one.stamp.ring.number, one.stamp.ring.leader, one.stamp.number))
+
+    positions = Map.of_pairs(List.filled_by(record.size, at => (record[at].event.id, at)))
+    for other in run.journals {
+      expect deliveries_in(other).filter_map(message => positions.get(message.event.id)).is_sorted()
+    }
+  }
+}
+
 fn expect_every_rule(script: Script, seed: Int) { expect_every_rule_of(script, play(script, seed)) }
 
 fn expect_every_rule_of(script: Script, run: Run) {
@@ -378,6 +408,7 @@ fn expect_every_rule_of(script: Script, run: Run) {
   expect_leftovers_by_sender(run)
   expect_settled_among_to_hold(run)
   expect_no_reply_without_its_cause(run)
+  expect_records_to_match_journals(run)
 
   for computer in 1..=script.computers {
     deliveries = run.deliveries(computer)

@@ -15,6 +15,7 @@ pub type Network {
   computers: Int,
   rng: random.Rng,
   ping_rng: random.Rng,  // Pings and echoes draw apart, so they never change another packet's luck.
+  catch_up_rng: random.Rng,  // So do asks and gifts.
   pub loss: Percent = 0,  // The chance that each receiver misses a packet.
   pub max_delay: Delay = 3,  // A packet takes from 1 ms up to this.
   sides: Map<Computer, Int> = Map(),  // Those that aren't listed are together on one more side.
@@ -38,7 +39,12 @@ spec fn is_for(to: Computer, packet: Packet, send: Send) -> Bool {
 }
 
 pub fn Network.new(computers: Int, seed: Int) -> Network {
-  Network { computers, rng: random.new(seed), ping_rng: random.stream(seed, 1) }
+  Network {
+    computers,
+    rng: random.new(seed),
+    ping_rng: random.stream(seed, 1),
+    catch_up_rng: random.stream(seed, 2),
+  }
 }
 
 // This replaces any earlier split, so a split with no sides heals the room.
@@ -86,7 +92,12 @@ fn Network.launch(edit self, now: Millis, take flight: Flight) {
   var delay = 1
   if flight.to != flight.from {
     if not @connects(flight.from, flight.to) { return }
-    edit rng = if flight.packet is :ping(_, _) | :echo(_) { @ping_rng } else { @rng }
+    edit rng = match flight.packet {
+      :ping(_, _) | :echo(_) => @ping_rng
+      :ask(_) | :gift(_) => @catch_up_rng
+      :token(_) | :message(_) | :join(_) | :beacon(_) => @rng
+    }
+
     if rng.below(100) < @loss { return }
     delay = rng.between(1, @max_delay)
   }

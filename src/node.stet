@@ -6,6 +6,7 @@
 // A computer goes back to gathering when the token is lost, or when it hears of another computer.
 part steps
 
+import ./catch_up { Ask, CatchUp, Gift }
 import ./gather { Gather, Join }
 import ./ledger {
   Ledger, all_hold, carries_out, goes_on_from, has_leftovers, has_no_gap, is_left_to_deliver, knows,
@@ -26,6 +27,8 @@ pub type Packet =
   | beacon(leader: Computer)
   | ping(sender: Computer, sent_at: Millis)  // The time is by the sender's own clock.
   | echo(sent_at: Millis)                    // It answers a ping, and gives that time back.
+  | ask(Ask)
+  | gift(Gift)
 
 pub type Send = to_one(Computer, Packet) | to_all(Packet)
 
@@ -43,6 +46,7 @@ pub type Node {
   pub readonly outbox: Deque<Event> = Deque(),  // Events that wait for the token.
   phase: Phase,
   pace: Pace,
+  catch_up: CatchUp = CatchUp.idle(),  // It counts only while the ring runs.
   next_beacon: Millis = 0,
 }
   claim @ledger.ring.id.number <= @ring.id.number
@@ -161,6 +165,10 @@ pub fn Node.tick(edit self, now: Millis) -> List<Send> {
     }
   }
 
+  if @is_running() and @catch_up.tick(now) is some(giver) {
+    sends.push(:to_one(giver, :ask(Ask.new(@me, @ledger))))
+  }
+
   if @is_on() and @pace.tick(now) { sends.push(:to_all(:ping(@me, now))) }
   sends
 }
@@ -219,6 +227,10 @@ pub fn Node.receive(edit self, now: Millis, packet: Packet) -> List<Send> {
     :beacon(leader) => if @is_running() and not @ring.members.has(leader) { @start_gathering(now) }
     :ping(sender, sent_at) => return [:to_one(sender, :echo(sent_at))]
     :echo(sent_at) => @pace.hear_echo(now, sent_at)
+    :ask(ask) => if @is_running() and ask.answer(@me, @ledger) is some(gift) {
+      return [:to_one(ask.sender, :gift(gift))]
+    }
+    :gift(gift) => if @is_running() { @catch_up.accept(now, gift, edit @ledger) }
     :message(message) => {
       @ledger.store(message)
       if @is_running() { @ledger.deliver_ready(now) }
@@ -384,7 +396,11 @@ fn Node.order(
       }
     }
 
-  if settlement is some(agreed) { @ledger.settle(now, agreed, token.ring) }
+  if settlement is some(agreed) {
+    @ledger.settle(now, agreed, token.ring)
+    @catch_up = CatchUp.new(@me, token.ring)
+  }
+
   sends = broadcast(ordering.visit(now, @me, edit @ledger, edit @outbox))
 
   relay = Relay.new(now, @me, Token { ..token, cargo: :ordering(ordering) })

@@ -139,7 +139,30 @@ test "a computer times a round trip by its own clock, whatever the other's says"
   expect one.pace.round_trip == 0
 }
 
-fn proposal(members: List<Computer>) -> Packet {
-  ring = Ring { id: RingId { number: 2, leader: 1 }, members }
+test "a computer gives and learns only while its ring runs" {
+  var pair = running_pair()
+  pair.nodes[1].crash(pair.now)
+  pair.nodes[0].post(Event { id: 1, text: "missed" })
+  pair.run(300, _ => false)
+  pair.nodes[1].restart(pair.now)
+  pair.run(100, packet => packet is :gift(_))
+
+  var giver = copy pair.nodes[0], learner = copy pair.nodes[1]
+  ask = Packet.ask(Ask.new(2, learner.ledger))
+  [:to_one(2, gift)] = giver.receive(500, ask) else panic("a running member answers")
+  is_running = each(true, false)
+  if not is_running {
+    _ = giver.tick(900)  // The token is long overdue.
+    _ = learner.tick(900)
+    if each(true, false) { _ = learner.receive(901, proposal([1, 2], 9)) }
+  }
+
+  _ = learner.receive(902, gift)
+  expect (learner.ledger.record.size == 1) == is_running
+  expect giver.receive(902, ask).is_empty() != is_running
+}
+
+fn proposal(members: List<Computer>, number: Int = 2) -> Packet {
+  ring = Ring { id: RingId { number, leader: 1 }, members }
   :token(Token { ring, hop: 1, cargo: :recovery(Recovery {}) })
 }

@@ -38,7 +38,8 @@ pub spec fn is_waiting(before: Node, packet: Packet?, after: Node, sends: [Send]
       }
     })
     and every send in sends {
-      send is :to_all(:join(_) | :beacon(_) | :ping(_, _)) | :to_one(_, :echo(_))
+      send is :to_all(:join(_) | :beacon(_) | :ping(_, _))
+          | :to_one(_, :echo(_) | :ask(_) | :gift(_))
         or (pass_in(send) is some(pass) and pass == passed_on(before))
     }
 }

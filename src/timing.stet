@@ -2,7 +2,7 @@
 // lately, which pace.stet measures. None of the rules about order or safety depends on them.
 import ./ring { Millis }
 
-// How often a token or a join is sent again, in case it was lost.
+// How often a token, a join or an ask is sent again, in case it was lost.
 pub const resend_interval: Millis = 10
 
 // How often a ring's leader announces it, so that rings which can hear each other merge.
