@@ -46,8 +46,8 @@ pc3
     529 ms  settles ring 2/pc3 among pc3
     529 ms  leaves ring 2/pc3
     529 ms  joins ring 3/pc1: pc1 pc2 pc3
-    534 ms  learns #3 of ring 1/pc1 from pc2: Bo calls a timeout
-    534 ms  learns #1 of ring 2/pc1 from pc1: Bo takes the second round
+    535 ms  learns #3 of ring 1/pc1 from pc2: Bo calls a timeout
+    535 ms  learns #1 of ring 2/pc1 from pc1: Bo takes the second round
     706 ms  delivers #1 from pc3: Ann wins the final
     716 ms  marks #1 safe
 

@@ -10,24 +10,30 @@ import ./timing { resend_interval }
 
 const events_per_gift = 50
 
-// `outline` says what the sender's record has.
-pub data Ask { ring: RingId, sender: Computer, outline: List<Span> }
+// `outline` says what the sender's record has, from the ring number `since` on.
+pub data Ask { ring: RingId, sender: Computer, since: Int, outline: List<Span> }
 
-// The first of the messages that an ask lacked. One that isn't full has them all.
-pub data Gift { ring: RingId, sender: Computer, messages: List<Message> }
+// The asker has all the sender's events from before the ring number `since`. `messages` are the
+// first that it lacks, unless its outline didn't go back that far.
+pub data Gift { ring: RingId, sender: Computer, since: Int, messages: List<Message> }
 
 pub type CatchUp {
   givers: List<Computer> = [],  // The members that may have more to give. The last is being asked.
+  since: Int = 0,               // How far back its asks go.
   next_ask: Millis = 0,
+  // For each computer, the ring number below which it has been seen to have all of our record. This
+  // is on disk too, so that each new ring needn't compare the whole tournament again.
+  shared_below: Map<Computer, Int> = Map(),
 }
 
-pub fn CatchUp.idle() -> CatchUp { CatchUp {} }
+pub fn CatchUp.new() -> CatchUp { CatchUp {} }
 
 // It goes backward round the ring. So it starts with the member that has just passed it the token,
 // and no two members start with the same one.
-pub fn CatchUp.new(me: Computer, ring: Ring) -> CatchUp {
-  later = ring.members.filter(member => member > me)
-  CatchUp { givers: later + ring.members.filter(member => member < me) }
+pub fn CatchUp.begin(edit self, me: Computer, ring: Ring) {
+  @givers = ring.members.filter(member => member > me) + ring.members.filter(member => member < me)
+  @since = ring.id.number
+  @next_ask = 0
 }
 
 // Says which member to ask now, if any.
@@ -38,26 +44,39 @@ pub fn CatchUp.tick(edit self, now: Millis) -> Computer? {
   giver
 }
 
-pub fn Ask.new(me: Computer, ledger: Ledger) -> Ask {
-  Ask { ring: ledger.ring.id, sender: me, outline: ledger.record.outline() }
+pub fn CatchUp.ask(self, me: Computer, ledger: Ledger) -> Ask {
+  Ask { ring: ledger.ring.id, sender: me, since: @since, outline: ledger.record.outline(@since) }
 }
 
-// This ring's own messages come last in a record. They're left out, since the token sees to them.
-pub fn Ask.answer(self, me: Computer, ledger: Ledger) -> Gift? {
-  if @ring != ledger.ring.id { return none }
-  var messages = ledger.record.missing_from(@outline, events_per_gift)
-  messages.retain(message => message.stamp.ring != @ring)
-  Gift { ring: @ring, sender: me, messages }
+pub fn CatchUp.answer(edit self, ask: Ask, me: Computer, ledger: Ledger) -> Gift? {
+  ring = ledger.ring.id
+  if ask.ring != ring { return none }
+  edit since = @shared_below.get_or_insert(ask.sender, 0)
+  if ask.since > since { return Gift { ring, sender: me, since, messages: [] } }
+
+  // This ring's own messages come last in a record. They're left out, since the token sees to them.
+  var messages = ledger.record.missing_from(ask.outline, since, events_per_gift)
+  messages.retain(message => message.stamp.ring != ring)
+  since = messages.first()?.stamp.ring.number else ring.number
+  Gift { ring, sender: me, since, messages }
 }
 
+// Only a gift that gets it further prompts the next ask, or copies would multiply.
 pub fn CatchUp.accept(edit self, now: Millis, gift: Gift, edit ledger: Ledger) {
   if gift.ring != ledger.ring.id { return }
   had = ledger.record.size
   for message in gift.messages { ledger.learn(now, message) }
 
-  // Only a gift that gets it further prompts the next ask, or copies would multiply.
-  if ledger.record.size > had { @next_ask = now }
-  if gift.messages.size < events_per_gift and @givers.last() == gift.sender {
+  // The others may lack what it has just learned.
+  if ledger.record.size > had {
+    for _, edit number in @shared_below { number = min(number, gift.since) }
+    @next_ask = now
+  }
+
+  if gift.since < @since {
+    @since = gift.since
+    @next_ask = now
+  } else if gift.since == gift.ring.number and @givers.last() == gift.sender {
     _ = @givers.pop()
     @next_ask = now
   }

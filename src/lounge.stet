@@ -209,7 +209,7 @@ fn Lounge.is_idle(self, node: Node) -> Bool {
 fn Lounge.has_one_record_on_each_ring(self) -> Bool {
   @all_match_their_leaders((own, leaders) => own.size == leaders.size)
     and @all_match_their_leaders(
-      (own, leaders) => own.missing_from(leaders.outline(), 1).is_empty()
+      (own, leaders) => own.missing_from(leaders.outline(0), 0, 1).is_empty()
     )
 }
 

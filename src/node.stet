@@ -46,7 +46,7 @@ pub type Node {
   pub readonly outbox: Deque<Event> = Deque(),  // Events that wait for the token.
   phase: Phase,
   pace: Pace,
-  catch_up: CatchUp = CatchUp.idle(),  // It counts only while the ring runs.
+  catch_up: CatchUp = CatchUp.new(),
   next_beacon: Millis = 0,
 }
   claim @ledger.ring.id.number <= @ring.id.number
@@ -166,7 +166,7 @@ pub fn Node.tick(edit self, now: Millis) -> List<Send> {
   }
 
   if @is_running() and @catch_up.tick(now) is some(giver) {
-    sends.push(:to_one(giver, :ask(Ask.new(@me, @ledger))))
+    sends.push(:to_one(giver, :ask(@catch_up.ask(@me, @ledger))))
   }
 
   if @is_on() and @pace.tick(now) { sends.push(:to_all(:ping(@me, now))) }
@@ -227,7 +227,7 @@ pub fn Node.receive(edit self, now: Millis, packet: Packet) -> List<Send> {
     :beacon(leader) => if @is_running() and not @ring.members.has(leader) { @start_gathering(now) }
     :ping(sender, sent_at) => return [:to_one(sender, :echo(sent_at))]
     :echo(sent_at) => @pace.hear_echo(now, sent_at)
-    :ask(ask) => if @is_running() and ask.answer(@me, @ledger) is some(gift) {
+    :ask(ask) => if @is_running() and @catch_up.answer(ask, @me, @ledger) is some(gift) {
       return [:to_one(ask.sender, :gift(gift))]
     }
     :gift(gift) => if @is_running() { @catch_up.accept(now, gift, edit @ledger) }
@@ -398,7 +398,7 @@ fn Node.order(
 
   if settlement is some(agreed) {
     @ledger.settle(now, agreed, token.ring)
-    @catch_up = CatchUp.new(@me, token.ring)
+    @catch_up.begin(@me, token.ring)
   }
 
   sends = broadcast(ordering.visit(now, @me, edit @ledger, edit @outbox))

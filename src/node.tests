@@ -145,10 +145,10 @@ test "a computer gives and learns only while its ring runs" {
   pair.nodes[0].post(Event { id: 1, text: "missed" })
   pair.run(300, _ => false)
   pair.nodes[1].restart(pair.now)
-  pair.run(100, packet => packet is :gift(_))
+  pair.run(100, packet => packet is :gift(gift) and not gift.messages.is_empty())
 
   var giver = copy pair.nodes[0], learner = copy pair.nodes[1]
-  ask = Packet.ask(Ask.new(2, learner.ledger))
+  ask = Packet.ask(learner.catch_up.ask(2, learner.ledger))
   [:to_one(2, gift)] = giver.receive(500, ask) else panic("a running member answers")
   is_running = each(true, false)
   if not is_running {

@@ -34,13 +34,15 @@ pub fn Record.add(edit self, message: Message) -> Bool {
   true
 }
 
-// Says which messages it has, in order and without their events.
-pub fn Record.outline(self) -> List<Span> { @stretches.map(stretch => stretch.span) }
+// Says which messages it has from the ring number `since` on, in order and without their events.
+pub fn Record.outline(self, since: Int) -> List<Span> {
+  @stretches[@find_ring(since)..].map(stretch => stretch.span)
+}
 
-// Its first messages that another record lacks, going by that one's outline.
-pub fn Record.missing_from(self, outline: [Span], limit: Size) -> List<Message> {
+// Its first messages from the ring number `since` on that another record's outline lacks.
+pub fn Record.missing_from(self, outline: [Span], since: Int, limit: Size) -> List<Message> {
   var found = List<Message>(), passed = 0
-  for stretch in @stretches {
+  for stretch in @stretches[@find_ring(since)..] {
     var stamp = stretch.span.start()
     while stamp.number <= stretch.span.last {
       while passed < outline.size and outline[passed].end() < stamp { passed += 1 }
@@ -55,6 +57,10 @@ pub fn Record.missing_from(self, outline: [Span], limit: Size) -> List<Message> 
   }
 
   found
+}
+
+fn Record.find_ring(self, number: Int) -> Int {
+  @stretches.partition_point(stretch => stretch.span.ring.number < number)
 }
 
 fn Span.start(self) -> Stamp { Stamp { ring: @ring, number: @first } }

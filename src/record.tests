@@ -42,10 +42,12 @@ fn record_of(places: [Place]) -> Record {
 test "an outline shows just what another record could give" (
   own: List<Place>,
   theirs: List<Place>,
+  since: Few,
   limit: u8,
 ) {
   one = record_of(own)
   other = record_of(theirs)
-  lacked = one.messages().filter(message => not other.messages().has(message))
-  expect one.missing_from(other.outline(), limit) == lacked.first_items(limit)
+  lacked = one.messages()
+    .filter(message => message.stamp.ring.number >= since and not other.messages().has(message))
+  expect one.missing_from(other.outline(since), since, limit) == lacked.first_items(limit)
 }
