@@ -147,3 +147,182 @@ test "what invent prints, run plays" with scenarios {
     expect run_command("invent --computers 0").exit_code == 2
   })
 }
+
+const audit_passed = """
+  ok: no two computers delivered a pair of messages in opposite orders
+  ok: every member held each message before it was marked safe
+  ok: each old ring was settled before the next ring's messages
+  ok: computers that changed ring together had delivered the same messages
+  ok: each delivery was of a posted event, and none was repeated
+  ok: each record held only delivered events, once each and in order
+  """
+
+fn expect_records(input: Str, output: Str) {
+  with_tool(() => {
+    expect run_command("run --summary --record", input: input)
+      == CommandResult { stdout: "{output}\n{audit_passed}\n" }
+  })
+}
+
+test "both sides of a split learn what the other delivered" with scenarios {
+  input = """
+    computers 3
+    1000 post pc1 The final begins
+    2000 split pc1 pc2 | pc3
+    3000 post pc3 Ann takes a round
+    4000 post pc1 Bo takes a round
+    5000 heal
+    7000 post pc2 Ann wins
+    20000 heal
+    """
+  output = """
+    Record of pc1 pc2 pc3
+    1. pc1: The final begins
+    2. pc1: Bo takes a round
+    3. pc3: Ann takes a round
+    4. pc2: Ann wins
+
+    The room came to rest at 20000 ms.
+    Events posted: 4. Deliveries: 9. Events that nobody delivered: 0.
+    Events learned late: 3. Computers that lack an event: 0.
+    """
+  expect_records(input, output)
+}
+
+test "a restarted computer learns what it missed, and lost posts are listed" with scenarios {
+  input = """
+    computers 3
+    1000 post pc2 The final begins
+    3000 post pc2 Bo calls a timeout
+    2000 post pc2 Bo is ready
+    2000 crash pc2
+    4000 post pc3 Ann takes a round
+    5000 restart pc2
+    7000 post pc2 Ann wins
+    20000 heal
+    """
+  output = """
+    Record of pc1 pc2 pc3
+    1. pc2: The final begins
+    2. pc3: Ann takes a round
+    3. pc2: Ann wins
+
+    Nobody delivered
+    2000 ms pc2: Bo is ready
+    3000 ms pc2: Bo calls a timeout
+
+    The room came to rest at 20000 ms.
+    Events posted: 5. Deliveries: 8. Events that nobody delivered: 2.
+    Events learned late: 1. Computers that lack an event: 0.
+    """
+  expect_records(input, output)
+}
+
+test "a learned event outlasts a crash, and is passed on while its poster is off" with scenarios {
+  input = """
+    computers 3
+    1000 split pc1 | pc2 | pc3
+    2000 post pc3 Ann wins
+    3000 split pc1 | pc2 pc3
+    15000 crash pc3
+    16000 restart pc2
+    17000 heal
+    30000 post pc1 Bo wins
+    40000 heal
+    """
+  output = """
+    Record of pc1 pc2
+    1. pc3: Ann wins
+    2. pc1: Bo wins
+
+    Record of pc3
+    1. pc3: Ann wins
+
+    The room came to rest at 40000 ms.
+    Events posted: 2. Deliveries: 3. Events that nobody delivered: 0.
+    Events learned late: 2. Computers that lack an event: 1.
+    """
+  expect_records(input, output)
+}
+
+test "a record goes by ring number and then leader, whenever the events were posted"
+    with scenarios {
+  input = """
+    computers 10
+    1000 split pc1 | pc10
+    3000 restart pc1
+    4000 restart pc1
+    5000 post pc1 Ann wins
+    6000 post pc10 Bo wins
+    7000 post pc9 Cy wins
+    8000 heal
+    30000 heal
+    """
+  output = """
+    Record of pc1 pc2 pc3 pc4 pc5 pc6 pc7 pc8 pc9 pc10
+    1. pc9: Cy wins
+    2. pc10: Bo wins
+    3. pc1: Ann wins
+
+    The room came to rest at 30000 ms.
+    Events posted: 3. Deliveries: 10. Events that nobody delivered: 0.
+    Events learned late: 20. Computers that lack an event: 0.
+    """
+  expect_records(input, output)
+}
+
+test "sides that stay apart keep their own records" with scenarios {
+  input = """
+    computers 5
+    0 split pc1 pc4 | pc2 | pc3 pc5
+    2000 post pc4 Ann wins
+    2000 post pc3 Ann wins
+    3000 crash pc1
+    3000 crash pc4
+    4000 restart pc4
+    20000 loss 0%
+    """
+  output = """
+    Record of pc1 pc4
+    1. pc4: Ann wins
+
+    Record of pc2
+
+    Record of pc3 pc5
+    1. pc3: Ann wins
+
+    The room came to rest at 20000 ms.
+    Events posted: 2. Deliveries: 4. Events that nobody delivered: 0.
+    Events learned late: 0. Computers that lack an event: 5.
+    """
+  expect_records(input, output)
+}
+
+test "a computer on its own keeps its record through a crash" with scenarios {
+  input = """
+    computers 1
+    0 delay 5000
+    0 delay 3
+    1000 post pc1 Ann\u{7} wins
+    2000 crash pc1
+    3000 post pc1 Bo\u{7} wins
+    3000 post pc1 Al wins
+    4000 restart pc1
+    5000 post pc1 Cy wins
+    10000 heal
+    """
+  output = """
+    Record of pc1
+    1. pc1: Ann\u{fffd} wins
+    2. pc1: Cy wins
+
+    Nobody delivered
+    3000 ms pc1: Bo\u{fffd} wins
+    3000 ms pc1: Al wins
+
+    The room came to rest at 10000 ms.
+    Events posted: 4. Deliveries: 2. Events that nobody delivered: 2.
+    Events learned late: 0. Computers that lack an event: 0.
+    """
+  expect_records(input, output)
+}

@@ -2,29 +2,36 @@
 # Plays rooms on a slow network that are too large, or run too long, for the ordinary tests.
 set -eu
 
-# Takes the time at which the room should come to rest, the counts of events and deliveries, and
-# then the script's lines. Exit code 0 from `run` means that the audit found no broken rule.
+# Takes the time at which the room should come to rest, the counts of events, deliveries, events
+# learned and computers that lack one, and then the script's lines. Exit code 0 from `run` means
+# that the audit found no broken rule.
 expect_rest() {
   printf 'The room came to rest at %s ms.\n' "$1" > expected
   printf 'Events posted: %s. Deliveries: %s. Events that nobody delivered: 0.\n' "$2" "$3" >> expected
-  shift 3
+  printf 'Events learned late: %s. Computers that lack an event: %s.\n' "$4" "$5" >> expected
+  shift 5
   printf '%s\n' "$@" | "$PROGRAM" run --summary > out
-  head -n 2 out | diff expected -
+  head -n 3 out | diff expected -
 }
 
-expect_rest 70000 2 80 'computers 40' '0 delay 25' \
+expect_rest 70000 2 80 0 0 'computers 40' '0 delay 25' \
   '60000 post pc1 Ann wins' '60000 post pc40 Bo wins' '70000 heal'
-expect_rest 70000 2 20 'computers 10' '500 post pc2 The final begins' '1000 delay 50' \
+expect_rest 70000 2 20 0 0 'computers 10' '500 post pc2 The final begins' '1000 delay 50' \
   '61000 post pc1 Ann wins' '70000 heal'
-expect_rest 90000 1 40 'computers 40' '1000 delay 100' '61000 post pc7 Ann wins' '90000 heal'
-expect_rest 80000 2 9 'computers 10' '0 delay 100' '5000 split pc1 pc2 pc3 pc4' '6000 crash pc10' \
-  '66000 post pc1 Ann wins' '66000 post pc5 Bo wins' '80000 delay 100'
-expect_rest 120700 1 4 'computers 5' '0 delay 100' '60000 delay 3' '120000 crash pc5' \
+expect_rest 90000 1 40 0 0 'computers 40' '1000 delay 100' '61000 post pc7 Ann wins' '90000 heal'
+expect_rest 80000 2 9 0 10 'computers 10' '0 delay 100' '5000 split pc1 pc2 pc3 pc4' \
+  '6000 crash pc10' '66000 post pc1 Ann wins' '66000 post pc5 Bo wins' '80000 delay 100'
+expect_rest 120700 1 4 0 1 'computers 5' '0 delay 100' '60000 delay 3' '120000 crash pc5' \
   '120001 post pc1 Ann wins' '120700 heal'
 
 # With fixed timers, 40 computers got over a crash in 1,150 ms. Twice that is allowed.
-expect_rest 122300 1 39 'computers 40' '0 delay 100' '60000 delay 3' '120000 crash pc40' \
+expect_rest 122300 1 39 0 1 'computers 40' '0 delay 100' '60000 delay 3' '120000 crash pc40' \
   '120001 post pc1 Ann wins' '122300 heal'
+
+# The two sides of a split catch up over a slow and lossy network, through more faults.
+rounds=$(seq 1 120 | awk '{ print 1990 + 10 * $1, "post pc" ($1 % 2 ? 1 : 6), "Round", $1 }')
+expect_rest 160000 120 360 360 0 'computers 6' '1000 split pc1 pc2' "$rounds" '5000 delay 100' \
+  '20000 loss 20%' '20000 heal' '22000 lose-token' '23000 restart pc1' '40000 loss 0%' '160000 heal'
 
 # Plays the file `script` with this seed, and then idles. Within a minute of its last line, each
 # computer has to be on the ring that it ends on, and it mustn't have given up on that ring since.
