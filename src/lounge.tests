@@ -161,6 +161,34 @@ test "a run isn't stopped while events are still getting through" {
   expect run.is_at_rest and run.ended_at > 90_000
 }
 
+fn Run.learning_times(self, computer: Computer) -> List<Millis> {
+  @journals[computer - 1].filter(entry => entry.notice is :learned(_)).map(entry => entry.at)
+}
+
+// pc2 is off while pc1 posts these events, and is still off when the cues end.
+fn cues_missing(count: Int) -> List<(Millis, Action)> {
+  [(0, Action.crash(2))] + List.filled(count, (0, Action.post(1, "missed")))
+}
+
+test "a run isn't stopped while events are still being learned" {
+  set_time_limit(120s)
+  run = play_cues(2, cues_missing(12_000) + [(5000, :delay(1500)), (5000, :restart(2))], 1)
+  times = run.learning_times(2)
+  expect run.is_at_rest and times.size == 12_000 and times[11_999] - times[0] > 90_000
+}
+
+test "what was learned stays when a fault interrupts catching up, and the rest comes later" {
+  var cues = cues_missing(1000) + [(1000, :restart(2))]
+  at = play_cues(2, cues, 1).learning_times(2)[300] + 1
+  cues.push((at, each(:crash(1), :crash(2), :split([[1]]), :loss(100))))
+  interrupted = play_cues(2, cues + [(at + 1000, :delay(3))], 1)
+  expect interrupted.records[1] == interrupted.records[0][..350]
+
+  mending: List<Action> = [:heal, :loss(0), :restart(1), :restart(2)]
+  run = play_cues(2, cues + mending.map(action => (at + 1000, action)), 1)
+  expect run.records[1] == interrupted.records[0] and run.learning_times(2).size == 1000
+}
+
 // The audit of safe marks is only as good as these times.
 test "the simulator sees an event held when it's sent or arrives, and not if it's ignored" {
   run = play_cues(3, [(100, :post(1, "a"))], 1)
@@ -488,6 +516,27 @@ test "a departed sender's message is given up if it follows one that no survivor
 
   // These runs have to reach both sides of the rule, or they'd show nothing.
   expect held_but_given_up > 0 and delivered_past_gap > 0
+}
+
+test "a message that a computer gave up is learned from one that left it unconfirmed" {
+  set_time_limit(120s)
+  var learned_after_giving_up = 0
+  for seed in 0..20 {
+    cues = cues_with_gaps(110 + seed, [1, 3]) + [Cue { at: 1000, action: :heal }]
+    script = Script { computers: room_size, cues }
+    run = play(script, seed)
+    expect_every_rule_of(script, run)
+
+    senders = run.senders()
+    for entry in run.journals[0] {
+      :given_up(number) = entry.notice else continue
+      stamp = Stamp { ring: entry.ring, number }
+      expect run.records[0].any(message => message.stamp == stamp) == senders.has(stamp)
+      if senders.has(stamp) { learned_after_giving_up += 1 }
+    }
+  }
+
+  expect learned_after_giving_up > 0
 }
 
 type Mishaps = List<Mishap> where it.size <= 4

@@ -5,7 +5,8 @@ set -eu
 
 play() {
   "$PROGRAM" invent --computers "$1" --events "$2" --faults "$3" --seed "$4" > script
-  if ! "$PROGRAM" run script --seed "$4" --summary > out || ! grep -q 'room came to rest' out; then
+  if ! "$PROGRAM" run script --seed "$4" --summary > out || ! grep -q 'room came to rest' out \
+    || ! grep -q 'lack an event: 0' out; then
     echo "with $1 computers, $2 events, $3 faults and seed $4:"
     cat out
     exit 1
@@ -16,6 +17,7 @@ for seed in $(seq 1 200); do
   play $((2 + seed % 8)) 200 25 "$seed"
 done
 
+play 5 100000 20000 1
 play 100 2000 10 1
 play 5 1000000 2000 1
 grep -q 'Events posted: 1000000\.' out
