@@ -7,19 +7,84 @@ pub data Span { ring: RingId, first: Int, last: Int }
 data Stretch { span: Span, messages: List<Message> }
 
 // It's kept in unbroken stretches, so a late event goes in the middle without moving all the rest.
-pub type Record { stretches: List<Stretch> = [], pub readonly size: Int = 0 }
+pub type Record { stretches: List<Stretch> = [], pub readonly size: Size = 0 }
+  claim every stretch in @stretches { fills_span(stretch) }
+  claim every j in 0..@stretches.size {
+    every i in 0..j { @stretches[i].span.end() < @stretches[j].span.start() }
+  }
 
-pub fn Record.new() -> Record { Record {} }
+spec fn fills_span(stretch: Stretch) -> Bool {
+  span = stretch.span
+  span.first <= span.last
+    and stretch.messages.size == span.last - span.first + 1
+    and every at, message in stretch.messages {
+      message.stamp.ring == span.ring and message.stamp.number == span.first + at
+    }
+}
 
-pub fn Record.messages(self) -> List<Message> { @stretches.flat_map(stretch => stretch.messages) }
+pub spec fn Record.has(self, message: Message) -> Bool {
+  opaque
+  any stretch in @stretches { stretch.messages.has(message) }
+}
+
+// Lower ring number first, then lower leader, then lower message number. None comes twice.
+pub spec fn is_in_stamp_order(messages: [Message]) -> Bool {
+  every j in 0..messages.size {
+    every i in 0..j { comes_before(messages[i].stamp, messages[j].stamp) }
+  }
+}
+
+spec fn comes_before(one: Stamp, other: Stamp) -> Bool {
+  one.ring.number < other.ring.number
+    or (one.ring.number == other.ring.number and one.ring.leader < other.ring.leader)
+    or (one.ring == other.ring and one.number < other.number)
+}
+
+pub fn Record.new() -> Record {
+  claim every message: Message { not result.has(message) }
+
+  Record {}
+}
+
+pub fn Record.messages(self) -> List<Message> {
+  claim every message: Message { result.has(message) == @has(message) }
+  claim is_in_stamp_order(result)
+
+  var messages = List<Message>()
+  messages.reserve(@size)
+  for at, stretch in @stretches {
+    invariant is_in_stamp_order(messages)
+    invariant every message: Message {
+      messages.has(message) == any i in 0..at { @stretches[i].messages.has(message) }
+    }
+
+    prove every message in messages { comes_before(message.stamp, stretch.span.start()) }
+    messages.extend(stretch.messages)
+  }
+
+  messages
+}
 
 // Returns false, and changes nothing, if it already has a message with this stamp.
 pub fn Record.add(edit self, message: Message) -> Bool {
+  claim result == every other: Message {
+    if (old self).has(other) { other.stamp != message.stamp }
+  }
+
+  claim every other: Message {
+    @has(other) == ((old self).has(other) or (result and other == message))
+  }
+
   Stamp { ring, number } = message.stamp
   at = @stretches.partition_point(stretch => stretch.span.start() <= message.stamp)
   if at > 0 and @stretches[at - 1].span.ring == ring {
     edit previous = @stretches[at - 1]
-    if number <= previous.span.last { return false }
+    if number <= previous.span.last {
+      spec found = previous.messages[number - previous.span.first]
+      prove (old self).has(found) and found.stamp == message.stamp
+      return false
+    }
+
     if number == previous.span.last + 1 {
       previous.span.last = number
       previous.messages.push(message)
@@ -41,6 +106,8 @@ pub fn Record.outline(self, since: Int) -> List<Span> {
 
 // Its first messages from the ring number `since` on that another record's outline lacks.
 pub fn Record.missing_from(self, outline: [Span], since: Int, limit: Size) -> List<Message> {
+  claim result.size <= limit and every message in result { @has(message) }
+
   var found = List<Message>(), passed = 0
   for stretch in @stretches[@find_ring(since)..] {
     var stamp = stretch.span.start()
