@@ -152,7 +152,7 @@ pub spec fn knows(ledger: Ledger, message: Message) -> Bool {
     or ledger.journal.any(entry => entry.notice == :delivered(message))
 }
 
-pub spec fn learns_nothing(before: Ledger, after: Ledger) -> Bool {
+pub spec fn knows_no_more(before: Ledger, after: Ledger) -> Bool {
   every message: Message {
     if knows(after, message) { knows(before, message) }
   }
@@ -216,7 +216,7 @@ pub fn Ledger.store(edit self, message: Message) {
 
 // Delivers messages in order, as far as the first one that's missing.
 pub fn Ledger.deliver_ready(edit self, now: Millis) {
-  claim learns_nothing(old self, self)
+  claim knows_no_more(old self, self)
 
   while @held.has(@delivered + 1) { @deliver_next(now) }
 }
@@ -244,7 +244,7 @@ pub fn Ledger.mark_safe(edit self, now: Millis, held_through: Map<Computer, Int>
   // Nothing more could have been marked.
   claim @safe == @delivered or not all_hold(@ring.members, held_through, @safe + 1)
 
-  claim learns_nothing(old self, self)
+  claim knows_no_more(old self, self)
 
   var last = @delivered
   for member in @ring.members { last = min(last, held_through.get(member) else 0) }
@@ -332,12 +332,12 @@ pub fn Ledger.settle(edit self, now: Millis, settlement: Settlement, take next: 
   claim @ring == old next and @delivered == 0 and @safe == 0
 
   claim carries_out(settlement, old self, @journal)
-  claim learns_nothing(old self, self)
+  claim knows_no_more(old self, self)
 
   @journal.push(Entry { at: now, ring: @ring.id, notice: :settling(settlement.survivors) })
   while @delivered < settlement.last {
     invariant @ring == old @ring and @safe == old @safe and @delivered >= old @delivered
-    invariant @journal.size > old @journal.size and learns_nothing(old self, self)
+    invariant @journal.size > old @journal.size and knows_no_more(old self, self)
     invariant every at in old @journal.size..@journal.size {
       is_called_for(@journal[at].notice, settlement, old self)
     }

@@ -10,7 +10,7 @@ import ./catch_up { Ask, CatchUp, Gift }
 import ./gather { Gather, Join }
 import ./ledger {
   Ledger, all_hold, carries_out, goes_on_from, has_leftovers, has_no_gap, is_left_to_deliver, knows,
-  learns_nothing,
+  knows_no_more,
 }
 import ./ordering { Ordering, numbers_one_of }
 import ./pace { Pace }

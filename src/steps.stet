@@ -175,7 +175,7 @@ pub spec fn is_lapse(before: Node, after: Node) -> Bool {
   after.me == before.me
     and token_of(after) is none
     and (after.outbox.is_empty() or after.outbox.items() == before.outbox.items())
-    and learns_nothing(before.ledger, after.ledger)
+    and knows_no_more(before.ledger, after.ledger)
     and (every entry in after.ledger.journal {
       entry.notice is :crashed | :started or before.ledger.journal.has(entry)
     })
