@@ -3,7 +3,7 @@
 // token plays no part in this, so live events don't wait for it.
 //
 // Members learn only from each other, so one round of them all finds everything that the ring has.
-import ./ledger { Ledger }
+import ./ledger { Ledger, goes_on_from, has_no_gap, has_shown, knows_no_more }
 import ./record { Span }
 import ./ring { Computer, Message, Millis, Ring, RingId }
 import ./timing { resend_interval }
@@ -49,6 +49,11 @@ pub fn CatchUp.ask(self, me: Computer, ledger: Ledger) -> Ask {
 }
 
 pub fn CatchUp.answer(edit self, ask: Ask, me: Computer, ledger: Ledger) -> Gift? {
+  claim if result is some(gift) {
+    gift.messages.size <= events_per_gift
+      and every message in gift.messages { has_shown(message, ledger.journal) }
+  }
+
   ring = ledger.ring.id
   if ask.ring != ring { return none }
   edit since = @shared_below.get_or_insert(ask.sender, 0)
@@ -63,9 +68,19 @@ pub fn CatchUp.answer(edit self, ask: Ask, me: Computer, ledger: Ledger) -> Gift
 
 // Only a gift that gets it further prompts the next ask, or copies would multiply.
 pub fn CatchUp.accept(edit self, now: Millis, gift: Gift, edit ledger: Ledger) {
+  claim just_learns(
+    if gift.ring == ledger.ring.id { gift.messages } else { [] },
+    old ledger,
+    ledger,
+  )
+
   if gift.ring != ledger.ring.id { return }
   had = ledger.record.size
-  for message in gift.messages { ledger.learn(now, message) }
+  for message in gift.messages {
+    invariant just_learns(gift.messages, old ledger, ledger)
+
+    ledger.learn(now, message)
+  }
 
   // The others may lack what it has just learned.
   if ledger.record.size > had {
@@ -80,4 +95,16 @@ pub fn CatchUp.accept(edit self, now: Millis, gift: Gift, edit ledger: Ledger) {
     _ = @givers.pop()
     @next_ask = now
   }
+}
+
+// Learning isn't delivering, and marks nothing safe.
+spec fn just_learns(given: [Message], before: Ledger, after: Ledger) -> Bool {
+  goes_on_from(before, after)
+    and (every at in before.journal.size..after.journal.size {
+      after.journal[at].notice is :learned(message) and given.has(message)
+    })
+    and knows_no_more(before, after)
+    and (if has_no_gap(before) { has_no_gap(after) })
+    and after.ring == before.ring
+    and after.safe == before.safe
 }

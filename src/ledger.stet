@@ -35,6 +35,9 @@ pub type Ledger {
   claim every i in 1..@journal.size { may_come_next(@journal[i - 1], @journal[i]) }
   claim @journal.last() is some(latest) and latest.ring == @ring.id
   claim every entry in @journal { is_behind(entry, @ring.id, @delivered, @safe) }
+  claim matches_journal(@record, @journal)
+  claim shows_each_once(@journal)
+  claim every method except [learn] { learns_only([], old self, self) }
   claim every method { goes_on_from(old self, self) }
   claim every pub method {
     if has_no_gap(old self) { has_no_gap(self) }
@@ -46,6 +49,38 @@ pub spec fn goes_on_from(before: Ledger, after: Ledger) -> Bool {
     and every at in before.journal.size..after.journal.size {
       after.journal[at].ring == before.ring.id or after.journal[at].ring == after.ring.id
     }
+}
+
+// The record has just what has been delivered or learned. So like the journal, it only grows.
+pub spec fn matches_journal(record: Record, journal: [Entry]) -> Bool {
+  opaque
+  every message: Message { record.has(message) == has_shown(message, journal) }
+}
+
+pub spec fn has_shown(message: Message, journal: [Entry]) -> Bool {
+  any entry in journal { message_in(entry) == message }
+}
+
+pub spec fn message_in(entry: Entry) -> Message? {
+  if entry.notice is :delivered(message) | :learned(message) { message } else { none }
+}
+
+// A computer never learns a message that it has, or delivers one that it has learned.
+pub spec fn shows_each_once(journal: [Entry]) -> Bool {
+  opaque
+  every j in 0..journal.size {
+    every i in 0..j {
+      if message_in(journal[i]) is some(first) and message_in(journal[j]) is some(second) {
+        first.stamp != second.stamp
+      }
+    }
+  }
+}
+
+pub spec fn learns_only(given: [Message], before: Ledger, after: Ledger) -> Bool {
+  every at in before.journal.size..after.journal.size {
+    if after.journal[at].notice is :learned(message) { given.has(message) }
+  }
 }
 
 // Every message that's counted as delivered is in the journal. That's false only during `settle`.
@@ -100,6 +135,7 @@ spec fn is_behind(entry: Entry, ring: RingId, delivered: Int, safe: Int) -> Bool
   (is_earlier or entry.ring == ring) and match entry.notice {
     :delivered(message) =>
       message.stamp.ring == entry.ring and (is_earlier or message.stamp.number <= delivered)
+    :learned(message) => message.stamp.ring.number < entry.ring.number
     :safe(_, last) => is_earlier or last <= safe
     else => true
   }
@@ -231,6 +267,9 @@ fn Ledger.deliver_next(edit self, now: Millis) {
 // Adds a message that it missed to the record. Only an earlier ring's will do, since it may yet
 // have to deliver any other.
 pub fn Ledger.learn(edit self, now: Millis, message: Message) {
+  claim knows_no_more(old self, self) and @safe == old @safe
+  claim every at in old @journal.size..@journal.size { @journal[at].notice == :learned(message) }
+
   if message.stamp.ring.number < @ring.id.number and @record.add(message) {
     @journal.push(Entry { at: now, ring: @ring.id, notice: :learned(message) })
   }

@@ -9,8 +9,8 @@ part steps
 import ./catch_up { Ask, CatchUp, Gift }
 import ./gather { Gather, Join }
 import ./ledger {
-  Ledger, all_hold, carries_out, goes_on_from, has_leftovers, has_no_gap, is_left_to_deliver, knows,
-  knows_no_more,
+  Ledger, all_hold, carries_out, goes_on_from, has_leftovers, has_no_gap, has_shown,
+  is_left_to_deliver, knows, knows_no_more, learns_only,
 }
 import ./ordering { Ordering, numbers_one_of }
 import ./pace { Pace }
@@ -66,7 +66,14 @@ pub type Node {
   // What it has shown outlasts a restart, or the rules about journals would cover only the latest.
   claim every pub method { (old @ledger.journal).is_prefix_of(@ledger.journal) }
 
-  // Nothing else can deliver a message, settle a ring or mark anything safe.
+  // So does its record, which only grows.
+  claim every pub method {
+    every message: Message {
+      if (old @ledger.record).has(message) { @ledger.record.has(message) }
+    }
+  }
+
+  // Nothing else can deliver or learn a message, settle a ring or mark anything safe.
   claim every pub method except [tick, receive] {
     every at in old @ledger.journal.size..@ledger.journal.size {
       @ledger.journal[at].notice is :crashed | :started
@@ -142,6 +149,7 @@ pub fn Node.tick(edit self, now: Millis) -> List<Send> {
   }
 
   claim is_step(old self, none, self, result)
+  claim shares_truly(old self, none, self, result)
 
   var sends = List<Send>()
   if @is_running() and @me == @ring.id.leader and now >= @next_beacon {
@@ -219,6 +227,7 @@ pub fn Node.receive(edit self, now: Millis, packet: Packet) -> List<Send> {
   claim @is_running() or identical(@ledger.journal, old @ledger.journal)
 
   claim is_step(old self, packet, self, result)
+  claim shares_truly(old self, packet, self, result)
 
   if not @is_on() { return [] }
   match packet {
@@ -315,6 +324,7 @@ fn Node.breaks_ring(self, join: Join) -> Bool {
 }
 
 fn Node.take_token(edit self, now: Millis, token: Token) -> List<Send> {
+  claim learns_only([], old @ledger, @ledger)
   claim if (old self).awaits(token) {
     could_take(old self, token.ring.id, token.hop)
       and is_turn(old self, token, self, result)
@@ -351,6 +361,7 @@ fn Node.recover(edit self, now: Millis, token: Token, take recovery: Recovery) -
   proved require token.ring.id.number > @ledger.ring.id.number and token.ring.members.has(@me)
   proved require token.cargo is :recovery(given) and identical(given, recovery)
   claim is_turn(old self, token, self, result) and is_truthful(old self, token, self, result)
+  claim learns_only([], old @ledger, @ledger)
 
   turn = recovery.visit(@me, token.ring.members, @ledger)
   sends = broadcast(turn.broadcasts)
@@ -384,6 +395,7 @@ fn Node.order(
   claim if last_number(token) == old ordering.last_number { is_turn(old self, token, self, result) }
   claim if settlement is some(agreed) { carries_out(agreed, old @ledger, @ledger.journal) }
   claim goes_on_from(old @ledger, @ledger) and sends_only(token_of(self), result)
+  claim learns_only([], old @ledger, @ledger)
   claim @phase is :running(relay)
     and relay.token.cargo is :ordering(passed)
     and (not has_marked_safe(old @ledger, @ledger)

@@ -1,5 +1,5 @@
 // What the token carries around a running ring, and what each member does on its turn.
-import ./ledger { Ledger, all_hold, knows }
+import ./ledger { Ledger, all_hold, knows, learns_only }
 import ./ring { Computer, Event, Message, Millis, Stamp }
 
 // A busy computer passes the token on after this many events, so that the others get their turn.
@@ -25,7 +25,7 @@ pub fn Ordering.visit(
     other == me or @held_through.get(other) == (old @held_through).get(other)
   }
 
-  claim ledger.ring == old ledger.ring
+  claim ledger.ring == old ledger.ring and learns_only([], old ledger, ledger)
   claim ledger.safe == old ledger.safe or all_hold(ledger.ring.members, @held_through, ledger.safe)
 
   // The events that leave the outbox get the token's next numbers, one each, and are broadcast.

@@ -170,6 +170,24 @@ pub spec fn token_of(node: Node) -> Token? {
   }
 }
 
+// A computer learns only while its ring runs, and only what a gift for that ring has in it. It
+// gives only what it has delivered or learned, and at most 50 events in a packet.
+pub spec fn shares_truly(before: Node, packet: Packet?, after: Node, sends: [Send]) -> Bool {
+  before.ledger.journal.is_prefix_of(after.ledger.journal)
+    and learns_only(offered_to(before, packet), before.ledger, after.ledger)
+    and every send in sends {
+      if send is :to_one(_, :gift(gift)) | :to_all(:gift(gift)) {
+        gift.messages.size <= 50
+          and every message in gift.messages { has_shown(message, before.ledger.journal) }
+      }
+    }
+}
+
+spec fn offered_to(node: Node, packet: Packet?) -> [Message] {
+  some(:gift(gift)) = packet else return []
+  if node.is_running() and gift.ring == node.ring.id { gift.messages } else { [] }
+}
+
 // A crash or a restart only forgets, except that a restart begins a ring of one with a new number.
 pub spec fn is_lapse(before: Node, after: Node) -> Bool {
   after.me == before.me
