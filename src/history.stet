@@ -1,18 +1,20 @@
 // What's true of the whole room, whichever of the packets that were sent each computer gets, and
 // whenever. The simulator is proved to keep it true. None of this is ever run.
 //
-// The rules for users are `safe_is_held` and `journals_agree`. They follow from `Room.is_sound`,
-// which each step of a computer preserves, given only what steps.stet says of that step.
-part numbering, safety, tokens
+// The rules for users are `safe_is_held`, `journals_agree` and `records_agree`. They follow from
+// `Room.is_sound` and `shares_only_delivered`, which each step of a computer preserves, given only
+// what steps.stet says of that step.
+part learning, numbering, safety, tokens
 
-import ./ledger { Entry, Ledger, all_hold, holds_through, knows }
+import ./ledger { Entry, Ledger, all_hold, has_shown, holds_through, knows }
 import ./lounge { Post }
 import ./network { was_sent }
 import ./node {
   Node, Packet, Pass, Send, could_take, has_marked_safe, is_lapse, is_queueing, is_sent, is_step,
   is_truthful, is_turn, is_waiting, last_number, marks_nothing, pass_in, pass_of, passed_on,
-  reports_on, settles_when_ready, takes_token, token_of,
+  reports_on, settles_when_ready, shares_truly, takes_token, token_of,
 }
+import ./record { is_in_stamp_order }
 import ./recovery { adds_own_report, have_all_reported, is_ready_for }
 import ./ring { Computer, Event, Message, Ring, RingId }
 import ./settlement { Report, Settlement, is_plan, is_unbroken }

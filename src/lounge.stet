@@ -1,7 +1,8 @@
 // The simulator. It plays a script against a room of computers, one millisecond at a time.
 import ./history {
-  Room, Step, delivers_posts_once, has_one_numbering, has_one_order, journals_agree, outlasts_lapse,
-  outlasts_post, stays_sound,
+  Room, Step, are_records_right, delivers_posts_once, has_one_numbering, has_one_order,
+  is_read_from, journals_agree, keeps_sharing_only_delivered, outlasts_cue, outlasts_lapse,
+  outlasts_post, records_agree, shares_only_delivered, stays_sound,
 }
 import ./ledger { Entry }
 import ./network { Network, was_sent }
@@ -35,6 +36,7 @@ type Lounge {
 }
   // Among other things, every member has held each message that any computer has marked safe.
   claim Room { nodes: @nodes, posts: @posts, sent: @network.sent, seen: @seen }.is_sound()
+  claim shares_only_delivered(@nodes, @network.sent)
 
 spec fn Lounge.room(self) -> Room {
   Room { nodes: @nodes, posts: @posts, sent: @network.sent, seen: @seen }
@@ -60,6 +62,8 @@ pub fn play(script: Script, seed: Int) -> Run {
     }
   }
 
+  claim are_records_right(result.records, result.journals)
+
   var lounge = Lounge {
     nodes: List.filled_by(script.computers, index => Node.new(0, index + 1)),
     network: Network.new(script.computers, seed),
@@ -72,17 +76,22 @@ pub fn play(script: Script, seed: Int) -> Run {
   }
 
   while not lounge.is_at_rest() and not lounge.is_stuck() { lounge.step() }
-  proof journals_agree(lounge.room())
+  spec room = lounge.room()
+  proof journals_agree(room)
 
   is_at_rest = lounge.is_at_rest()
 
   // Each computer is dropped once it's been read, so a long run is never held in memory twice.
   var journals = List<List<Entry>>(), records = List<List<Message>>()
-  for node in take lounge.nodes {
+  for done, node in take lounge.nodes {
+    invariant journals.size == done and records.size == done
+    invariant every at in 0..done { is_read_from(room.nodes[at], journals[at], records[at]) }
+
     journals.push(node.ledger.journal)
     records.push(node.ledger.record.messages())
   }
 
+  proof records_agree(room, records, journals)
   Run {
     journals,
     records,
@@ -102,15 +111,18 @@ fn Lounge.act(edit self, action: Action) {
       @nodes[computer - 1].post(event)
       post = Post { at: @now, computer, event }
       proof outlasts_post(before, post, @nodes[computer - 1])
+      proof outlasts_cue(before, computer - 1, @nodes[computer - 1])
       @posts.push(post)
     }
     :crash(computer) => {
       @nodes[computer - 1].crash(@now)
       proof outlasts_lapse(before, computer - 1, @nodes[computer - 1])
+      proof outlasts_cue(before, computer - 1, @nodes[computer - 1])
     }
     :restart(computer) => {
       @nodes[computer - 1].restart(@now)
       proof outlasts_lapse(before, computer - 1, @nodes[computer - 1])
+      proof outlasts_cue(before, computer - 1, @nodes[computer - 1])
     }
     :split(sides) => @network.split(sides)
     :heal => @network.split([])
@@ -142,6 +154,7 @@ fn Lounge.hand_over(edit self, to: Computer, packet: Packet) {
   sends = @nodes[to - 1].receive(@now, packet)
   spec step = Step { at: to - 1, packet, node: @nodes[to - 1], sends }
   proof stays_sound(before, step)
+  proof keeps_sharing_only_delivered(before, step)
   @seen = proof_only(before.after(step).seen)
 
   @watch.observe_sends(@now, @nodes[to - 1], sends)
@@ -155,6 +168,7 @@ fn Lounge.wake(edit self, computer: Computer) {
   sends = @nodes[computer - 1].tick(@now)
   spec step = Step { at: computer - 1, packet: none, node: @nodes[computer - 1], sends }
   proof stays_sound(before, step)
+  proof keeps_sharing_only_delivered(before, step)
   @seen = proof_only(before.after(step).seen)
 
   @watch.observe_sends(@now, @nodes[computer - 1], sends)
