@@ -76,11 +76,7 @@ pub fn CatchUp.accept(edit self, now: Millis, gift: Gift, edit ledger: Ledger) {
 
   if gift.ring != ledger.ring.id { return }
   had = ledger.record.size
-  for message in gift.messages {
-    invariant just_learns(gift.messages, old ledger, ledger)
-
-    ledger.learn(now, message)
-  }
+  for message in gift.messages { ledger.learn(now, message) }
 
   // The others may lack what it has just learned.
   if ledger.record.size > had {

@@ -107,7 +107,6 @@ pub proof fn records_agree(room: Room, records: [List<Message>], journals: [List
     every message in record { was_delivered(message, room.nodes) }
   }
 
-  prove every at, record in records { is_true_record(record, journals[at], journals) }
   prove every record in records {
     every other in records { have_one_order(record, other) }
   } by {

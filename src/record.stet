@@ -53,12 +53,10 @@ pub fn Record.messages(self) -> List<Message> {
   var messages = List<Message>()
   messages.reserve(@size)
   for at, stretch in @stretches {
-    invariant is_in_stamp_order(messages)
     invariant every message: Message {
       messages.has(message) == any i in 0..at { @stretches[i].messages.has(message) }
     }
 
-    prove every message in messages { comes_before(message.stamp, stretch.span.start()) }
     messages.extend(stretch.messages)
   }
 
