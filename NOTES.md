@@ -46,6 +46,8 @@ None.
 - Only events of earlier rings are learned. Those of the ring that's running are delivered.
 - Catching up suffers the same loss, delay and splits as all else. If a fault interrupts it, what
   was learned stays.
+- A computer asks one member at a time, and gets up to 50 events for each round trip. So 10,000 take
+  about a second at `delay 3`, and about 30 at `delay 300`.
 - A computer sends at most four events on each turn with the token, and none until every member has
   joined the ring. Waiting events carry over to the next ring, but a crash loses them.
 - An event that's posted at a computer that's off is lost. The summary counts it as undelivered.

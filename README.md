@@ -3,8 +3,9 @@
 The computers of a gaming lounge put tournament events in one order, with no server. As in the
 Totem protocol, a token goes round a ring of them, hands out message numbers, collects requests for
 missing messages and shows which are safe. When the ring splits or re-forms, the survivors settle
-its unfinished messages first. On a slow network, the computers learn to wait longer for each other.
-This program simulates such a room, and prints what each computer saw.
+its unfinished messages first, and then the members give each other the events that they missed. On
+a slow network, the computers learn to wait longer for each other. This program simulates such a
+room, and prints what each computer saw.
 
 ## Running it
     stet build
@@ -28,6 +29,27 @@ the same output. Here is part of [the first run's](examples/final.out), in which
 A ring is named by its number and its leader, and numbers its messages from 1. An *unconfirmed*
 message was delivered, but the ring ended before the token showed that every member held it.
 
+Each computer keeps a *record*, on disk, of every event that it has delivered or learned. When the
+split heals, pc3 learns what it missed, even though the ring that numbered it is gone:
+
+        529 ms  joins ring 3/pc1: pc1 pc2 pc3
+        535 ms  learns #3 of ring 1/pc1 from pc2: Bo calls a timeout
+        535 ms  learns #1 of ring 2/pc1 from pc1: Bo takes the second round
+
+`run --record` prints the records, in one block for the computers that have the same one. A record
+goes by ring number, then leader, then message number, so a late event may go in the middle. If
+nobody delivered some events, a last block lists them by the time that they were posted.
+
+    Record of pc1 pc2 pc3
+    1. pc1: The final begins
+    2. pc3: Ann takes the first round
+    3. pc2: Bo calls a timeout
+    4. pc1: Bo takes the second round
+    5. pc3: Ann wins the final
+
+The summary counts the `learns` lines, and the computers, on or off, that lack an event that
+somebody delivered.
+
 The output ends with an audit of the run. The exit code is 0 if every rule held, 1 if one was
 broken, 2 for a bad script or option, and 3 if output was lost.
 
@@ -40,7 +62,7 @@ with `#` are comments.
 |-|-|
 | `100 post pc1 Ann wins` | pc1 has an event to tell everyone |
 | `200 lose-token` | Every ring loses its token for good, and has to re-form |
-| `300 crash pc2` | pc2 goes off, and forgets all but its ring number |
+| `300 crash pc2` | pc2 goes off, and forgets all but its ring number, its record and how much of that the others have |
 | `400 restart pc2` | pc2 starts again |
 | `500 split pc1 pc2 \| pc3` | The room splits. Any computers that aren't listed form one more side |
 | `600 heal` | The split ends |
@@ -54,6 +76,10 @@ with `#` are comments.
 - No computer delivers an event twice, or one that its sender didn't post.
 - By the time that a message is marked safe, every member of its ring has really held it. That
   includes leftovers that are marked while a ring is settled.
+- A record has just what its computer has delivered or learned, once each, and somebody delivered
+  each of those. It's in the order of ring number, leader and message number.
+- Two records never have a pair of events in opposite orders, and none contradicts any computer's
+  order of delivery.
 
 These rest on a network that may lose, delay or repeat packets, but never forges or alters one, or
 gives a token to the wrong computer. The simulated network is proved to be one. They also rest on a
@@ -78,6 +104,10 @@ computer keeping its ring number through a crash.
   calls safe just what a survivor reported safe.
 - Between deliveries from two rings, it has settled the first or has restarted, and it never goes
   back to an earlier ring. What it has shown is never changed.
+- Its record only grows, even through a restart. It never learns a message that it has, or delivers
+  one that it has learned.
+- It learns only while its ring runs, and only from a packet that's meant for that ring. Learning
+  marks nothing safe. It gives only what's in its record, and at most 50 events in a packet.
 
 **Proved of the token's timeout:** it outlasts a lap in which no hop takes more than half of the
 round trip that it's given, and round trips of up to 6 ms, as at `delay 3`, add nothing to it. Timing
@@ -85,20 +115,23 @@ the round trips is only tested.
 
 **Proved of the command:** the exit code is never 0 if the audit found a broken rule.
 
-The proofs stop at the journals, and don't cover how those are worded or printed. They say what
-never happens, so computers that did nothing would satisfy them, and they don't rule out a panic.
+The proofs stop at the journals and records, and don't cover how those are counted, worded or
+printed. They say what never happens, so computers that did nothing would satisfy them, and they
+don't rule out a panic.
 
 **Audited at the end of every run,** and tested under generated faults, but not proved:
 - Computers that move together from one ring to the next have delivered the same messages on it.
 - A ring's "unconfirmed" list has just the delivered messages that weren't marked safe.
 
-The audit also checks the rules on order, safety, settling and posted events again, on each run.
+The audit also checks the rules on order, safety, settling, posted events and records again.
 
 **Only tested:**
 - Once the faults stop, computers that can reach each other end up on one ring, and each has
   delivered its own events. The tests check that from the script and the journals.
 - With up to 40 computers, a `delay` of up to 100 and no loss, that takes at most a minute, and the
   ring stays. A room that's fast again is as quick to get over a fault as [NOTES.md](NOTES.md) asks.
+- The computers on a ring end up with the same record. With 12 at `delay 3`, one that missed 10,000
+  events has them within 10 seconds, usually in about one, and live events take at most 100 ms.
 - When a computer settles a ring "among" others, they all deliver what it did, unless they crash.
 - Each sender's events keep their order, and no computer delivers a message without those that its
   sender had already delivered on that ring.
@@ -107,14 +140,16 @@ The audit also checks the rules on order, safety, settling and posted events aga
 ## The code
 [src/node.stet](src/node.stet) has the rules that one computer follows, and is the place to start.
 It uses `gather` to agree on members, `token` to pass the token, `recovery` and `settlement` to
-finish an old ring, `ordering` to run a new one, and `ledger` for its messages and deliveries.
-`pace` times the network, and `timing` turns that into timeouts. `lounge` and `network` are the
-simulator.
+finish an old ring, `ordering` to run a new one, `ledger` for its messages and deliveries, and
+`catch_up` to fill in its `record`. `pace` times the network, and `timing` turns that into timeouts.
+`lounge` and `network` are the simulator.
 
-Five files hold only proofs, and are never run. `steps` says what one step of a computer may do, and
-`history`, with its parts `numbering`, `tokens` and `safety`, goes from there to the whole room.
+Six files hold only proofs, and are never run. `steps` says what one step of a computer may do, and
+`history`, with its parts `numbering`, `tokens`, `safety` and `learning`, goes from there to the
+whole room.
 
-A million events among 5 computers take about 2 seconds. A room of 100 takes about a second, and
-one of 200 about 3, or 40 at `delay 100`, or minutes under heavy loss. Every millisecond is
-simulated, even an idle one, so a four-hour script takes about 5 seconds with 5 computers, and 35
-with 30.
+A million events among 5 computers take about 9 seconds and 1.7 GB. Measured by hand, that's about
+1.4 times as long as before computers kept records. A room of 100 takes about a second, and
+one of 200 about 3, or 40 at `delay 100`, or minutes under heavy loss. At `delay 5000` it takes 7
+minutes and 2 GB. Every millisecond is simulated, even an idle one, so a four-hour script takes
+about 5 seconds with 5 computers, and 35 with 30.
