@@ -26,7 +26,8 @@ None.
     order of delivery.
 12. A computer learns only while its ring is running. It never learns an event that it has, or
     delivers one that it has learned. Learning marks nothing safe.
-13. Once the faults stop, computers that are on and can reach each other end up with the same record.
+13. Once the faults stop, computers that are on and can reach each other end up with the same
+    record.
 14. A packet carries at most 50 events.
 15. Live events don't wait for catching up. With 12 computers at `delay 3` and no loss, one that
     missed 10,000 events has them within 10,000 ms of joining the ring. Meanwhile, at ten posts a

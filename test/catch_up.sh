@@ -1,5 +1,5 @@
 #!/bin/sh
-# Times catching up at its promised size: 12 computers, 10,000 missed events, and live ones meanwhile.
+# Times catching up at its promised size: 12 computers, 10,000 missed events, and live ones as well.
 set -eu
 
 # Takes the line that cuts pc12 off and the line that brings it back at 30,000 ms, and then any
@@ -32,7 +32,8 @@ expect_prompt_catch_up() {
 for seed in 1 2 3; do
   expect_prompt_catch_up 'crash pc12' 'restart pc12'
   expect_prompt_catch_up 'split pc12' 'heal'
-  expect_prompt_catch_up 'crash pc12' 'restart pc12' "$(seq 2000 400 22000 | sed 's/$/ lose-token/')"
+  expect_prompt_catch_up 'crash pc12' 'restart pc12' \
+    "$(seq 2000 400 22000 | sed 's/$/ lose-token/')"
 
   # Each of the others has events that nobody else has.
   expect_prompt_catch_up "split $(seq -f 'pc%g' -s ' | ' 1 12)" 'heal'
