@@ -272,20 +272,31 @@ fn count_safe(entries: [Entry]) -> Int {
   entries.sum(entry => if entry.notice is :safe(first, last) { last - first + 1 } else { 0 })
 }
 
-// The ids of the events that a computer has posted since it last started, if it's still on.
-fn ids_owed_by(computer: Computer, script: Script) -> List<Int> {
+// The ids of the events that a computer has to have delivered, if it's still on. Those are all that
+// were posted at it while it was on, except any that it numbered on a ring that it crashed out of.
+fn ids_owed_by(computer: Computer, script: Script, run: Run) -> List<Int> {
   var owed = List<Int>(), is_on = true, next_id = 0
   for cue in script.cues {
     if cue.action is :post(poster, _) {
       if poster == computer and is_on { owed.push(next_id) }
       next_id += 1
     } else if cue.action == :crash(computer) or cue.action == :restart(computer) {
-      owed.clear()
       is_on = cue.action is :restart(_)
     }
   }
 
-  owed
+  if is_on { owed.filter(id => not run.was_numbered_then_crashed(id)) } else { [] }
+}
+
+// Whether the poster numbered this event, and then crashed without having settled that ring.
+fn Run.was_numbered_then_crashed(self, id: Int) -> Bool {
+  poster = @posts[id].computer
+  numbered_at = @first_held[poster - 1].get(id) else return false
+  ending = @journals[poster - 1].first_where(entry => {
+    entry.at > numbered_at and entry.notice is :crashed | :settled(_)
+  })
+
+  ending?.notice == :crashed
 }
 
 // The computers that are on and can reach each other when the script ends, by its own lines.
@@ -441,11 +452,13 @@ fn expect_every_rule_of(script: Script, run: Run) {
   for computer in 1..=script.computers {
     deliveries = run.deliveries(computer)
     ids = deliveries.map(message => message.event.id)
-    expect ids_owed_by(computer, script).all(id => ids.has(id))
+    expect ids_owed_by(computer, script, run).all(id => ids.has(id))
 
-    // Each sender's events arrive in the order that it posted them.
+    // Each sender's events arrive, and are recorded, in the order that it posted them.
+    recorded = run.records[computer - 1].map(message => message.event.id)
     for sender in 1..=script.computers {
       expect ids.filter(id => run.posts[id].computer == sender).is_sorted()
+      expect recorded.filter(id => run.posts[id].computer == sender).is_sorted()
     }
   }
 }

@@ -205,14 +205,14 @@ test "a restarted computer learns what it missed, and lost posts are listed" wit
     Record of pc1 pc2 pc3
     1. pc2: The final begins
     2. pc3: Ann takes a round
-    3. pc2: Ann wins
+    3. pc2: Bo is ready
+    4. pc2: Ann wins
 
     Nobody delivered
-    2000 ms pc2: Bo is ready
     3000 ms pc2: Bo calls a timeout
 
     The room came to rest at 20000 ms.
-    Events posted: 5. Deliveries: 8. Events that nobody delivered: 2.
+    Events posted: 5. Deliveries: 11. Events that nobody delivered: 1.
     Events learned late: 1. Computers that lack an event: 0.
     """
   expect_records(input, output)

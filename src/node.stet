@@ -43,7 +43,7 @@ pub type Node {
   pub readonly me: Computer,
   pub readonly ledger: Ledger,
   pub readonly ring: Ring,  // The latest that it agreed to be on. Its number outlasts a crash.
-  pub readonly outbox: Deque<Event> = Deque(),  // Events that wait for the token.
+  pub readonly outbox: Deque<Event> = Deque(),  // Events that wait for the token. They're on disk.
   phase: Phase,
   pace: Pace,
   catch_up: CatchUp = CatchUp.new(),
@@ -117,12 +117,13 @@ pub fn Node.post(edit self, take event: Event) {
   if @is_on() { @outbox.push_back(event) }
 }
 
+// The outbox outlasts a crash. An event that has left it is never put back, even if this computer
+// hasn't delivered it, since others may have done so under the number that it already has.
 pub fn Node.crash(edit self, now: Millis) {
   claim is_lapse(old self, self)
 
   if not @is_on() { return }
   @ledger.note_crash(now)
-  @outbox.clear()
   @phase = :off
 }
 

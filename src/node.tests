@@ -85,14 +85,14 @@ test "a leftover is marked safe once the other member has it, and never if that 
   expect notices.has(:safe(1, 1)) != is_gone and notices.has(:settled([1])) == is_gone
 }
 
-test "a crash loses the events that were waiting, but not the ring number" {
+test "a crash loses neither the events that were waiting nor the ring number" {
   var pair = running_pair()
   pair.nodes[1].post(Event { id: 1, text: "unsent" })
   pair.nodes[1].restart(pair.now)
   pair.run(100, _ => false)
   for node in pair.nodes {
     expect node.is_running() and node.ring.members == [1, 2] and node.ring.id.number == 3
-    expect delivered_numbers(node.ledger).is_empty()
+    expect delivered_numbers(node.ledger) == [1]
   }
 }
 

@@ -74,8 +74,7 @@ pub fn record_text(group: [Computer], run: Run) -> Text {
   text + "\n"
 }
 
-// The events that would have to be posted again, followed by a blank line. It's empty if none
-// would.
+// The events that nobody delivered, followed by a blank line. It's empty if there are none.
 pub fn undelivered_text(run: Run) -> Text {
   delivered = delivered_ids(run)
   var lines = ""

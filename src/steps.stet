@@ -189,10 +189,11 @@ spec fn offered_to(node: Node, packet: Packet?) -> [Message] {
 }
 
 // A crash or a restart only forgets, except that a restart begins a ring of one with a new number.
+// Neither forgets an event that's waiting for the token.
 pub spec fn is_lapse(before: Node, after: Node) -> Bool {
   after.me == before.me
     and token_of(after) is none
-    and (after.outbox.is_empty() or after.outbox.items() == before.outbox.items())
+    and after.outbox.items() == before.outbox.items()
     and knows_no_more(before.ledger, after.ledger)
     and (every entry in after.ledger.journal {
       entry.notice is :crashed | :started or before.ledger.journal.has(entry)
