@@ -96,6 +96,26 @@ test "a crash loses neither the events that were waiting nor the ring number" {
   }
 }
 
+// pc2 misses #1, so it can't deliver its own #2 before it crashes. pc1 may have missed #2.
+test "an event that was numbered before a crash isn't numbered again" {
+  is_heard = each(true, false)
+  var pair = running_pair()
+  pair.nodes[0].post(Event { id: 1, text: "missed" })
+  pair.run(10, packet => packet is :message(_))
+  pair.nodes[1].post(Event { id: 2, text: "numbered" })
+  pair.run(10, packet => packet is :message(message) and (message.sender == 1 or not is_heard))
+  expect pair.nodes[1].outbox.is_empty() and pair.nodes[1].ledger.delivered == 0
+
+  pair.nodes[1].post(Event { id: 3, text: "waiting" })
+  pair.nodes[1].restart(pair.now)
+  pair.run(10, packet => packet is :message(_))
+  pair.run(200, _ => false)
+  for node in pair.nodes {
+    ids = node.ledger.record.messages().map(message => message.event.id)
+    expect ids == if is_heard { [1, 2, 3] } else { [1, 3] }
+  }
+}
+
 test "a message that arrives after a computer has reported waits for the settlement" {
   var node = copy running_pair().nodes[1]
   stamp = Stamp { ring: node.ring.id, number: 1 }
