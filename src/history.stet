@@ -1,10 +1,10 @@
 // What's true of the whole room, whichever of the packets that were sent each computer gets, and
 // whenever. The simulator is proved to keep it true. None of this is ever run.
 //
-// The rules for users are `safe_is_held`, `journals_agree` and `records_agree`. They follow from
-// `Room.is_sound` and `shares_only_delivered`, which each step of a computer preserves, given only
-// what steps.stet says of that step.
-part learning, numbering, safety, tokens
+// The rules for users are `safe_is_held`, `journals_agree`, `records_agree` and `posts_keep_order`.
+// They follow from `Room.is_sound` and `shares_only_delivered`, which each step of a computer
+// preserves, given only what steps.stet says of that step.
+part learning, numbering, posting, safety, tokens
 
 import ./ledger { Entry, Ledger, all_hold, has_shown, holds_through, knows }
 import ./lounge { Post }
@@ -14,7 +14,7 @@ import ./node {
   is_truthful, is_turn, is_waiting, last_number, marks_nothing, pass_in, pass_of, passed_on,
   reports_on, settles_when_ready, shares_truly, takes_token, token_of,
 }
-import ./record { is_in_stamp_order }
+import ./record { comes_before, is_in_stamp_order }
 import ./recovery { adds_own_report, have_all_reported, is_ready_for }
 import ./ring { Computer, Event, Message, Ring, RingId }
 import ./settlement { Report, Settlement, is_plan, is_unbroken }
@@ -59,6 +59,7 @@ spec fn Room.waits(self, step: Step) -> Bool {
 pub spec fn Room.is_sound(self) -> Bool {
   numbers_events_once(self)
     and uses_numbers_once(self)
+    and numbers_in_post_order(self)
     and names_rings_once(self)
     and keeps_reports(self)
     and are_tokens_true(self)
@@ -73,6 +74,7 @@ pub proof fn stays_sound(room: Room, step: Step) {
 
   step_numbers_events_once(room, step)
   step_uses_numbers_once(room, step)
+  step_numbers_in_post_order(room, step)
   if room.waits(step) {
     wait_keeps_tokens(room, step)
     wait_keeps_safety(room, step)
@@ -110,6 +112,7 @@ pub proof fn outlasts_post(room: Room, post: Post, node: Node) {
 
   prove numbers_events_once(later)
   prove uses_numbers_once(later)
+  prove numbers_in_post_order(later)
   prove names_rings_once(later) and keeps_reports(later)
 }
 
@@ -134,6 +137,7 @@ pub proof fn outlasts_lapse(room: Room, at: Int, node: Node) {
   }
 
   prove numbers_events_once(later) and uses_numbers_once(later)
+  prove numbers_in_post_order(later)
   prove names_rings_once(later) and keeps_reports(later)
 }
 

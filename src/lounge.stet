@@ -1,8 +1,9 @@
 // The simulator. It plays a script against a room of computers, one millisecond at a time.
 import ./history {
-  Room, Step, are_records_right, delivers_posts_once, has_one_numbering, has_one_order,
-  is_read_from, journals_agree, keeps_sharing_only_delivered, outlasts_cue, outlasts_lapse,
-  outlasts_post, records_agree, shares_only_delivered, stays_sound,
+  Room, Step, are_records_right, delivers_in_post_order, delivers_posts_once, has_one_numbering,
+  has_one_order, is_in_post_order, is_read_from, journals_agree, keeps_sharing_only_delivered,
+  outlasts_cue, outlasts_lapse, outlasts_post, posts_keep_order, records_agree,
+  shares_only_delivered, stays_sound,
 }
 import ./ledger { Entry }
 import ./network { Network, was_sent }
@@ -63,6 +64,8 @@ pub fn play(script: Script, seed: Int) -> Run {
   }
 
   claim are_records_right(result.records, result.journals)
+  claim every journal in result.journals { delivers_in_post_order(journal) }
+  claim every record in result.records { is_in_post_order(record) }
 
   var lounge = Lounge {
     nodes: List.filled_by(script.computers, index => Node.new(0, index + 1)),
@@ -92,6 +95,7 @@ pub fn play(script: Script, seed: Int) -> Run {
   }
 
   proof records_agree(room, records, journals)
+  proof posts_keep_order(room, records, journals)
   Run {
     journals,
     records,

@@ -34,7 +34,7 @@ pub spec fn is_in_stamp_order(messages: [Message]) -> Bool {
   }
 }
 
-spec fn comes_before(one: Stamp, other: Stamp) -> Bool {
+pub spec fn comes_before(one: Stamp, other: Stamp) -> Bool {
   one.ring.number < other.ring.number
     or (one.ring.number == other.ring.number and one.ring.leader < other.ring.leader)
     or (one.ring == other.ring and one.number < other.number)
