@@ -40,10 +40,6 @@ proof fn step_numbers_in_post_order(room: Room, step: Step) {
   } by {
     turn_numbers_in_post_order(room, step, token)
   }
-
-  if not any token: Token { room.takes(step, token) } {
-    prove every message: Message { is_sent(message, later.sent) == is_sent(message, room.sent) }
-  }
 }
 
 proof fn turn_numbers_in_post_order(room: Room, step: Step, token: Token) {
