@@ -21,3 +21,13 @@ play 5 100000 20000 1
 play 100 2000 10 1
 play 5 1000000 2000 1
 grep -q 'Events posted: 1000000\.' out
+
+# A million events wait at a computer that restarts 10,000 times, too often for it to send any.
+{
+  echo 'computers 5'
+  seq 1000000 | sed 's/^/100 post pc2 event /'
+  seq 100 5 50095 | sed 's/$/ restart pc2/'
+} > script
+"$PROGRAM" run script --summary > out
+grep -q 'room came to rest' out
+grep -q 'Events posted: 1000000\. Deliveries: 5000000\. Events that nobody delivered: 0\.' out
