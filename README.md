@@ -47,6 +47,12 @@ nobody delivered some events, a last block lists them by the time that they were
     4. pc1: Bo takes the second round
     5. pc3: Ann wins the final
 
+An event that's waiting for the token is on disk too. If its computer crashes, it goes out after the
+restart, ahead of later posts. So if that computer is still off when a run ends, the event is listed
+under "Nobody delivered", but needn't be posted again. An event that already has a number is never
+given another, even if its computer crashed before delivering it. On the rare occasion that nobody
+else delivers it either, it's lost, as [NOTES.md](NOTES.md) explains.
+
 The summary counts the `learns` lines, and the computers, on or off, that lack an event that
 somebody delivered.
 
@@ -62,8 +68,8 @@ with `#` are comments.
 |-|-|
 | `100 post pc1 Ann wins` | pc1 has an event to tell everyone |
 | `200 lose-token` | Every ring loses its token for good, and has to re-form |
-| `300 crash pc2` | pc2 goes off, and forgets all but its ring number, its record and how much of that the others have |
-| `400 restart pc2` | pc2 starts again |
+| `300 crash pc2` | pc2 goes off, and forgets all but its ring number, its waiting events, its record and how much of that the others have |
+| `400 restart pc2` | pc2 starts again, and sends the events that were waiting |
 | `500 split pc1 pc2 \| pc3` | The room splits. Any computers that aren't listed form one more side |
 | `600 heal` | The split ends |
 | `700 loss 20%` | From now on, each receiver misses this share of packets, tokens included |
@@ -80,6 +86,8 @@ with `#` are comments.
   each of those. It's in the order of ring number, leader and message number.
 - Two records never have a pair of events in opposite orders, and none contradicts any computer's
   order of delivery.
+- Each computer's events keep the order in which they were posted, in deliveries and in records,
+  even across restarts.
 
 These rest on a network that may lose, delay or repeat packets, but never forges or alters one, or
 gives a token to the wrong computer. The simulated network is proved to be one. They also rest on a
@@ -104,6 +112,8 @@ computer keeping its ring number through a crash.
   calls safe just what a survivor reported safe.
 - Between deliveries from two rings, it has settled the first or has restarted, and it never goes
   back to an earlier ring. What it has shown is never changed.
+- A crash or a restart leaves the events that wait for the token as they were, and a new post goes
+  behind them. That they're delivered in the end is only tested.
 - Its record only grows, even through a restart. It never learns a message that it has, or delivers
   one that it has learned.
 - It learns only while its ring runs, and only from a packet that's meant for that ring. Learning
@@ -127,14 +137,15 @@ The audit also checks the rules on order, safety, settling, posted events and re
 
 **Only tested:**
 - Once the faults stop, computers that can reach each other end up on one ring, and each has
-  delivered its own events. The tests check that from the script and the journals.
+  delivered its own events, including those that were waiting when it crashed. The exceptions are
+  those posted while it was off, and those that it had numbered but not delivered when it crashed.
+  The tests check that from the script, the journals and the times that events were numbered.
 - With up to 40 computers, a `delay` of up to 100 and no loss, that takes at most a minute, and the
   ring stays. A room that's fast again is as quick to get over a fault as [NOTES.md](NOTES.md) asks.
 - The computers on a ring end up with the same record. With 12 at `delay 3`, one that missed 10,000
   events has them within 10 seconds, usually in about one, and live events take at most 100 ms.
 - When a computer settles a ring "among" others, they all deliver what it did, unless they crash.
-- Each sender's events keep their order, and no computer delivers a message without those that its
-  sender had already delivered on that ring.
+- No computer delivers a message without those that its sender had already delivered on that ring.
 - Scripts, the faults that they cause, the audit itself and the printing.
 
 ## The code
@@ -144,9 +155,9 @@ finish an old ring, `ordering` to run a new one, `ledger` for its messages and d
 `catch_up` to fill in its `record`. `pace` times the network, and `timing` turns that into timeouts.
 `lounge` and `network` are the simulator.
 
-Six files hold only proofs, and are never run. `steps` says what one step of a computer may do, and
-`history`, with its parts `numbering`, `tokens`, `safety` and `learning`, goes from there to the
-whole room.
+Seven files hold only proofs, and are never run. `steps` says what one step of a computer may do,
+and `history`, with its parts `numbering`, `posting`, `tokens`, `safety` and `learning`, goes from
+there to the whole room.
 
 A million events among 5 computers take about 9 seconds and 1.7 GB. Measured by hand, that's about
 1.4 times as long as before computers kept records. A room of 100 takes about a second, and
