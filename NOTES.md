@@ -11,7 +11,7 @@ learns it. If none does, it's lost, and is listed under "Nobody delivered". In 6
 of 25 faults each, that befell 11 of 91,144 posts at computers that were on, where 1,746 were lost
 before. There are two ways to save those too, and each needs the owner's word:
 - A computer could number an event only when it can deliver it at once. That changes the output of
-  scripts with no restart, and slows a busy ring.
+  scripts with no restart, and may slow a busy ring.
 - On restarting, it could deliver the event under its old number, on the ring that it crashed out
   of. A crash would then no longer end its part in a ring, as the audit and the proofs have it.
 
