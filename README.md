@@ -91,49 +91,52 @@ with `#` are comments.
 
 These rest on a network that may lose, delay or repeat packets, but never forges or alters one, or
 gives a token to the wrong computer. The simulated network is proved to be one. They also rest on a
-computer keeping its ring number through a crash.
+computer keeping its ring number and its record through a crash.
 
 **Proved of one computer,** whatever packets it's given:
 - While a ring runs, it marks a message safe only if it has delivered it, and that ring's token
   shows that every other member holds it. The token that it passes on says just what it has
   delivered, and shows no more of the others than the token that it got.
-- Its report on its old ring says just what it has delivered, marked safe, promised and got waiting,
-  and who sent what's waiting. It changes nobody else's report, and says that it's ready only once
-  all have reported and it holds its leftovers.
-- If the next ring breaks while it's ready, it promises the leftovers that it was ready to deliver,
-  since another computer may have delivered them already. It promises nothing else.
-- It settles only when the next ring's token shows that all the others are ready, or comes to it
-  already running. It then carries out the plan for the reports that the token collected: each
-  leftover is delivered or given up as planned, and nothing else is delivered or marked safe on the
-  old ring.
-- That plan delivers every leftover that a survivor holds, with one exception: past a message that
-  none of them holds, it gives up those whose sender is gone, unless a survivor has promised them.
-  If every member survives, it calls safe just the messages before the first gap. If one is gone, it
-  calls safe just what a survivor reported safe.
 - Between deliveries from two rings, it has settled the first or has restarted, and it never goes
-  back to an earlier ring. What it has shown is never changed.
-- A crash or a restart leaves the events that wait for the token as they were, and a new post goes
-  behind them. That they're delivered in the end is only tested.
+  back to an earlier ring. Its journal is only ever added to.
+- A crash or a restart leaves the events that wait for the token as they were, and a later post goes
+  behind them. An event stops waiting once it's numbered, and a crash can then still lose it.
 - Its record only grows, even through a restart. It never learns a message that it has, or delivers
   one that it has learned.
 - It learns only while its ring runs, and only from a packet that's meant for that ring. Learning
   marks nothing safe. It gives only what's in its record, and at most 50 events in a packet.
 
-**Proved of the token's timeout:** it outlasts a lap in which no hop takes more than half of the
-round trip that it's given, and round trips of up to 6 ms, as at `delay 3`, add nothing to it. Timing
-the round trips is only tested.
+**Proved of how one computer settles an old ring.** That ring's *survivors* are its members that are
+on the next ring, and its *leftovers* are its unfinished messages. Each survivor puts a *report* on
+the next ring's token, and works out from all the reports a *plan* for the leftovers.
+- A computer's report is true: it says just what it has delivered, marked safe and promised, and
+  which other messages it holds, and from whom. It changes nobody else's report.
+- It says that it's ready only once all have reported, and it holds all that the plan delivers.
+- If the next ring breaks while it's ready, it *promises* the leftovers that it was ready to
+  deliver, since another computer may have delivered them already. It promises nothing else.
+- It settles only when the token shows that all the others are ready, or that the next ring is
+  already running. It then delivers or gives up each leftover as planned, and delivers or marks
+  safe nothing else on the old ring.
+- The plan delivers every leftover that a survivor reported, with one exception. After a *gap*, a
+  message that no survivor has, it gives up those whose sender is gone and that nobody promised.
+- If every member survives, the plan calls safe just the messages before the first gap. If one is
+  gone, it calls safe just what a survivor reported safe.
+
+**Proved of the formula for the token's timeout:** it's long enough for a lap, if no hop takes more
+than half of the measured round trip. Round trips of up to 6 ms, as at `delay 3`, don't lengthen it.
+Measuring the round trip, and waiting for that long, are only tested.
 
 **Proved of the command:** the exit code is never 0 if the audit found a broken rule.
 
-The proofs stop at the journals and records, and don't cover how those are counted, worded or
-printed. They say what never happens, so computers that did nothing would satisfy them, and they
-don't rule out a panic.
+**What the proofs leave out.** They say what never happens, so they don't show that an event is ever
+delivered or learned. They don't rule out a panic. They stop at the journals and records, and don't
+cover reading the script, the counts, the "Nobody delivered" list or the printing.
 
 **Audited at the end of every run,** and tested under generated faults, but not proved:
 - Computers that move together from one ring to the next have delivered the same messages on it.
 - A ring's "unconfirmed" list has just the delivered messages that weren't marked safe.
 
-The audit also checks the rules on order, safety, settling, posted events and records again.
+The audit also checks some of the proved rules again, as its lines in the output say.
 
 **Only tested:**
 - Once the faults stop, computers that can reach each other end up on one ring, and each has
