@@ -67,3 +67,42 @@ rules on a record's order and on rings of one, but may not be what a tournament 
 Catching up after a split takes time that grows with the square of the rings that each side went
 through. With 6 computers, runs with 15,000, 30,000 and 60,000 lost tokens took 2, 7 and 29 seconds.
 A real script is unlikely to have that many.
+
+## 2027-01-08, a second review, of 7e43c71
+I found no new bug. The code is as it was for the review above, so its findings still stand.
+
+### What I tried
+- The promises about time, which that review's checker left out. All held.
+  - Rule 6's minute: about 10,000 scripts, most with 20 to 40 computers, that end a spell of long
+    delays, heavy loss or splits. The slowest took 47 seconds.
+  - Rule 9: 600 faults, each a minute after a slow spell, beside a build with fixed timers. The
+    worst took 1.1 times as long.
+  - Rule 15: 80 runs, half with the missed events spread over many rings. Catching up took at most
+    872 ms, and a live event at most 34.
+- 3,000 scripts with no restart, beside the build from before the last ticket. Every output matched.
+- 300 invented scripts for rooms of 41 to 130. Each came to rest, with no event lacking.
+- Four hours of split and 40% loss, a backlog of 100,000 posts, and 10,000 events among 200
+  computers. None took over 20 seconds.
+- One computer that keeps restarting, or keeps being cut off.
+- Every Unicode character in an event. Links, pipes, odd file names, closed streams, a full disk,
+  the same script twice, and `run` piped into itself.
+
+### For the owner to decide
+**1. On a slow network, one computer that keeps restarting can stop the whole room.** There's no
+loss and no split here, and pc1 to pc39 stay on:
+
+    (echo computers 40; echo 0 delay 100; echo 11000 post pc2 Ann wins
+     seq -f '%.0f restart pc40' 10000 3000 130000) | tmp/main run
+
+Nobody delivers "Ann wins" for two minutes, until the restarts end. With one every 4 seconds, it
+takes under 3 seconds. Nothing is lost, and rule 6 promises progress only once the faults stop, but
+neither README.md nor NOTES.md warns that one bad computer can hold up the rest.
+
+### Also seen
+- NOTES.md says that at `delay 100` the worst of thousands of scripts took 19 seconds to reach a
+  lasting ring. After a slower spell, 40 computers often take 30. With `--seed 134`, the script
+  `computers 40`, `3000 delay 5000`, `28000 delay 100` takes 45, which is still within rule 6.
+- Direction marks count as control characters. So a Hebrew or Arabic name that's pasted with an
+  invisible U+200F is shown with a U+FFFD, in journals and in records.
+- `invent --faults 17300000 --events 0` prints times beyond 32 bits, which `run` refuses. No real
+  script needs that many.
