@@ -521,3 +521,95 @@ test "a computer on its own delivers its kept events" with scenarios {
     """
   expect_records(input, output)
 }
+
+test "a numbered event outlasts a power blink" with scenarios {
+  input = """
+    computers 2
+    1010 post pc1 Bo wins
+    1010 post pc2 Ann wins
+    1014 restart pc1
+    1014 restart pc2
+    20000 heal
+    """
+  output = """
+    Record of pc1 pc2
+    1. pc1: Bo wins
+    2. pc2: Ann wins
+
+    The room came to rest at 20000 ms.
+    Events posted: 2. Deliveries: 2. Events that nobody delivered: 0.
+    Events learned late: 2. Computers that lack an event: 0.
+    """
+  expect_records(input, output)
+}
+
+test "a numbered event is delivered once, however often its computer restarts" with scenarios {
+  input = """
+    computers 2
+    1010 post pc1 Bo wins
+    1010 post pc2 Ann wins
+    1014 post pc2 Ann takes the cup
+    1014 crash pc1
+    1014 crash pc2
+    3000 restart pc2
+    3001 crash pc2
+    5000 restart pc2
+    8000 restart pc1
+    20000 heal
+    """
+  output = """
+    Record of pc1 pc2
+    1. pc1: Bo wins
+    2. pc2: Ann wins
+    3. pc2: Ann takes the cup
+
+    The room came to rest at 20000 ms.
+    Events posted: 3. Deliveries: 3. Events that nobody delivered: 0.
+    Events learned late: 3. Computers that lack an event: 0.
+    """
+  expect_records(input, output)
+}
+
+test "a numbered event takes its old ring's place in the record" with scenarios {
+  input = """
+    computers 2
+    1010 post pc1 Bo wins
+    1010 post pc2 Ann wins
+    1014 crash pc2
+    3000 post pc1 Cy wins
+    5000 restart pc2
+    20000 heal
+    """
+  output = """
+    Record of pc1 pc2
+    1. pc1: Bo wins
+    2. pc2: Ann wins
+    3. pc1: Cy wins
+
+    The room came to rest at 20000 ms.
+    Events posted: 3. Deliveries: 4. Events that nobody delivered: 0.
+    Events learned late: 2. Computers that lack an event: 0.
+    """
+  expect_records(input, output)
+}
+
+test "a restart's deliveries come straight after it starts, and name their ring" with scenarios {
+  input = """
+    computers 2
+    1010 post pc1 Bo wins
+    1010 post pc2 Ann wins
+    1010 post pc2 Ann takes the cup
+    1014 restart pc1
+    1014 restart pc2
+    """
+  lines = """
+       1014 ms  crashes
+       1014 ms  starts
+       1014 ms  delivers #2 of ring 1/pc1 from pc2: Ann wins
+       1014 ms  delivers #3 of ring 1/pc1 from pc2: Ann takes the cup
+    """
+  with_tool(() => {
+    stdout = run_command("run", input: input).stdout
+    expect stdout.contains(lines) and not stdout.contains("marks")
+  })
+}
