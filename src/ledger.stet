@@ -188,6 +188,12 @@ pub spec fn knows(ledger: Ledger, message: Message) -> Bool {
     or ledger.journal.any(entry => entry.notice == :delivered(message))
 }
 
+// Whether a computer has delivered this message, or holds it and has yet to.
+pub spec fn keeps(ledger: Ledger, message: Message) -> Bool {
+  (ledger.held.get(message.stamp.number) == message and message.stamp.number > ledger.delivered)
+    or ledger.journal.any(entry => entry.notice == :delivered(message))
+}
+
 pub spec fn knows_no_more(before: Ledger, after: Ledger) -> Bool {
   every message: Message {
     if knows(after, message) { knows(before, message) }

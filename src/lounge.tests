@@ -273,8 +273,8 @@ fn count_safe(entries: [Entry]) -> Int {
 }
 
 // The ids of the events that a computer has to have delivered, if it's still on. Those are all that
-// were posted at it while it was on, except any that it numbered on a ring that it crashed out of.
-fn ids_owed_by(computer: Computer, script: Script, run: Run) -> List<Int> {
+// were posted at it while it was on.
+fn ids_owed_by(computer: Computer, script: Script) -> List<Int> {
   var owed = List<Int>(), is_on = true, next_id = 0
   for cue in script.cues {
     if cue.action is :post(poster, _) {
@@ -285,18 +285,7 @@ fn ids_owed_by(computer: Computer, script: Script, run: Run) -> List<Int> {
     }
   }
 
-  if is_on { owed.filter(id => not run.was_numbered_then_crashed(id)) } else { [] }
-}
-
-// Whether the poster numbered this event, and then crashed without having settled that ring.
-fn Run.was_numbered_then_crashed(self, id: Int) -> Bool {
-  poster = @posts[id].computer
-  numbered_at = @first_held[poster - 1].get(id) else return false
-  ending = @journals[poster - 1].first_where(entry => {
-    entry.at > numbered_at and entry.notice is :crashed | :settled(_)
-  })
-
-  ending?.notice == :crashed
+  if is_on { owed } else { [] }
 }
 
 // The computers that are on and can reach each other when the script ends, by its own lines.
@@ -452,7 +441,7 @@ fn expect_every_rule_of(script: Script, run: Run) {
   for computer in 1..=script.computers {
     deliveries = run.deliveries(computer)
     ids = deliveries.map(message => message.event.id)
-    expect ids_owed_by(computer, script, run).all(id => ids.has(id))
+    expect ids_owed_by(computer, script).all(id => ids.has(id))
 
     // Each sender's events arrive, and are recorded, in the order that it posted them.
     recorded = run.records[computer - 1].map(message => message.event.id)
@@ -570,6 +559,31 @@ test "a restart in a busy room sends the waiting events, and repeats none that h
 
   // These runs have to reach both sides of the rule, or they'd show nothing.
   expect kept > 0 and delivered_only_by_others > 0
+}
+
+// The power fails for some of a busy room, while messages are still missing.
+fn cues_with_outage(at: Millis, spared: Seat?) -> List<Cue> {
+  seats = List.filled_by(room_size, index => Seat(index + 1)).filter(seat => seat != spared)
+  cues_with_gaps(at, []) + seats.map(seat => Cue { at, action: :crash(seat) })
+}
+
+fn restarts_at(at: Millis) -> List<Cue> {
+  List.filled_by(room_size, index => Cue { at, action: :restart(index + 1) })
+}
+
+test "whenever the power fails, every event ends up in every record" (
+  pause: Pause,
+  spared: Seat?,
+  outage: u8,
+  seed: Int,
+) {
+  set_time_limit(120s)
+  at = 100 + pause / 2
+  cues = cues_with_outage(at, spared) + restarts_at(at + 2 * Int(outage))
+  script = Script { computers: room_size, cues }
+  run = play(script, seed)
+  expect_every_rule_of(script, run)
+  for record in run.records { expect record.size == run.posts.size }
 }
 
 type Mishaps = List<Mishap> where it.size <= 4

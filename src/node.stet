@@ -10,7 +10,7 @@ import ./catch_up { Ask, CatchUp, Gift }
 import ./gather { Gather, Join }
 import ./ledger {
   Ledger, all_hold, carries_out, goes_on_from, has_leftovers, has_no_gap, has_shown,
-  is_left_to_deliver, knows, knows_no_more, learns_only,
+  is_left_to_deliver, keeps, knows, knows_no_more, learns_only,
 }
 import ./ordering { Ordering, numbers_one_of }
 import ./pace { Pace }
@@ -73,6 +73,13 @@ pub type Node {
     }
   }
 
+  // A crash or a restart loses none of its own events, whether or not they have a number.
+  claim every pub method except [tick, receive] {
+    every event: Event {
+      if has_own(old self, event) { has_own(self, event) }
+    }
+  }
+
   // Nothing else can deliver or learn a message, settle a ring or mark anything safe.
   claim every pub method except [tick, receive] {
     every at in old @ledger.journal.size..@ledger.journal.size {
@@ -91,6 +98,13 @@ pub type Node {
       }
     }
   }
+
+// Whether an event of this computer's is waiting for a number, is waiting its turn or is delivered.
+pub spec fn has_own(node: Node, event: Event) -> Bool {
+  node.outbox.items().has(event) or any message: Message {
+    message.sender == node.me and message.event == event and keeps(node.ledger, message)
+  }
+}
 
 spec fn is_ready_to_deliver(node: Node, number: Int) -> Bool {
   node.phase is :ready(_, settlement) and is_left_to_deliver(number, settlement, node.ledger)
