@@ -1,19 +1,7 @@
 # Notes
 
 ## Open questions about the spec
-**What should become of an event that has been numbered, if its computer crashes before delivering
-it?** That can happen while the computer is waiting for an earlier message. The ticket "Don't lose a
-post when its computer crashes" would have it sent again. But others may have delivered it already,
-and after a split the computer can't find out, so a second number would break rules 5 and 7.
-
-Those rules come first, so it isn't sent again. Usually another computer delivers it, and its poster
-learns it. If none does, it's lost, and is listed under "Nobody delivered". In 600 invented scripts
-of 25 faults each, that befell 11 of 91,144 posts at computers that were on, where 1,746 were lost
-before. There are two ways to save those too, and each needs the owner's word:
-- A computer could number an event only when it can deliver it at once. That changes the output of
-  scripts with no restart, and may slow a busy ring.
-- On restarting, it could deliver the event under its old number, on the ring that it crashed out
-  of. A crash would then no longer end its part in a ring, as the audit and the proofs have it.
+None.
 
 ## Rules that must always hold
 1. Two computers never deliver the same pair of messages in opposite orders, however long they wait.
@@ -23,10 +11,9 @@ before. There are two ways to save those too, and each needs the owner's word:
 4. Computers that move together from one ring to the next have delivered the same messages on it.
 5. No computer delivers an event twice, or one that nobody posted.
 6. Once the faults stop, computers that can reach each other end up on one ring, and each has
-   delivered every event that it posted since it last started, and every one that was waiting for a
-   number when it last crashed. With up to 40 computers, a `delay` of up to 100 and no loss, they're
-   on that ring within 60,000 ms of the last fault or change of delay, the ring stays, and the run
-   comes to rest however early its last line is.
+   delivered every event that was posted at it while it was on. With up to 40 computers, a `delay`
+   of up to 100 and no loss, they're on that ring within 60,000 ms of the last fault or change of
+   delay, the ring stays, and the run comes to rest however early its last line is.
 7. An event gets at most one number, and a ring never gives one number to two events.
 8. If a computer settles a ring among some others, each of them delivers all that it delivered on
    that ring, unless that one crashes first.
@@ -48,6 +35,8 @@ before. There are two ways to save those too, and each needs the owner's word:
 16. A million events without faults take at most twice as long to simulate as they did before
     computers kept records.
 17. Each computer's events keep the order in which they were posted, in deliveries and in records.
+18. No crash loses an event that was posted at a computer that was on. It has been delivered, or its
+    computer still has it.
 
 ## Other rules that a user would notice
 - A message is delivered first, as soon as all those before it are, and is marked safe later.
@@ -67,6 +56,8 @@ before. There are two ways to save those too, and each needs the owner's word:
   joined the ring. Waiting events carry over to the next ring.
 - Waiting events are on disk, and outlast any number of crashes. After a restart they go out ahead
   of later posts, on whichever ring the computer joins, even a ring of one. Each is still one post.
+- What a restart delivers is never marked safe or listed as unconfirmed. The restart skips the other
+  computers' messages in between, and learns them later if anybody delivered them.
 - A room can come to rest while a computer that has waiting events is off. They're then listed and
   counted among those that nobody delivered, with the time that they were posted.
 - An event that's posted at a computer that's off is lost. The summary counts it as undelivered.

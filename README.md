@@ -49,9 +49,15 @@ nobody delivered some events, a last block lists them by the time that they were
 
 An event that's waiting for the token is on disk too. If its computer crashes, it goes out after the
 restart, ahead of later posts. So if that computer is still off when a run ends, the event is listed
-under "Nobody delivered", but needn't be posted again. An event that already has a number is never
-given another, even if its computer crashed before delivering it. On the rare occasion that nobody
-else delivers it either, it's lost, as [NOTES.md](NOTES.md) explains.
+under "Nobody delivered", but needn't be posted again.
+
+An event that has a number never gets another. If its computer crashes before delivering it, that
+computer delivers it as it restarts, under its old number, whether or not others did. This counts as
+a delivery, and marks nothing safe. The event takes its old ring's place in the record, and those
+who lack it learn it.
+
+       1014 ms  starts
+       1014 ms  delivers #2 of ring 1/pc1 from pc2: Ann wins
 
 The summary counts the `learns` lines, and the computers, on or off, that lack an event that
 somebody delivered.
@@ -68,8 +74,8 @@ with `#` are comments.
 |-|-|
 | `100 post pc1 Ann wins` | pc1 has an event to tell everyone |
 | `200 lose-token` | Every ring loses its token for good, and has to re-form |
-| `300 crash pc2` | pc2 goes off, and forgets all but its ring number, its waiting events, its record and how much of that the others have |
-| `400 restart pc2` | pc2 starts again, and sends the events that were waiting |
+| `300 crash pc2` | pc2 goes off, and forgets all but its ring number, its own undelivered events, its record and how much of that the others have |
+| `400 restart pc2` | pc2 starts again, delivers its events that had a number, and sends those that were waiting for one |
 | `500 split pc1 pc2 \| pc3` | The room splits. Any computers that aren't listed form one more side |
 | `600 heal` | The split ends |
 | `700 loss 20%` | From now on, each receiver misses this share of packets, tokens included |
@@ -97,10 +103,11 @@ computer keeping its ring number and its record through a crash.
 - While a ring runs, it marks a message safe only if it has delivered it, and that ring's token
   shows that every other member holds it. The token that it passes on says just what it has
   delivered, and shows no more of the others than the token that it got.
-- Between deliveries from two rings, it has settled the first or has restarted, and it never goes
-  back to an earlier ring. Its journal is only ever added to.
+- Between deliveries from two rings, it has settled the first or has restarted. The exception is
+  what a restart itself delivers, which comes straight after the start. It never goes back to an
+  earlier ring, and its journal is only ever added to.
 - A crash or a restart leaves the events that wait for the token as they were, and a later post goes
-  behind them. An event stops waiting once it's numbered, and a crash can then still lose it.
+  behind them. A restart delivers just its own numbered events that it held and hadn't delivered.
 - Its record only grows, even through a restart. It never learns a message that it has, or delivers
   one that it has learned.
 - It learns only while its ring runs, and only from a packet that's meant for that ring. Learning
@@ -140,9 +147,8 @@ The audit also checks some of the proved rules again, as its lines in the output
 
 **Only tested:**
 - Once the faults stop, computers that can reach each other end up on one ring, and each has
-  delivered its own events, including those that were waiting when it crashed. The exceptions are
-  those posted while it was off, and those that it had numbered but not delivered when it crashed.
-  The tests check that from the script, the journals and the times that events were numbered.
+  delivered its own events, but for those posted while it was off. The tests check that from the
+  script and the journals.
 - With up to 40 computers, a `delay` of up to 100 and no loss, that takes at most a minute, and the
   ring stays. A room that's fast again is as quick to get over a fault as [NOTES.md](NOTES.md) asks.
 - The computers on a ring end up with the same record. With 12 at `delay 3`, one that missed 10,000

@@ -68,15 +68,22 @@ fn marks_only_held(journal: [Entry], run: Run) -> Bool {
   true
 }
 
-// A ring is settled when each message delivered on it is either safe or declared unconfirmed.
+// A ring is settled when each message delivered on it is either safe or declared unconfirmed. A
+// computer that crashes out of it may still deliver its own, until it goes on to another ring.
 fn settles_first(journal: [Entry]) -> Bool {
   var open_ring: RingId? = none, unfinished = List<Int>(), latest_number = 0
+  var crashed_out_of: RingId? = none
   for entry in journal {
     match entry.notice {
       :joined(_) => {
         if open_ring is not none or entry.ring.number <= latest_number { return false }
         open_ring = entry.ring
         latest_number = entry.ring.number
+        crashed_out_of = none
+      }
+      :delivered(message) if message.stamp.ring != entry.ring => {
+        is_own = message.sender == entry.ring.leader  // It restarts on a ring of one.
+        if not is_own or crashed_out_of != message.stamp.ring { return false }
       }
       :delivered(message) => {
         if open_ring != message.stamp.ring { return false }
@@ -89,7 +96,7 @@ fn settles_first(journal: [Entry]) -> Bool {
       }
       :crashed => {
         unfinished.clear()
-        open_ring = none
+        crashed_out_of = open_ring.take()
       }
       :started | :learned(_) | :settling(_) | :given_up(_) => {}
     }

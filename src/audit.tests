@@ -146,3 +146,26 @@ test "a record's order goes by ring number and then leader, ahead of message num
   )
   expect is_in_order([first, second]) and not is_in_order([second, first])
 }
+
+// pc2 crashes out of the trio's ring, and then shows these on the ring that it restarts on.
+fn run_with_restart(notices: [Notice]) -> Run {
+  var run = run_of([], [:crashed])
+  for notice in [Notice.started] + notices {
+    run.journals[1].push(Entry { at: 15, ring: RingId { number: 2, leader: 2 }, notice })
+  }
+
+  run.posts[2].computer = 2
+  run
+}
+
+test "a restart may deliver its own message of the ring that it crashed out of, and no other" {
+  own = Notice.delivered(message(2, sender: 2))
+  expect broken(run_with_restart([own])).is_empty()
+
+  var foreign = message(2, sender: 2)
+  foreign.stamp.ring.leader = 3
+  notices: List<Notice> =
+    each([delivers(1)], [:delivered(foreign)], [:joined([2]), own], [:crashed, :started, own])
+  expect broken(run_with_restart(notices)) == [:settled_first]
+  expect broken(run_of([:crashed, delivers(1)], [])) == [:settled_first]
+}

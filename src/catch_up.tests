@@ -14,7 +14,7 @@ fn member_after(me: Computer, count: Int) -> Member {
 }
 
 fn Member.join(edit self, number: Int) {
-  @ledger.restart(0, ring_numbered(number))
+  @ledger.restart(0, @me, ring_numbered(number))
   @catch_up.begin(@me, ring_numbered(number))
 }
 

@@ -1,6 +1,6 @@
 // One computer's messages, its journal of what it has shown, and its record. Only this module can
 // write them, so the claims here hold whatever the rest of the protocol or the network does.
-import ./record { Record }
+import ./record { Record, is_in_stamp_order }
 import ./ring { Computer, Message, Millis, Ring, RingId, Stamp }
 import ./settlement { Report, Settlement }
 
@@ -18,6 +18,11 @@ pub type Notice =
 
 // `ring` is the ring that the computer was on.
 pub data Entry { at: Millis, ring: RingId, notice: Notice }
+
+// Whether a restart is delivering a message of the ring that the computer crashed out of.
+spec fn is_late_delivery(entry: Entry) -> Bool {
+  entry.notice is :delivered(message) and message.stamp.ring != entry.ring
+}
 
 pub type Ledger {
   pub readonly journal: List<Entry>,
@@ -117,10 +122,12 @@ spec fn may_follow(earlier: Entry, later: Entry) -> Bool {
 }
 
 // The only ways off a ring are to settle it and join another, or to start again after a crash.
+// Late deliveries come straight after a start.
 spec fn may_come_next(previous: Entry, next: Entry) -> Bool {
-  next.ring == previous.ring
-    or next.notice is :started
-    or (previous.notice is :settled(_) and next.notice is :joined(_))
+  (next.ring == previous.ring
+      or next.notice is :started
+      or (previous.notice is :settled(_) and next.notice is :joined(_)))
+    and if is_late_delivery(next) { previous.notice is :started or is_late_delivery(previous) }
 }
 
 spec fn is_in_order(journal: [Entry]) -> Bool {
@@ -133,9 +140,9 @@ spec fn is_in_order(journal: [Entry]) -> Bool {
 spec fn is_behind(entry: Entry, ring: RingId, delivered: Int, safe: Int) -> Bool {
   is_earlier = entry.ring.number < ring.number
   (is_earlier or entry.ring == ring) and match entry.notice {
-    :delivered(message) =>
-      message.stamp.ring == entry.ring and (is_earlier or message.stamp.number <= delivered)
-    :learned(message) => message.stamp.ring.number < entry.ring.number
+    :delivered(message) if message.stamp.ring == entry.ring =>
+      is_earlier or message.stamp.number <= delivered
+    :delivered(message) | :learned(message) => message.stamp.ring.number < entry.ring.number
     :safe(_, last) => is_earlier or last <= safe
     else => true
   }
@@ -153,7 +160,8 @@ spec fn delivers_in_turn(journal: [Entry], first: Message, second: Message) -> B
   }
 }
 
-// Between deliveries from two different rings, a computer has settled the first or has restarted.
+// Between deliveries from two different rings, a computer has settled the first or has restarted,
+// unless the first of them was itself part of a restart.
 pub proof fn settles_between(ledger: Ledger, i: Int, j: Int) {
   require 0 <= i < j < ledger.journal.size
 
@@ -161,7 +169,8 @@ pub proof fn settles_between(ledger: Ledger, i: Int, j: Int) {
       and ledger.journal[j].notice is :delivered(second)
       and first.stamp.ring != second.stamp.ring {
     first.stamp.ring.number < second.stamp.ring.number
-      and any k in i..j { ends_ring(ledger.journal, k, first.stamp.ring) }
+      and (is_late_delivery(ledger.journal[i])
+        or any k in i..j { ends_ring(ledger.journal, k, first.stamp.ring) })
   }
 
   finds_end(ledger.journal, i, j)
@@ -190,8 +199,12 @@ pub spec fn knows(ledger: Ledger, message: Message) -> Bool {
 
 // Whether a computer has delivered this message, or holds it and has yet to.
 pub spec fn keeps(ledger: Ledger, message: Message) -> Bool {
-  (ledger.held.get(message.stamp.number) == message and message.stamp.number > ledger.delivered)
+  is_undelivered(ledger, message)
     or ledger.journal.any(entry => entry.notice == :delivered(message))
+}
+
+spec fn is_undelivered(ledger: Ledger, message: Message) -> Bool {
+  ledger.held.get(message.stamp.number) == message and message.stamp.number > ledger.delivered
 }
 
 pub spec fn knows_no_more(before: Ledger, after: Ledger) -> Bool {
@@ -230,6 +243,32 @@ pub fn Ledger.missing(self, last: Int) -> List<Stamp> {
   }
 
   stamps
+}
+
+// One sender's messages that are held and still wait their turn, in number order.
+fn Ledger.undelivered_from(self, sender: Computer) -> List<Message> {
+  claim every message: Message {
+    result.has(message) == (message.sender == sender and is_undelivered(self, message))
+  }
+
+  claim is_in_stamp_order(result)
+
+  last = @held.keys().max() else 0
+  prove every number, _ in @held { number <= last }
+  var found = List<Message>()
+  for number in @delivered + 1..last + 1 {
+    invariant is_in_stamp_order(found) and every message in found {
+      message.sender == sender and is_undelivered(self, message) and message.stamp.number < number
+    }
+
+    invariant every done, message in @held {
+      if @delivered < done < number and message.sender == sender { found.has(message) }
+    }
+
+    if @held.get(number) is some(message) and message.sender == sender { found.push(message) }
+  }
+
+  found
 }
 
 // Returns the requested messages that this computer can send again, and crosses them off.
@@ -432,11 +471,31 @@ pub fn Ledger.note_crash(edit self, now: Millis) {
   @journal.push(Entry { at: now, ring: @ring.id, notice: :crashed })
 }
 
-// After a crash, only the record is left, since it's on disk. The journal just says what was shown.
-pub fn Ledger.restart(edit self, now: Millis, take solo: Ring) {
+// A crash leaves only what's on disk: the record, and the computer's own undelivered messages. It
+// delivers those now, since it may be the only one that has them. They keep their old numbers,
+// since others may have delivered them already. The journal just says what was shown.
+pub fn Ledger.restart(edit self, now: Millis, me: Computer, take solo: Ring) {
   proved require solo.id.number > @ring.id.number
+  claim @ring == old solo and @delivered == 0 and @safe == 0 and @promised.is_empty()
+  claim knows_no_more(old self, self)
+  claim every message: Message {
+    if message.sender == me and keeps(old self, message) { keeps(self, message) }
+  }
 
+  claim every at in old @journal.size..@journal.size {
+    @journal[at].notice is :started or delivers_own(@journal[at], me, old self)
+  }
+
+  undelivered = @undelivered_from(me)
   @begin_ring(now, :started, solo)
+  for message in undelivered {
+    @journal.push(Entry { at: now, ring: @ring.id, notice: :delivered(message) })
+    _ = @record.add(message)
+  }
+}
+
+pub spec fn delivers_own(entry: Entry, me: Computer, before: Ledger) -> Bool {
+  entry.notice is :delivered(message) and message.sender == me and is_undelivered(before, message)
 }
 
 fn Ledger.begin_ring(edit self, now: Millis, take notice: Notice, take ring: Ring) {
@@ -453,7 +512,7 @@ spec fn disposes_of(entry: Entry, number: Int, settlement: Settlement) -> Bool {
   if settlement.given_up.has(number) {
     entry.notice == :given_up(number)
   } else {
-    entry.notice is :delivered(message) and message.stamp.number == number
+    entry.notice is :delivered(message) and message.stamp == Stamp { ring: entry.ring, number }
   }
 }
 

@@ -543,7 +543,7 @@ test "a message that a computer gave up is learned from one that left it unconfi
 
 test "a restart in a busy room sends the waiting events, and repeats none that had a number" {
   set_time_limit(120s)
-  var kept = 0, delivered_only_by_others = 0
+  var kept = 0, delivered_by_both = 0
   for seed in 0..20 {
     at = 100 + seed
     cues = cues_with_gaps(at, [1, 3]) + [Cue { at, action: :restart(3) }, Cue { at, action: :heal }]
@@ -551,14 +551,15 @@ test "a restart in a busy room sends the waiting events, and repeats none that h
     run = play(script, seed)
     expect_every_rule_of(script, run)
 
+    late = deliveries_in(run.journals[2].filter(entry => entry.at == at))
     for message in run.records[2].filter(message => message.sender == 3) {
       if run.first_held[2][message.event.id] > at { kept += 1 }
-      if not run.deliveries(3).has(message) { delivered_only_by_others += 1 }
+      if late.has(message) and run.deliveries(1).has(message) { delivered_by_both += 1 }
     }
   }
 
   // These runs have to reach both sides of the rule, or they'd show nothing.
-  expect kept > 0 and delivered_only_by_others > 0
+  expect kept > 0 and delivered_by_both > 0
 }
 
 // The power fails for some of a busy room, while messages are still missing.

@@ -9,7 +9,7 @@ part steps
 import ./catch_up { Ask, CatchUp, Gift }
 import ./gather { Gather, Join }
 import ./ledger {
-  Ledger, all_hold, carries_out, goes_on_from, has_leftovers, has_no_gap, has_shown,
+  Ledger, all_hold, carries_out, delivers_own, goes_on_from, has_leftovers, has_no_gap, has_shown,
   is_left_to_deliver, keeps, knows, knows_no_more, learns_only,
 }
 import ./ordering { Ordering, numbers_one_of }
@@ -80,10 +80,12 @@ pub type Node {
     }
   }
 
-  // Nothing else can deliver or learn a message, settle a ring or mark anything safe.
+  // Nothing else can learn a message, settle a ring or mark anything safe. Nor can it deliver any
+  // message but one of its own, under the number that it had.
   claim every pub method except [tick, receive] {
     every at in old @ledger.journal.size..@ledger.journal.size {
       @ledger.journal[at].notice is :crashed | :started
+        or delivers_own(@ledger.journal[at], @me, old @ledger)
     }
   }
 
@@ -131,8 +133,8 @@ pub fn Node.post(edit self, take event: Event) {
   if @is_on() { @outbox.push_back(event) }
 }
 
-// The outbox outlasts a crash. An event that has left it is never put back, even if this computer
-// hasn't delivered it, since others may have done so under the number that it already has.
+// The outbox outlasts a crash. An event that has left it is never put back, since others may have
+// delivered it under the number that it already has. The ledger keeps it for the restart.
 pub fn Node.crash(edit self, now: Millis) {
   claim is_lapse(old self, self)
 
@@ -147,7 +149,7 @@ pub fn Node.restart(edit self, now: Millis) {
 
   @crash(now)
   @ring = Ring.solo(@me, @ring.id.number + 1)
-  @ledger.restart(now, @ring)
+  @ledger.restart(now, @me, @ring)
   @pace = Pace.new(now)
   @start_gathering(now)
 }

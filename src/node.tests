@@ -97,7 +97,7 @@ test "a crash loses neither the events that were waiting nor the ring number" {
 }
 
 // pc2 misses #1, so it can't deliver its own #2 before it crashes. pc1 may have missed #2.
-test "an event that was numbered before a crash isn't numbered again" {
+test "an event that was numbered before a crash is delivered, and isn't numbered again" {
   is_heard = each(true, false)
   var pair = running_pair()
   pair.nodes[0].post(Event { id: 1, text: "missed" })
@@ -111,8 +111,9 @@ test "an event that was numbered before a crash isn't numbered again" {
   pair.run(10, packet => packet is :message(_))
   pair.run(200, _ => false)
   for node in pair.nodes {
-    ids = node.ledger.record.messages().map(message => message.event.id)
-    expect ids == if is_heard { [1, 2, 3] } else { [1, 3] }
+    record = node.ledger.record.messages()
+    expect record.map(message => message.event.id) == [1, 2, 3]
+    expect record[1].stamp == Stamp { ring: record[0].stamp.ring, number: 2 }
   }
 }
 

@@ -12,7 +12,7 @@ pub fn journal_text(computer: Computer, journal: [Entry]) -> Text {
     // The ring of one that a computer starts on never runs, so settling it isn't news.
     if entry.notice is :started {
       startup_ring = entry.ring
-    } else if entry.ring == startup_ring and entry.notice is not :crashed {
+    } else if entry.ring == startup_ring and entry.notice is :settling(_) | :settled(_) {
       continue
     }
 
@@ -31,10 +31,8 @@ fn describe(entry: Entry) -> Text {
     :started => "starts"
     :crashed => "crashes"
     :joined(members) => "joins {ring}: {names_of(members)}"
-    :delivered(message) =>
-      "delivers #{message.stamp.number} from {event_text(message.sender, message.event)}"
-    :learned(Message { stamp, sender, event }) =>
-      "learns #{stamp.number} of {ring_text(stamp.ring)} from {event_text(sender, event)}"
+    :delivered(message) => "delivers {message_text(message, entry.ring)}"
+    :learned(message) => "learns {message_text(message, entry.ring)}"
     :safe(first, last) if first == last => "marks #{first} safe"
     :safe(first, last) => "marks #{first} to #{last} safe"
     :settling(survivors) => "settles {ring} among {names_of(survivors)}"
@@ -43,6 +41,13 @@ fn describe(entry: Entry) -> Text {
     :settled(unconfirmed) =>
       "leaves {ring}, with {unconfirmed.map(number => "#{number}").join(" ")} unconfirmed"
   }
+}
+
+// A message's ring is named only if the computer has left it, or was never on it.
+fn message_text(message: Message, current: RingId) -> Text {
+  Message { stamp, sender, event } = message
+  of_ring = if stamp.ring == current { "" } else { " of {ring_text(stamp.ring)}" }
+  "#{stamp.number}{of_ring} from {event_text(sender, event)}"
 }
 
 fn ring_text(ring: RingId) -> Text { "ring {ring.number}/{name_of(ring.leader)}" }

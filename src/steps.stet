@@ -188,15 +188,15 @@ spec fn offered_to(node: Node, packet: Packet?) -> [Message] {
   if node.is_running() and gift.ring == node.ring.id { gift.messages } else { [] }
 }
 
-// A crash or a restart only forgets, except that a restart begins a ring of one with a new number.
-// Neither forgets an event that's waiting for the token.
+// A crash or a restart only forgets, except that a restart begins a ring of one with a new number,
+// and may deliver messages that it knew. Neither forgets an event that's waiting for the token.
 pub spec fn is_lapse(before: Node, after: Node) -> Bool {
   after.me == before.me
     and token_of(after) is none
     and after.outbox.items() == before.outbox.items()
     and knows_no_more(before.ledger, after.ledger)
     and (every entry in after.ledger.journal {
-      entry.notice is :crashed | :started or before.ledger.journal.has(entry)
+      entry.notice is :crashed | :started | :delivered(_) or before.ledger.journal.has(entry)
     })
     and if after.ring == before.ring {
       after.ledger.ring == before.ledger.ring and after.ledger.safe == before.ledger.safe
