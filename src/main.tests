@@ -613,3 +613,29 @@ test "a restart's deliveries come straight after it starts, and name their ring"
     expect stdout.contains(lines) and not stdout.contains("marks")
   })
 }
+
+test "what's posted just after a restart goes after the rounds that it missed" with scenarios {
+  input = """
+    computers 3
+    0 delay 30
+    5000 crash pc3
+    10000 lose-token
+    15000 lose-token
+    20000 post pc1 Round 1
+    30000 post pc2 Round 2
+    60000 restart pc3
+    60005 post pc3 Ann wins the final
+    80000 heal
+    """
+  output = """
+    Record of pc1 pc2 pc3
+    1. pc1: Round 1
+    2. pc2: Round 2
+    3. pc3: Ann wins the final
+
+    The room came to rest at 80000 ms.
+    Events posted: 3. Deliveries: 7. Events that nobody delivered: 0.
+    Events learned late: 2. Computers that lack an event: 0.
+    """
+  expect_records(input, output)
+}
