@@ -683,3 +683,49 @@ test "a fast room gets over a fault within twice the time that fixed timers took
   run = play_cues(5, past + [(at, fault)], 1)
   expect run.is_at_rest and at < run.ended_at <= at + 2 * took
 }
+
+type RoomSize = Int where 2 <= it <= 6
+type Rounds = Int where 0 <= it <= 4
+type Lag = Int where 0 <= it <= 600
+
+// Plays a round on each of several rings, and then lets the room come to rest. The computer that
+// will restart is either off for all of them, or on.
+data Past { computers: RoomSize, rounds: Rounds, is_missed: Bool, is_slow: Bool }
+
+fn Past.cues(self, absent: Computer, delay: Action) -> List<(Millis, Action)> {
+  var cues = List<(Millis, Action)>()
+  if @is_slow { cues.push((0, delay)) }
+  if @is_missed { cues.push((100, :crash(absent))) }
+  for round in 0..=@rounds {
+    at = 3000 * (round + 1)
+    cues += [(at, :lose_token), (at, :post(absent % @computers + 1, "round {round}"))]
+  }
+
+  cues
+}
+
+test "a post that follows a restart comes after all that a resting room had delivered" (
+  past: Past,
+  seat: Seat,
+  slack: Slack,
+  pause: Pause,
+  lag: Lag,
+  seed: Int,
+) {
+  set_time_limit(120s)
+  computer = (seat - 1) % past.computers + 1
+  delay = Action.delay(100 - slack)
+  cues = past.cues(computer, delay)
+  before = play_cues(past.computers, cues, seed)
+  expect before.is_at_rest
+
+  at = before.ended_at + pause
+  ending: List<(Millis, Action)> = [
+    (at, delay),
+    (at, :restart(computer)),
+    (at + lag, :post(computer, "final")),
+  ]
+  for record in play_cues(past.computers, cues + ending, seed).records {
+    expect record.size == before.posts.size + 1 and record.last()?.event.text == "final"
+  }
+}
