@@ -1,7 +1,9 @@
 # Notes
 
 ## Open questions about the spec
-None.
+**Is "the room" in rule 19 just the computers that are on?** It's taken to be. A restarted computer
+can't hear of rings that only computers which are off know about. So if pc1 and pc2 play on without
+pc3 and then both crash, what pc3 posts after its restart may still go before their events.
 
 ## Rules that must always hold
 1. Two computers never deliver the same pair of messages in opposite orders, however long they wait.
@@ -37,6 +39,8 @@ None.
 17. Each computer's events keep the order in which they were posted, in deliveries and in records.
 18. No crash loses an event that was posted at a computer that was on. It has been delivered, or its
     computer still has it.
+19. When one computer restarts in a room that's at rest, with no split, no loss and a `delay` of at
+    most 100, what it posts next comes after all that the room has delivered, in every record.
 
 ## Other rules that a user would notice
 - A message is delivered first, as soon as all those before it are, and is marked safe later.

@@ -59,6 +59,12 @@ who lack it learn it.
        1014 ms  starts
        1014 ms  delivers #2 of ring 1/pc1 from pc2: Ann wins
 
+A computer can't be sure that it's alone, so for 300 ms after a restart it numbers no event on a
+ring of one. Its events wait, as when a ring re-forms. Nothing else waits, and the start at 0 ms
+isn't a restart. So when one computer restarts in a room that's at rest, what it posts next comes
+after all that the room has delivered. That has a limit: with a split, loss, a `delay` of over 100
+or several restarts at once, a new event may still go before older ones.
+
 The summary counts the `learns` lines, and the computers, on or off, that lack an event that
 somebody delivered.
 
@@ -108,6 +114,7 @@ computer keeping its ring number and its record through a crash.
   earlier ring, and its journal is only ever added to.
 - A crash or a restart leaves the events that wait for the token as they were, and a later post goes
   behind them. A restart delivers just its own numbered events that it held and hadn't delivered.
+- For 300 ms after a restart, it numbers no event on a ring of one.
 - Its record only grows, even through a restart. It never learns a message that it has, or delivers
   one that it has learned.
 - It learns only while its ring runs, and only from a packet that's meant for that ring. Learning
@@ -153,6 +160,8 @@ The audit also checks some of the proved rules again, as its lines in the output
   ring stays. A room that's fast again is as quick to get over a fault as [NOTES.md](NOTES.md) asks.
 - The computers on a ring end up with the same record. With 12 at `delay 3`, one that missed 10,000
   events has them within 10 seconds, usually in about one, and live events take at most 100 ms.
+- What's posted after one restart in a resting room, with no split, no loss and a `delay` of up to
+  100, comes after all that the room had delivered.
 - When a computer settles a ring "among" others, they all deliver what it did, unless they crash.
 - No computer delivers a message without those that its sender had already delivered on that ring.
 - Scripts, the faults that they cause, the audit itself and the printing.

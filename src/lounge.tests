@@ -99,6 +99,19 @@ test "a computer on its own delivers its events" {
   expect run.is_at_rest and run.texts(1) == ["solo"]
 }
 
+test "on a ring of one, events wait for 300 ms after each restart, but not after the start" {
+  restarts: List<Millis> = each([], [0], [1000], [1000, 1200])
+  at = restarts.last() else 0
+  run = play_cues(1, restarts.map(time => (time, Action.restart(1))) + [(at, :post(1, "a"))], 1)
+  expect run.last_stay(1)[0].at == at + 10
+  expect run.first_held[0][0] == at + if restarts.is_empty() { 10 } else { 300 }
+}
+
+test "a restarted computer doesn't wait on a ring with others" (seed: Int) {
+  run = play_cues(2, [(1000, :restart(2)), (1000, :post(2, "a"))], seed)
+  expect run.texts(1) == ["a"] and run.ended_at < 1100
+}
+
 test "a run ends even if the room can never come to rest" {
   run = play_cues(2, [(0, :loss(100)), (0, :post(1, "a"))], 1)
   expect not run.is_at_rest and run.texts(1) == ["a"] and run.texts(2).is_empty()

@@ -17,7 +17,7 @@ import ./pace { Pace }
 import ./recovery { Recovery, adds_own_report, is_ready_for }
 import ./ring { Computer, Event, Message, Millis, Ring, RingId }
 import ./settlement { Report, Settlement }
-import ./timing { beacon_interval }
+import ./timing { beacon_interval, restart_pause }
 import ./token { Cargo, Relay, Token }
 
 pub type Packet =
@@ -48,6 +48,7 @@ pub type Node {
   pace: Pace,
   catch_up: CatchUp = CatchUp.new(),
   next_beacon: Millis = 0,
+  restarted_at: Millis? = none,
 }
   claim @ledger.ring.id.number <= @ring.id.number
   claim has_no_gap(@ledger)
@@ -89,6 +90,8 @@ pub type Node {
     }
   }
 
+  claim every pub method except [restart] { @restarted_at == old @restarted_at }
+
   // If the next ring breaks while it's ready, it promises just the leftovers that it was ready to
   // deliver. Nothing else changes its promises until it leaves the old ring.
   claim every pub method {
@@ -105,6 +108,13 @@ pub type Node {
 pub spec fn has_own(node: Node, event: Event) -> Bool {
   node.outbox.items().has(event) or any message: Message {
     message.sender == node.me and message.event == event and keeps(node.ledger, message)
+  }
+}
+
+// For 300 ms after a restart, it numbers no event on a ring of one.
+spec fn waits_if_alone(now: Millis, before: Node, after: Node) -> Bool {
+  if before.restarted_at is some(at) and now < at + 300 and after.ring.members == [after.me] {
+    after.outbox.size == before.outbox.size
   }
 }
 
@@ -145,9 +155,10 @@ pub fn Node.crash(edit self, now: Millis) {
 
 // If the computer is on, it crashes first.
 pub fn Node.restart(edit self, now: Millis) {
-  claim is_lapse(old self, self)
+  claim is_lapse(old self, self) and @restarted_at == now
 
   @crash(now)
+  @restarted_at = now
   @ring = Ring.solo(@me, @ring.id.number + 1)
   @ledger.restart(now, @me, @ring)
   @pace = Pace.new(now)
@@ -167,6 +178,7 @@ pub fn Node.tick(edit self, now: Millis) -> List<Send> {
 
   claim is_step(old self, none, self, result)
   claim shares_truly(old self, none, self, result)
+  claim waits_if_alone(now, old self, self)
 
   var sends = List<Send>()
   if @is_running() and @me == @ring.id.leader and now >= @next_beacon {
@@ -245,6 +257,7 @@ pub fn Node.receive(edit self, now: Millis, packet: Packet) -> List<Send> {
 
   claim is_step(old self, packet, self, result)
   claim shares_truly(old self, packet, self, result)
+  claim waits_if_alone(now, old self, self)
 
   if not @is_on() { return [] }
   match packet {
@@ -341,7 +354,7 @@ fn Node.breaks_ring(self, join: Join) -> Bool {
 }
 
 fn Node.take_token(edit self, now: Millis, token: Token) -> List<Send> {
-  claim learns_only([], old @ledger, @ledger)
+  claim learns_only([], old @ledger, @ledger) and waits_if_alone(now, old self, self)
   claim if (old self).awaits(token) {
     could_take(old self, token.ring.id, token.hop)
       and is_turn(old self, token, self, result)
@@ -378,7 +391,7 @@ fn Node.recover(edit self, now: Millis, token: Token, take recovery: Recovery) -
   proved require token.ring.id.number > @ledger.ring.id.number and token.ring.members.has(@me)
   proved require token.cargo is :recovery(given) and identical(given, recovery)
   claim is_turn(old self, token, self, result) and is_truthful(old self, token, self, result)
-  claim learns_only([], old @ledger, @ledger)
+  claim learns_only([], old @ledger, @ledger) and waits_if_alone(now, old self, self)
 
   turn = recovery.visit(@me, token.ring.members, @ledger)
   sends = broadcast(turn.broadcasts)
@@ -412,7 +425,7 @@ fn Node.order(
   claim if last_number(token) == old ordering.last_number { is_turn(old self, token, self, result) }
   claim if settlement is some(agreed) { carries_out(agreed, old @ledger, @ledger.journal) }
   claim goes_on_from(old @ledger, @ledger) and sends_only(token_of(self), result)
-  claim learns_only([], old @ledger, @ledger)
+  claim learns_only([], old @ledger, @ledger) and waits_if_alone(now, old self, self)
   claim @phase is :running(relay)
     and relay.token.cargo is :ordering(passed)
     and (not has_marked_safe(old @ledger, @ledger)
@@ -425,18 +438,23 @@ fn Node.order(
       }
     }
 
+  is_paused = token.ring.members.size == 1 and @has_just_restarted(now)
   if settlement is some(agreed) {
     @ledger.settle(now, agreed, token.ring)
     @catch_up.begin(@me, token.ring)
   }
 
-  sends = broadcast(ordering.visit(now, @me, edit @ledger, edit @outbox))
+  sends = broadcast(ordering.visit(now, @me, edit @ledger, edit @outbox, is_paused))
 
   relay = Relay.new(now, @me, Token { ..token, cargo: :ordering(ordering) })
   passed = pass_on(relay)
   @ring = token.ring
   @phase = :running(relay)
   sends + [passed]
+}
+
+fn Node.has_just_restarted(self, now: Millis) -> Bool {
+  @restarted_at is some(at) and now - at < restart_pause
 }
 
 fn pass_on(relay: Relay) -> Send { :to_one(relay.next_member, :token(relay.token)) }

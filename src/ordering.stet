@@ -18,6 +18,7 @@ pub fn Ordering.visit(
   me: Computer,
   edit ledger: Ledger,
   edit outbox: Deque<Event>,
+  is_paused: Bool = false,  // Whether its own events have to wait.
 ) -> List<Message> {
   // A computer speaks only for itself, and only of what it has delivered.
   claim @held_through.get(me) == ledger.delivered
@@ -31,6 +32,7 @@ pub fn Ordering.visit(
   // The events that leave the outbox get the token's next numbers, one each, and are broadcast.
   spec waiting = (old outbox).items()
   claim outbox.size <= waiting.size and outbox.items() == waiting[waiting.size - outbox.size..]
+  claim if is_paused { outbox.size == waiting.size }
   claim @last_number == old @last_number + waiting.size - outbox.size
   claim every message in result {
     knows(old ledger, message)
@@ -48,7 +50,7 @@ pub fn Ordering.visit(
   // If the token were lost while a member was still on its old ring, that member would never be
   // asked to settle this one. So events wait until the token shows that everyone has joined.
   has_everyone = ledger.ring.members.all(member => member == me or @held_through.has(member))
-  allowance = if has_everyone { events_per_turn } else { 0 }
+  allowance = if has_everyone and not is_paused { events_per_turn } else { 0 }
   for _ in 0..allowance {
     event = outbox.pop_front() else break
     @last_number += 1

@@ -8,6 +8,11 @@ pub const resend_interval: Millis = 10
 // How often a ring's leader announces it, so that rings which can hear each other merge.
 pub const beacon_interval: Millis = 50
 
+// How long a restarted computer numbers no event on a ring of one. That ring's number may be far
+// below the room's, which would put its events first in every record. At `delay 100`, the others
+// tell it their number within 200 ms.
+pub const restart_pause: Millis = 300
+
 // How long a member waits for the token to come back before it gives up on the ring. A hop is half
 // a round trip, and there's a round trip to spare, since the slowest may not have been seen yet.
 pub fn token_timeout(member_count: Int, round_trip: Millis) -> Millis {
