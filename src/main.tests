@@ -434,7 +434,7 @@ test "a room comes to rest while a computer that has kept events is off" with sc
     Record of pc4
 
     Nobody delivered
-    1010 ms pc4: Bo wins
+    1010 ms pc4 (kept): Bo wins
     3000 ms pc4: Cy wins
 
     The room came to rest at 20000 ms.
@@ -638,4 +638,78 @@ test "what's posted just after a restart goes after the rounds that it missed" w
     Events learned late: 2. Computers that lack an event: 0.
     """
   expect_records(input, output)
+}
+
+test "an event that waits after a restart is listed as kept" with scenarios {
+  input = """
+    computers 2
+    1000 split pc1 | pc2
+    2000 restart pc1
+    2000 restart pc2
+    2000 post pc1 Ann wins
+    2000 post pc2 Bo wins
+    2299 crash pc1
+    2310 crash pc2
+    20000 heal
+    """
+  output = """
+    Record of pc1
+
+    Record of pc2
+    1. pc2: Bo wins
+
+    Nobody delivered
+    2000 ms pc1 (kept): Ann wins
+
+    The room came to rest at 20000 ms.
+    Events posted: 2. Deliveries: 1. Events that nobody delivered: 1.
+    Events learned late: 0. Computers that lack an event: 1.
+    """
+  expect_records(input, output)
+}
+
+test "an event is listed as kept whether or not it has a number" with scenarios {
+  input = """
+    computers 2
+    1010 post pc1 Bo wins
+    1010 post pc2 Ann wins
+    1014 post pc2 Ann takes the cup
+    1014 crash pc1
+    1014 crash pc2
+    2000 post pc2 Cy wins
+    3000 restart pc1
+    20000 heal
+    """
+  output = """
+    Record of pc1
+    1. pc1: Bo wins
+
+    Record of pc2
+
+    Nobody delivered
+    1010 ms pc2 (kept): Ann wins
+    1014 ms pc2 (kept): Ann takes the cup
+    2000 ms pc2: Cy wins
+
+    The room came to rest at 20000 ms.
+    Events posted: 4. Deliveries: 1. Events that nobody delivered: 3.
+    Events learned late: 0. Computers that lack an event: 1.
+    """
+  expect_records(input, output)
+}
+
+test "a kept event is told apart from one that has to be posted again" with scenarios {
+  input = "computers 2\n1010 post pc2 Ann wins\n1010 crash pc2\n2000 post pc2 Bo wins\n"
+  with_tool(() => {
+    expect run_command("run --summary --record", input: input).stdout
+      .contains("\nNobody delivered\n1010 ms pc2 (kept): Ann wins\n2000 ms pc2: Bo wins\n\n")
+  })
+}
+
+test "an event that's still waiting when a run is stopped is listed as kept" with scenarios {
+  input = "computers 4\n1000 delay 5000\n1000 loss 50%\n20000 post pc1 Ann wins\n"
+  with_tool(() => {
+    expect run_command("run --summary --record", input: input).stdout
+      .contains("\nNobody delivered\n20000 ms pc1 (kept): Ann wins\n\nThe room had not come")
+  })
 }
