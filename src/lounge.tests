@@ -1,6 +1,7 @@
 import ./audit { Rule }
 import ./invent { invent }
 import ./network { Percent }
+import ./report
 import ./ring { Stamp }
 import ./samples
 import ./script { Cue }
@@ -598,6 +599,49 @@ test "whenever the power fails, every event ends up in every record" (
   run = play(script, seed)
   expect_every_rule_of(script, run)
   for record in run.records { expect record.size == run.posts.size }
+}
+
+// A reader posts again just what's listed without "(kept)". So that has to be just what would still
+// be missing once every computer had been restarted.
+fn expect_kept_to_go_out(script: Script, seed: Int) {
+  run = play(script, seed)
+  later = play(Script { ..script, cues: script.cues + restarts_at(run.ended_at) }, seed)
+  expect later.is_at_rest
+
+  delivered = run.delivered_ids()
+  delivered_later = later.delivered_ids()
+  expected = run.posts.filter(post => not delivered.has(post.event.id)).map(post => {
+    mark = if delivered_later.has(post.event.id) { " (kept)" } else { "" }
+    "{post.at} ms pc{post.computer}{mark}: {post.event.text}"
+  })
+
+  listed = report.undelivered_text(run)
+  expect listed
+    == if expected.is_empty() { "" } else { "Nobody delivered\n{expected.join("\n")}\n\n" }
+}
+
+fn Run.delivered_ids(self) -> Set<Int> {
+  Set.of(@journals.flat_map(journal => deliveries_in(journal)).map(message => message.event.id))
+}
+
+test "after any mishaps, the events that are listed as kept are those that can still go out" (
+  beats: Beats,
+  seed: Int,
+) {
+  set_time_limit(120s)
+  expect_kept_to_go_out(script_of(beats), seed)
+}
+
+test "after a power failure, the events that are listed as kept are those that can still go out" (
+  pause: Pause,
+  spared: Seat?,
+  poster: Seat,
+  seed: Int,
+) {
+  set_time_limit(120s)
+  at = 100 + pause / 2
+  cues = cues_with_outage(at, spared) + [Cue { at, action: :post(poster, "event") }]
+  expect_kept_to_go_out(Script { computers: room_size, cues }, seed)
 }
 
 type Mishaps = List<Mishap> where it.size <= 4
