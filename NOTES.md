@@ -62,8 +62,8 @@ pc3 and then both crash, what pc3 posts after its restart may still go before th
   of later posts, on whichever ring the computer joins, even a ring of one. Each is still one post.
 - What a restart delivers is never marked safe or listed as unconfirmed. The restart skips the other
   computers' messages in between, and learns them later if anybody delivered them.
-- A room can come to rest while a computer that has waiting events is off. They're then listed and
-  counted among those that nobody delivered, with the time that they were posted.
+- A room can come to rest while a computer that has kept events is off. The summary counts them
+  among those that nobody delivered. One that another computer delivered isn't counted or listed.
 - An event that's posted at a computer that's off is lost. The summary counts it as undelivered.
 - Crashing a computer that's off does nothing. Restarting one that's on crashes it first.
 - A leftover that no survivor holds is given up. So is any later one whose sender is gone, since it

@@ -48,8 +48,7 @@ nobody delivered some events, a last block lists them by the time that they were
     5. pc3: Ann wins the final
 
 An event that's waiting for the token is on disk too. If its computer crashes, it goes out after the
-restart, ahead of later posts. So if that computer is still off when a run ends, the event is listed
-under "Nobody delivered", but needn't be posted again.
+restart, ahead of later posts.
 
 An event that has a number never gets another. If its computer crashes before delivering it, that
 computer delivers it as it restarts, under its old number, whether or not others did. This counts as
@@ -58,6 +57,14 @@ who lack it learn it.
 
        1014 ms  starts
        1014 ms  delivers #2 of ring 1/pc1 from pc2: Ann wins
+
+So no crash loses an event that was posted at a computer that was on. Under "Nobody delivered",
+"(kept)" marks each event that its computer still has, numbered or not, whether that computer is on
+or off. Those needn't be posted again. The others were posted at a computer that was off.
+
+    Nobody delivered
+    1010 ms pc2 (kept): Ann wins
+    2000 ms pc2: Bo wins
 
 A computer can't be sure that it's alone, so for 300 ms after a restart it numbers no event on a
 ring of one. Its events wait, as when a ring re-forms. Nothing else waits, and the start at 0 ms

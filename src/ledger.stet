@@ -246,7 +246,7 @@ pub fn Ledger.missing(self, last: Int) -> List<Stamp> {
 }
 
 // One sender's messages that are held and still wait their turn, in number order.
-fn Ledger.undelivered_from(self, sender: Computer) -> List<Message> {
+pub fn Ledger.undelivered_from(self, sender: Computer) -> List<Message> {
   claim every message: Message {
     result.has(message) == (message.sender == sender and is_undelivered(self, message))
   }

@@ -20,6 +20,7 @@ pub data Run {
   posts: List<Post>,  // In the order that they happened. An event's id is its index here.
   journals: List<List<Entry>>,
   records: List<List<Message>>,
+  kept: Set<Int> = Set(),  // The ids of the events that their own computers have yet to deliver.
   // When the simulator saw each computer come to hold an event.
   first_held: List<Map<Int, Millis>>,
   ended_at: Millis,
@@ -83,6 +84,7 @@ pub fn play(script: Script, seed: Int) -> Run {
   proof journals_agree(room)
 
   is_at_rest = lounge.is_at_rest()
+  kept = lounge.kept_ids()
 
   // Each computer is dropped once it's been read, so a long run is never held in memory twice.
   var journals = List<List<Entry>>(), records = List<List<Message>>()
@@ -99,6 +101,7 @@ pub fn play(script: Script, seed: Int) -> Run {
   Run {
     journals,
     records,
+    kept,
     is_at_rest,
     ended_at: lounge.now,
     posts: take lounge.posts,
@@ -242,6 +245,15 @@ fn Lounge.is_with_all_it_can_reach(self, node: Node) -> Bool {
     is_reachable = other.is_on() and @network.connects(node.me, other.me)
     if is_reachable { other.ring.id == node.ring.id } else { not node.ring.members.has(other.me) }
   })
+}
+
+fn Lounge.kept_ids(self) -> Set<Int> {
+  var ids = Set<Int>()
+  for node in @nodes {
+    for event in node.kept_events() { ids.add(event.id) }
+  }
+
+  ids
 }
 
 fn Lounge.is_stuck(self) -> Bool { @now - @watch.last_progress >= patience(@nodes.size) }

@@ -136,6 +136,11 @@ pub fn Node.new(now: Millis, me: Computer) -> Node {
 pub fn Node.is_on(self) -> Bool { @phase is not :off }
 pub fn Node.is_running(self) -> Bool { @phase is :running(_) }
 
+// Its own events that it has yet to deliver, whether or not they have a number.
+pub fn Node.kept_events(self) -> List<Event> {
+  @ledger.undelivered_from(@me).map(message => message.event) + @outbox.map(event => event)
+}
+
 // Queues an event, to be numbered and broadcast when the token next comes by on a running ring.
 pub fn Node.post(edit self, take event: Event) {
   claim is_queueing(old self, old event, self)

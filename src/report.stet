@@ -47,14 +47,12 @@ fn describe(entry: Entry) -> Text {
 fn message_text(message: Message, current: RingId) -> Text {
   Message { stamp, sender, event } = message
   of_ring = if stamp.ring == current { "" } else { " of {ring_text(stamp.ring)}" }
-  "#{stamp.number}{of_ring} from {event_text(sender, event)}"
+  "#{stamp.number}{of_ring} from {name_of(sender)}: {event_text(event)}"
 }
 
 fn ring_text(ring: RingId) -> Text { "ring {ring.number}/{name_of(ring.leader)}" }
 
-fn event_text(sender: Computer, event: Event) -> Text {
-  "{name_of(sender)}: {printf.replace_control_chars(event.text)}"
-}
+fn event_text(event: Event) -> Text { printf.replace_control_chars(event.text) }
 
 // The computers that have the same record, with the groups in the order of their lowest members.
 pub fn group_by_record(run: Run) -> List<List<Computer>> {
@@ -73,7 +71,7 @@ pub fn group_by_record(run: Run) -> List<List<Computer>> {
 pub fn record_text(group: [Computer], run: Run) -> Text {
   var text = "Record of {names_of(group)}\n"
   for index, message in run.records[group[0] - 1] {
-    text.add("{index + 1}. {event_text(message.sender, message.event)}\n")
+    text.add("{index + 1}. {name_of(message.sender)}: {event_text(message.event)}\n")
   }
 
   text + "\n"
@@ -85,7 +83,8 @@ pub fn undelivered_text(run: Run) -> Text {
   var lines = ""
   for post in run.posts {
     if delivered.has(post.event.id) { continue }
-    lines.add("{post.at} ms {event_text(post.computer, post.event)}\n")
+    mark = if run.kept.has(post.event.id) { " (kept)" } else { "" }
+    lines.add("{post.at} ms {name_of(post.computer)}{mark}: {event_text(post.event)}\n")
   }
 
   if lines.is_empty() { "" } else { "Nobody delivered\n{lines}\n" }
