@@ -29,3 +29,14 @@ expect_within 2 '5000 crash pc7'
 [ "$(cksum < out)" = '2164645128 682392' ]
 expect_within 25 '0 delay 100' '40000 crash pc7'
 [ "$(cksum < out)" = '2050409774 682392' ]
+
+# Every other kind of fault, at the leader, at one member and at half the room.
+half=$(seq -f 'pc%g' -s ' ' 1 100)
+for fault in 'crash pc1' 'split pc1' 'split pc200' "split $half" 'restart pc1' 'lose-token'; do
+  expect_within 2 "5000 $fault"
+done
+
+expect_within 2 "$(seq -f '5000 crash pc%g' 1 2 200)"
+expect_within 2 '0 crash pc7' '5000 restart pc7'
+expect_within 2 "0 split $half" '5000 heal'
+expect_within 2 '5000 loss 30%' '5000 lose-token' '10000 loss 0%'
