@@ -184,8 +184,14 @@ Seven files hold only proofs, and are never run. `steps` says what one step of a
 and `history`, with its parts `numbering`, `posting`, `tokens`, `safety` and `learning`, goes from
 there to the whole room.
 
-A million events among 5 computers take about 9 seconds and 1.7 GB. Measured by hand, that's about
-1.4 times as long as before computers kept records. A room of 100 takes about a second, and
-one of 200 about 3, or 40 at `delay 100`, or minutes under heavy loss. At `delay 5000` it takes 7
-minutes and 2 GB. Every millisecond is simulated, even an idle one, so a four-hour script takes
-about 5 seconds with 5 computers, and 35 with 30.
+These times were all measured by hand, on one machine. A million events among 5 computers take about
+7 seconds and 1.7 GB, which is about 1.4 times as long as before computers kept records. Every
+millisecond is simulated, even an idle one, so a four-hour script takes about 3 seconds with 5
+computers, and 19 with 30. A room of 200 takes:
+
+| Network | With no fault | With one crash |
+|-|-|-|
+| `delay 3` | 0.1 seconds | 0.8 seconds |
+| `delay 100` | 2.5 seconds | 12 seconds |
+
+At `loss 50%` it takes 24 seconds, and at `delay 5000`, 51 seconds and 2 GB.

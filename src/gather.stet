@@ -1,18 +1,21 @@
 // How computers agree on the members of a new ring. Each broadcasts who it has heard of and who it
 // has given up on. Both sets only grow, so the computers that can hear each other end up equal.
+import bitset { BitSet }
 import ./ring { Computer, Millis, Ring, RingId }
 import ./timing { agreement_timeout, resend_interval }
 
+// Each computer hears a hundred joins a second from each of the others, and compares their sets
+// with its own. So the sets are bits, which are compared 64 computers at a time.
 pub data Join {
   sender: Computer,
-  candidates: Set<Computer>,
-  failed: Set<Computer>,
+  candidates: BitSet,
+  failed: BitSet,
   ring_number: Int,  // The latest ring that the sender has agreed to be on.
 }
 
 pub type Gather {
   own: Join,                      // What this computer broadcasts.
-  agreed: Set<Computer> = Set(),  // Those whose joins have the same two sets as ours.
+  agreed: BitSet = BitSet.new(),  // Those whose joins have the same two sets as ours.
   highest_ring_number: Int,
   has_announced: Bool = false,
   next_join: Millis,
@@ -21,13 +24,14 @@ pub type Gather {
   claim @own.candidates.has(@own.sender) and not @own.failed.has(@own.sender)
 
 pub fn Gather.new(now: Millis, me: Computer, last_ring: Ring) -> Gather {
-  var candidates = Set.of(last_ring.members)
+  var candidates = BitSet.new()
+  for member in last_ring.members { candidates.add(member) }
   candidates.add(me)
   Gather {
     next_join: now,
     round_began_at: now,
     highest_ring_number: last_ring.id.number,
-    own: Join { sender: me, candidates, failed: Set(), ring_number: last_ring.id.number },
+    own: Join { sender: me, candidates, failed: BitSet.new(), ring_number: last_ring.id.number },
   }
 }
 
@@ -37,7 +41,9 @@ pub fn Gather.join(self) -> Join { @own }
 pub fn Gather.members(self) -> List<Computer> {
   claim result.has(@own.sender)
 
-  @own.candidates.difference(@own.failed).keys().sorted()
+  var members = @own.candidates
+  members.remove_all(@own.failed)
+  members.list().map(member => Computer(member))
 }
 
 pub fn Gather.hear(edit self, now: Millis, join: Join, round_trip: Millis) {
@@ -95,8 +101,11 @@ pub fn Gather.tick(edit self, now: Millis, round_trip: Millis) -> Step {
   }
 
   // Those who did agree have to do so again, in case the leader has crashed since.
-  if now - @round_began_at >= agreement_timeout(@own.candidates.size, round_trip) {
-    @own.failed.extend(members.filter(member => not @has_agreed(member)))
+  if now - @round_began_at >= agreement_timeout(@own.candidates.count(), round_trip) {
+    for member in members {
+      if not @has_agreed(member) { @own.failed.add(member) }
+    }
+
     @start_round(now)
   }
 

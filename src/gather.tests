@@ -1,12 +1,7 @@
 import ./samples { fast, slow, trio }
 
-fn join(
-  sender: Computer,
-  candidates: [Computer],
-  failed: [Computer],
-  ring_number: Int = 1,
-) -> Join {
-  Join { sender, candidates: Set.of(candidates), failed: Set.of(failed), ring_number }
+fn join(sender: Computer, candidates: [Size], failed: [Size], ring_number: Int = 1) -> Join {
+  Join { sender, candidates: BitSet.of(candidates), failed: BitSet.of(failed), ring_number }
 }
 
 fn announced(me: Computer, last_ring: Ring) -> Gather {
@@ -85,4 +80,13 @@ test "a computer never gives up on itself, whatever it hears" {
   var gather = announced(1, trio())
   gather.hear(1, join(1, [1, 2, 3], [1]), fast)
   expect gather.members() == [1, 2, 3]
+}
+
+test "sets that were built in different ways agree, however high the computers go" {
+  var gather = announced(1, Ring.solo(1, 0))
+  gather.hear(1, join(200, [200, 64, 1, 129], [129]), fast)
+  expect gather.members() == [1, 64, 200] and gather.tick(10, fast) == :announce
+
+  gather.hear(11, join(64, [1, 64, 129, 200], [129]), fast)
+  expect gather.tick(20, fast) == proposal(2, [1, 64, 200])
 }

@@ -344,7 +344,7 @@ fn Node.start_gathering(edit self, now: Millis) {
 fn Node.hear_join(edit self, now: Millis, join: Join) {
   // Every member of a ring that ran had agreed to it, so this join is from before then. Heeding it
   // would bring back its verdicts on who has failed, and shut them out of one ring after another.
-  if @ledger.ring.members.has(join.sender) and join.ring_number < @ledger.ring.id.number { return }
+  if join.ring_number < @ledger.ring.id.number and @ledger.ring.members.has(join.sender) { return }
 
   if @phase is not :gathering(_) and @breaks_ring(join) { @start_gathering(now) }
   if edit @phase is :gathering(gather) { gather.hear(now, join, @pace.round_trip) }

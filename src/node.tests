@@ -1,3 +1,4 @@
+import bitset { BitSet }
 import ./ring { RingId, Stamp }
 import ./samples { delivered_numbers }
 
@@ -143,7 +144,7 @@ test "a member's join from before the last ring ran doesn't shut anyone out of t
   var node = copy running_pair().nodes[1]
   _ = node.tick(500)
   ring_number = each(0, 1)
-  join = Join { sender: 1, candidates: Set.of([1, 2, 3]), failed: Set.of([3]), ring_number }
+  join = Join { sender: 1, candidates: BitSet.of([1, 2, 3]), failed: BitSet.of([3]), ring_number }
   _ = node.receive(501, :join(join))
   expect node.tick(502) is [:to_all(:join(own))] and own.failed.has(3) == (ring_number == 1)
 }
