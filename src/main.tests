@@ -713,3 +713,29 @@ test "an event that's still waiting when a run is stopped is listed as kept" wit
       .contains("\nNobody delivered\n20000 ms pc1 (kept): Ann wins\n\nThe room had not come")
   })
 }
+
+test "direction marks are printed as posted, and overrides aren't" with scenarios {
+  input = """
+    computers 2
+    1000 post pc1 \u{5d3}\u{5e0}\u{5d4}\u{200f} wins
+    2000 post pc2 \u{639}\u{644}\u{64a}\u{61c} beats Bo\u{200e} 2-1
+    3000 post pc1 Ann\u{202e} wins\u{2067}\u{7} again
+    4000 crash pc2
+    5000 post pc2 \u{5d3}\u{5e0}\u{5d4}\u{200f}\u{202b} is ready
+    20000 heal
+    """
+  output = """
+    Record of pc1 pc2
+    1. pc1: \u{5d3}\u{5e0}\u{5d4}\u{200f} wins
+    2. pc2: \u{639}\u{644}\u{64a}\u{61c} beats Bo\u{200e} 2-1
+    3. pc1: Ann\u{fffd} wins\u{fffd}\u{fffd} again
+
+    Nobody delivered
+    5000 ms pc2: \u{5d3}\u{5e0}\u{5d4}\u{200f}\u{fffd} is ready
+
+    The room came to rest at 20000 ms.
+    Events posted: 4. Deliveries: 6. Events that nobody delivered: 1.
+    Events learned late: 0. Computers that lack an event: 0.
+    """
+  expect_records(input, output)
+}
