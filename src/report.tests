@@ -1,4 +1,4 @@
-import ./ledger { Ledger }
+import ./ledger { Ledger, Notice }
 import ./lounge { Post }
 import ./ring { Event, Ring }
 import ./samples { ledger_with, message, trio }
@@ -63,4 +63,48 @@ test "a summary counts what was learned apart from what was delivered" {
   text = summary(run, [])
   expect text.lines()[1] == "Events posted: 4. Deliveries: 6. Events that nobody delivered: 1."
   expect text.lines()[2] == "Events learned late: 2. Computers that lack an event: 1."
+}
+
+// The control characters, the line and paragraph separators, the direction embeddings, overrides
+// and isolates, and the code points that stand for stray bytes in a file name.
+fn is_replaced(code: Int) -> Bool {
+  code is 0..=0x1f | 0x7f..=0x9f | 0x2028..=0x202e | 0x2066..=0x2069 | 0x10fe80..=0x10feff
+}
+
+// A journal that delivers and learns this text, a record of it, and a list that has it twice.
+fn every_printing_of(text: Text) -> Text {
+  shown = Message { ..message(1), event: Event { id: 9, text } }
+  journal = [Notice.delivered(shown), :learned(shown)].map(notice => Entry {
+    at: 0,
+    ring: trio().id,
+    notice,
+  })
+
+  run = Run {
+    posts: List.filled_by(2, id => Post { at: 0, computer: 1, event: Event { id, text } }),
+    journals: [journal],
+    records: [[shown]],
+    kept: Set.of([0]),
+    first_held: [],
+    ended_at: 9,
+    is_at_rest: true,
+  }
+
+  journal_text(1, journal) + record_text([1], run) + undelivered_text(run)
+}
+
+test "every character is printed as posted, unless it could upset a terminal" {
+  set_time_limit(120s)
+  layout = every_printing_of("TEXT")
+  expect layout.count("TEXT") == 5
+  for first in 0..0x110000 by 16 {
+    var posted = "", printed = ""
+    for code in first..first + 16 {
+      char = Char.of(u32(code)) else continue
+      posted.push_char(char)
+      printed.push_char(if is_replaced(code) { '\u{fffd}' } else { char })
+    }
+
+    expect every_printing_of(posted) == layout.replace("TEXT", printed)
+  }
 }
