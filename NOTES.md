@@ -92,4 +92,6 @@ pc3 and then both crash, what pc3 posts after its restart may still go before th
   broken rule, so the exit code is still 0.
 - Idle time is simulated in full, and a script's times have no limit but their 32 bits.
 - An invented script ends by restarting crashed computers and mending the network.
-- Control characters in an event's text are shown as U+FFFD.
+- In an event's text, control characters, line and paragraph separators, and direction overrides,
+  embeddings and isolates are shown as U+FFFD. The direction marks U+200E, U+200F and U+061C are
+  printed as posted.

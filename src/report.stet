@@ -1,5 +1,4 @@
 // Words a finished run for the person who asked for it.
-import printf
 import ./audit { Rule }
 import ./ledger { Entry }
 import ./lounge { Run }
@@ -52,7 +51,19 @@ fn message_text(message: Message, current: RingId) -> Text {
 
 fn ring_text(ring: RingId) -> Text { "ring {ring.number}/{name_of(ring.leader)}" }
 
-fn event_text(event: Event) -> Text { printf.replace_control_chars(event.text) }
+fn event_text(event: Event) -> Text {
+  var text = ""
+  text.reserve(event.text.size)
+  for char in event.text.chars {
+    is_replaced = char.is_unsafe_to_print() and not is_direction_mark(char)
+    text.push_char(if is_replaced { '\u{fffd}' } else { char })
+  }
+
+  text
+}
+
+// These come with pasted Hebrew and Arabic names. Unlike an override, each acts as just one letter.
+fn is_direction_mark(char: Char) -> Bool { char is '\u{200e}' | '\u{200f}' | '\u{61c}' }
 
 // The computers that have the same record, with the groups in the order of their lowest members.
 pub fn group_by_record(run: Run) -> List<List<Computer>> {
