@@ -107,10 +107,13 @@ with `#` are comments.
   order of delivery.
 - Each computer's events keep the order in which they were posted, in deliveries and in records,
   even across restarts.
+- No crash loses an event that was posted at a computer that was on. When a run ends, that computer
+  has delivered it or still has it, and then it's counted as kept. One that was posted at a computer
+  that was off is never counted as kept.
 
 These rest on a network that may lose, delay or repeat packets, but never forges or alters one, or
 gives a token to the wrong computer. The simulated network is proved to be one. They also rest on a
-computer keeping its ring number and its record through a crash.
+computer keeping its ring number, its record and its own undelivered events through a crash.
 
 **Proved of one computer,** whatever packets it's given:
 - While a ring runs, it marks a message safe only if it has delivered it, and that ring's token
@@ -150,8 +153,9 @@ Measuring the round trip, and waiting for that long, are only tested.
 **Proved of the command:** the exit code is never 0 if the audit found a broken rule.
 
 **What the proofs leave out.** They say what never happens, so they don't show that an event is ever
-delivered or learned. They don't rule out a panic. They stop at the journals and records, and don't
-cover reading the script, the counts, the "Nobody delivered" list or the printing.
+delivered or learned. They don't rule out a panic. They stop at the journals, the records and the
+set of kept events. They don't cover reading the script, the counts, making the "Nobody delivered"
+list from those, or the printing.
 
 **Audited at the end of every run,** and tested under generated faults, but not proved:
 - Computers that move together from one ring to the next have delivered the same messages on it.
@@ -171,6 +175,7 @@ The audit also checks some of the proved rules again, as its lines in the output
   100, comes after all that the room had delivered.
 - When a computer settles a ring "among" others, they all deliver what it did, unless they crash.
 - No computer delivers a message without those that its sender had already delivered on that ring.
+- The events that are listed as "(kept)" are just those that go out once every computer restarts.
 - Scripts, the faults that they cause, the audit itself and the printing.
 
 ## The code
@@ -180,9 +185,9 @@ finish an old ring, `ordering` to run a new one, `ledger` for its messages and d
 `catch_up` to fill in its `record`. `pace` times the network, and `timing` turns that into timeouts.
 `lounge` and `network` are the simulator.
 
-Seven files hold only proofs, and are never run. `steps` says what one step of a computer may do,
-and `history`, with its parts `numbering`, `posting`, `tokens`, `safety` and `learning`, goes from
-there to the whole room.
+Eight files hold only proofs, and are never run. `steps` says what one step of a computer may do,
+and `history`, with its parts `numbering`, `posting`, `keeping`, `tokens`, `safety` and `learning`,
+goes from there to the whole room.
 
 These times were all measured by hand, on one machine. A million events among 5 computers take about
 7 seconds and 1.7 GB, which is about 1.4 times as long as before computers kept records. Every

@@ -3,7 +3,7 @@
 // token plays no part in this, so live events don't wait for it.
 //
 // Members learn only from each other, so one round of them all finds everything that the ring has.
-import ./ledger { Ledger, goes_on_from, has_no_gap, has_shown, knows_no_more }
+import ./ledger { Ledger, goes_on_from, has_no_gap, has_shown, knows_no_more, still_holds }
 import ./record { Span }
 import ./ring { Computer, Message, Millis, Ring, RingId }
 import ./timing { resend_interval }
@@ -100,6 +100,7 @@ spec fn just_learns(given: [Message], before: Ledger, after: Ledger) -> Bool {
       after.journal[at].notice is :learned(message) and given.has(message)
     })
     and knows_no_more(before, after)
+    and still_holds(before, after)
     and (if has_no_gap(before) { has_no_gap(after) })
     and after.ring == before.ring
     and after.safe == before.safe

@@ -1,23 +1,24 @@
 // What's true of the whole room, whichever of the packets that were sent each computer gets, and
 // whenever. The simulator is proved to keep it true. None of this is ever run.
 //
-// The rules for users are `safe_is_held`, `journals_agree`, `records_agree` and `posts_keep_order`.
-// They follow from `Room.is_sound` and `shares_only_delivered`, which each step of a computer
-// preserves, given only what steps.stet says of that step.
-part learning, numbering, posting, safety, tokens
+// The rules for users are `safe_is_held`, `journals_agree`, `records_agree`, `posts_keep_order` and
+// `posts_are_accounted_for`. They follow from `Room.is_sound`, `shares_only_delivered` and
+// `loses_no_event`, which each step of a computer preserves, given only what steps.stet says of it.
+part keeping, learning, numbering, posting, safety, tokens
 
-import ./ledger { Entry, Ledger, all_hold, has_shown, holds_through, knows }
+import ./ledger { Entry, Ledger, all_hold, has_shown, holds_through, is_report_of, keeps, knows }
 import ./lounge { Post }
 import ./network { was_sent }
 import ./node {
-  Node, Packet, Pass, Send, could_take, has_marked_safe, is_lapse, is_queueing, is_sent, is_step,
-  is_truthful, is_turn, is_waiting, last_number, marks_nothing, pass_in, pass_of, passed_on,
-  reports_on, settles_when_ready, shares_truly, takes_token, token_of,
+  Node, Packet, Pass, Send, could_take, drops_nothing, has_marked_safe, has_yet_to_deliver,
+  is_lapse, is_queueing, is_sent, is_step, is_truthful, is_turn, is_waiting, last_number,
+  marks_nothing, pass_in, pass_of, passed_on, reports_on, settles_when_ready, shares_truly,
+  takes_token, token_of,
 }
 import ./record { comes_before, is_in_stamp_order }
 import ./recovery { adds_own_report, have_all_reported, is_ready_for }
-import ./ring { Computer, Event, Message, Ring, RingId }
-import ./settlement { Report, Settlement, is_plan, is_unbroken }
+import ./ring { Computer, Event, Message, Ring, RingId, Stamp }
+import ./settlement { Report, Settlement, is_held, is_plan, is_unbroken }
 import ./token { Token }
 
 // `seen` has each computer as it was before and after each of its steps so far.

@@ -44,6 +44,7 @@ pub type Ledger {
   claim shows_each_once(@journal)
   claim every method except [learn] { learns_only([], old self, self) }
   claim every method { goes_on_from(old self, self) }
+  claim every method { still_holds(old self, self) }
   claim every pub method {
     if has_no_gap(old self) { has_no_gap(self) }
   }
@@ -54,6 +55,13 @@ pub spec fn goes_on_from(before: Ledger, after: Ledger) -> Bool {
     and every at in before.journal.size..after.journal.size {
       after.journal[at].ring == before.ring.id or after.journal[at].ring == after.ring.id
     }
+}
+
+// While it stays on a ring, it never comes to lack one of that ring's messages.
+pub spec fn still_holds(before: Ledger, after: Ledger) -> Bool {
+  every stamp: Stamp {
+    if after.ring == before.ring and before.holds(stamp) { after.holds(stamp) }
+  }
 }
 
 // The record has just what has been delivered or learned. So like the journal, it only grows.
@@ -203,7 +211,7 @@ pub spec fn keeps(ledger: Ledger, message: Message) -> Bool {
     or ledger.journal.any(entry => entry.notice == :delivered(message))
 }
 
-spec fn is_undelivered(ledger: Ledger, message: Message) -> Bool {
+pub spec fn is_undelivered(ledger: Ledger, message: Message) -> Bool {
   ledger.held.get(message.stamp.number) == message and message.stamp.number > ledger.delivered
 }
 

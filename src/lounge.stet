@@ -1,9 +1,10 @@
 // The simulator. It plays a script against a room of computers, one millisecond at a time.
 import ./history {
-  Room, Step, are_records_right, delivers_in_post_order, delivers_posts_once, has_one_numbering,
-  has_one_order, is_in_post_order, is_read_from, journals_agree, keeps_sharing_only_delivered,
-  outlasts_cue, outlasts_lapse, outlasts_post, posts_keep_order, records_agree,
-  shares_only_delivered, stays_sound,
+  Room, Step, are_kept_ids, are_records_right, delivers_in_post_order, delivers_posts_once,
+  has_one_numbering, has_one_order, is_accounted_for, is_in_post_order, is_read_from,
+  journals_agree, keeps_sharing_only_delivered, lapse_loses_no_event, loses_no_event, outlasts_cue,
+  outlasts_lapse, outlasts_post, post_loses_no_event, posts_are_accounted_for, posts_keep_order,
+  records_agree, shares_only_delivered, stays_sound, step_loses_no_event,
 }
 import ./ledger { Entry }
 import ./network { Network, was_sent }
@@ -13,7 +14,12 @@ import ./ring { Computer, Event, Message, Millis }
 import ./script { Action, Script }
 import ./timing { token_timeout }
 
-pub data Post { at: Millis, computer: Computer, event: Event }
+pub data Post {
+  at: Millis,
+  computer: Computer,
+  event: Event,
+  was_on: ProofOnly<Bool> = proof_only(true),  // Whether the computer was on at the time.
+}
 
 // All that there is to know about a finished run. Lists by computer have pc1 at index 0.
 pub data Run {
@@ -39,6 +45,7 @@ type Lounge {
   // Among other things, every member has held each message that any computer has marked safe.
   claim Room { nodes: @nodes, posts: @posts, sent: @network.sent, seen: @seen }.is_sound()
   claim shares_only_delivered(@nodes, @network.sent)
+  claim loses_no_event(Room { nodes: @nodes, posts: @posts, sent: @network.sent, seen: @seen })
 
 spec fn Lounge.room(self) -> Room {
   Room { nodes: @nodes, posts: @posts, sent: @network.sent, seen: @seen }
@@ -67,6 +74,7 @@ pub fn play(script: Script, seed: Int) -> Run {
   claim are_records_right(result.records, result.journals)
   claim every journal in result.journals { delivers_in_post_order(journal) }
   claim every record in result.records { is_in_post_order(record) }
+  claim every post in result.posts { is_accounted_for(post, result.journals, result.kept) }
 
   var lounge = Lounge {
     nodes: List.filled_by(script.computers, index => Node.new(0, index + 1)),
@@ -98,6 +106,7 @@ pub fn play(script: Script, seed: Int) -> Run {
 
   proof records_agree(room, records, journals)
   proof posts_keep_order(room, records, journals)
+  proof posts_are_accounted_for(room, journals, kept)
   Run {
     journals,
     records,
@@ -116,18 +125,21 @@ fn Lounge.act(edit self, action: Action) {
     :post(computer, text) => {
       event = Event { id: @posts.size, text }
       @nodes[computer - 1].post(event)
-      post = Post { at: @now, computer, event }
+      post = Post { at: @now, computer, event, was_on: proof_only(@nodes[computer - 1].is_on()) }
+      proof post_loses_no_event(before, post, @nodes[computer - 1])
       proof outlasts_post(before, post, @nodes[computer - 1])
       proof outlasts_cue(before, computer - 1, @nodes[computer - 1])
       @posts.push(post)
     }
     :crash(computer) => {
       @nodes[computer - 1].crash(@now)
+      proof lapse_loses_no_event(before, computer - 1, @nodes[computer - 1])
       proof outlasts_lapse(before, computer - 1, @nodes[computer - 1])
       proof outlasts_cue(before, computer - 1, @nodes[computer - 1])
     }
     :restart(computer) => {
       @nodes[computer - 1].restart(@now)
+      proof lapse_loses_no_event(before, computer - 1, @nodes[computer - 1])
       proof outlasts_lapse(before, computer - 1, @nodes[computer - 1])
       proof outlasts_cue(before, computer - 1, @nodes[computer - 1])
     }
@@ -162,6 +174,7 @@ fn Lounge.hand_over(edit self, to: Computer, packet: Packet) {
   spec step = Step { at: to - 1, packet, node: @nodes[to - 1], sends }
   proof stays_sound(before, step)
   proof keeps_sharing_only_delivered(before, step)
+  proof step_loses_no_event(before, step)
   @seen = proof_only(before.after(step).seen)
 
   @watch.observe_sends(@now, @nodes[to - 1], sends)
@@ -176,6 +189,7 @@ fn Lounge.wake(edit self, computer: Computer) {
   spec step = Step { at: computer - 1, packet: none, node: @nodes[computer - 1], sends }
   proof stays_sound(before, step)
   proof keeps_sharing_only_delivered(before, step)
+  proof step_loses_no_event(before, step)
   @seen = proof_only(before.after(step).seen)
 
   @watch.observe_sends(@now, @nodes[computer - 1], sends)
@@ -248,9 +262,13 @@ fn Lounge.is_with_all_it_can_reach(self, node: Node) -> Bool {
 }
 
 fn Lounge.kept_ids(self) -> Set<Int> {
+  claim are_kept_ids(result, @nodes)
+
   var ids = Set<Int>()
-  for node in @nodes {
-    for event in node.kept_events() { ids.add(event.id) }
+  for at, node in @nodes {
+    invariant are_kept_ids(ids, @nodes[..at])
+
+    ids.extend(node.kept_ids())
   }
 
   ids

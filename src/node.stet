@@ -10,9 +10,9 @@ import ./catch_up { Ask, CatchUp, Gift }
 import ./gather { Gather, Join }
 import ./ledger {
   Ledger, all_hold, carries_out, delivers_own, goes_on_from, has_leftovers, has_no_gap, has_shown,
-  is_left_to_deliver, keeps, knows, knows_no_more, learns_only,
+  is_left_to_deliver, is_undelivered, keeps, knows, knows_no_more, learns_only, still_holds,
 }
-import ./ordering { Ordering, numbers_one_of }
+import ./ordering { Ordering, is_own_and_held, numbers_one_of }
 import ./pace { Pace }
 import ./recovery { Recovery, adds_own_report, is_ready_for }
 import ./ring { Computer, Event, Message, Millis, Ring, RingId }
@@ -136,9 +136,17 @@ pub fn Node.new(now: Millis, me: Computer) -> Node {
 pub fn Node.is_on(self) -> Bool { @phase is not :off }
 pub fn Node.is_running(self) -> Bool { @phase is :running(_) }
 
-// Its own events that it has yet to deliver, whether or not they have a number.
-pub fn Node.kept_events(self) -> List<Event> {
-  @ledger.undelivered_from(@me).map(message => message.event) + @outbox.map(event => event)
+// The ids of its own events that it has yet to deliver, whether or not they have a number.
+pub fn Node.kept_ids(self) -> List<Int> {
+  claim every id: Int { result.has(id) == has_yet_to_deliver(self, id) }
+
+  @ledger.undelivered_from(@me).map(message => message.event.id) + @outbox.map(event => event.id)
+}
+
+pub spec fn has_yet_to_deliver(node: Node, id: Int) -> Bool {
+  node.outbox.items().any(event => event.id == id) or any message: Message {
+    message.sender == node.me and message.event.id == id and is_undelivered(node.ledger, message)
+  }
 }
 
 // Queues an event, to be numbered and broadcast when the token next comes by on a running ring.
@@ -184,6 +192,7 @@ pub fn Node.tick(edit self, now: Millis) -> List<Send> {
   claim is_step(old self, none, self, result)
   claim shares_truly(old self, none, self, result)
   claim waits_if_alone(now, old self, self)
+  claim drops_nothing(old self, self, result)
 
   var sends = List<Send>()
   if @is_running() and @me == @ring.id.leader and now >= @next_beacon {
@@ -263,6 +272,7 @@ pub fn Node.receive(edit self, now: Millis, packet: Packet) -> List<Send> {
   claim is_step(old self, packet, self, result)
   claim shares_truly(old self, packet, self, result)
   claim waits_if_alone(now, old self, self)
+  claim drops_nothing(old self, self, result)
 
   if not @is_on() { return [] }
   match packet {
@@ -360,6 +370,7 @@ fn Node.breaks_ring(self, join: Join) -> Bool {
 
 fn Node.take_token(edit self, now: Millis, token: Token) -> List<Send> {
   claim learns_only([], old @ledger, @ledger) and waits_if_alone(now, old self, self)
+  claim drops_nothing(old self, self, result)
   claim if (old self).awaits(token) {
     could_take(old self, token.ring.id, token.hop)
       and is_turn(old self, token, self, result)
@@ -397,6 +408,7 @@ fn Node.recover(edit self, now: Millis, token: Token, take recovery: Recovery) -
   proved require token.cargo is :recovery(given) and identical(given, recovery)
   claim is_turn(old self, token, self, result) and is_truthful(old self, token, self, result)
   claim learns_only([], old @ledger, @ledger) and waits_if_alone(now, old self, self)
+  claim drops_nothing(old self, self, result)
 
   turn = recovery.visit(@me, token.ring.members, @ledger)
   sends = broadcast(turn.broadcasts)
@@ -431,6 +443,7 @@ fn Node.order(
   claim if settlement is some(agreed) { carries_out(agreed, old @ledger, @ledger.journal) }
   claim goes_on_from(old @ledger, @ledger) and sends_only(token_of(self), result)
   claim learns_only([], old @ledger, @ledger) and waits_if_alone(now, old self, self)
+  claim drops_nothing(old self, self, result)
   claim @phase is :running(relay)
     and relay.token.cargo is :ordering(passed)
     and (not has_marked_safe(old @ledger, @ledger)

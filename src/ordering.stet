@@ -1,12 +1,12 @@
 // What the token carries around a running ring, and what each member does on its turn.
-import ./ledger { Ledger, all_hold, knows, learns_only }
+import ./ledger { Ledger, all_hold, knows, learns_only, still_holds }
 import ./ring { Computer, Event, Message, Millis, Stamp }
 
 // A busy computer passes the token on after this many events, so that the others get their turn.
 const events_per_turn = 4
 
 pub data Ordering {
-  last_number: Int = 0,                      // The latest message number that has been handed out.
+  last_number: Size = 0,                     // The latest message number that has been handed out.
   held_through: Map<Computer, Int> = Map(),  // Each member holds every message up to its number.
   requests: Set<Stamp> = Set(),              // Messages that some member is missing.
 }
@@ -45,6 +45,14 @@ pub fn Ordering.visit(
     if knows(ledger, message) { knows(old ledger, message) or result.has(message) }
   }
 
+  // It holds each of them itself.
+  claim still_holds(old ledger, ledger)
+  claim every event in waiting[..waiting.size - outbox.size] {
+    any message in result {
+      message.event == event and is_own_and_held(message, me, ledger)
+    }
+  }
+
   var broadcasts = ledger.answer(edit @requests)
 
   // If the token were lost while a member was still on its old ring, that member would never be
@@ -70,4 +78,8 @@ pub fn Ordering.visit(
 // Whether this is one of the events, when they're numbered in turn from just past `last_number`.
 pub spec fn numbers_one_of(message: Message, events: [Event], last_number: Int) -> Bool {
   events.get(message.stamp.number - last_number - 1) == message.event
+}
+
+pub spec fn is_own_and_held(message: Message, me: Computer, ledger: Ledger) -> Bool {
+  message.sender == me and message.stamp.number >= 1 and ledger.holds(message.stamp)
 }

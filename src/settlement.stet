@@ -186,7 +186,7 @@ spec fn survives(computer: Computer, ring: RingId, reports: [Report]) -> Bool {
 }
 
 // Whether some survivor holds this message.
-spec fn is_held(number: Int, ring: RingId, reports: [Report]) -> Bool {
+pub spec fn is_held(number: Int, ring: RingId, reports: [Report]) -> Bool {
   any report in reports {
     report.ring == ring and (number <= report.delivered or report.waiting.has(number))
   }

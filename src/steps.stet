@@ -188,13 +188,32 @@ spec fn offered_to(node: Node, packet: Packet?) -> [Message] {
   if node.is_running() and gift.ring == node.ring.id { gift.messages } else { [] }
 }
 
+// An event leaves the outbox only for a message that the computer broadcasts and goes on holding.
+pub spec fn drops_nothing(before: Node, after: Node, sends: [Send]) -> Bool {
+  taken = before.outbox.size - after.outbox.size
+  still_holds(before.ledger, after.ledger)
+    and taken >= 0
+    and every event in before.outbox.items()[..taken] {
+      any message: Message {
+        is_sent(message, sends)
+          and message.event == event
+          and is_own_and_held(message, before.me, after.ledger)
+      }
+    }
+}
+
 // A crash or a restart only forgets, except that a restart begins a ring of one with a new number,
-// and may deliver messages that it knew. Neither forgets an event that's waiting for the token.
+// and may deliver messages that it knew. Neither forgets an event of its own.
 pub spec fn is_lapse(before: Node, after: Node) -> Bool {
   after.me == before.me
     and token_of(after) is none
     and after.outbox.items() == before.outbox.items()
     and knows_no_more(before.ledger, after.ledger)
+    and (every message: Message {
+      if message.sender == before.me and keeps(before.ledger, message) {
+        keeps(after.ledger, message)
+      }
+    })
     and (every entry in after.ledger.journal {
       entry.notice is :crashed | :started | :delivered(_) or before.ledger.journal.has(entry)
     })
