@@ -282,9 +282,6 @@ pub proof fn lapse_loses_no_event(room: Room, at: Int, node: Node) {
   require room.is_sound() and loses_no_event(room)
   require 0 <= at < room.nodes.size and is_lapse(room.nodes[at], node)
   claim loses_no_event(Room { ..room, nodes: room.nodes.with_item_at(at, node) })
-
-  later = Room { ..room, nodes: room.nodes.with_item_at(at, node) }
-  prove every token: Token { has_token(token, later) == has_token(token, room) }
 }
 
 // If its computer was on, an event has been delivered there or is kept. If not, it isn't kept.

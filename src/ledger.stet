@@ -262,7 +262,6 @@ pub fn Ledger.undelivered_from(self, sender: Computer) -> List<Message> {
   claim is_in_stamp_order(result)
 
   last = @held.keys().max() else 0
-  prove every number, _ in @held { number <= last }
   var found = List<Message>()
   for number in @delivered + 1..last + 1 {
     invariant is_in_stamp_order(found) and every message in found {

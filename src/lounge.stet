@@ -131,6 +131,7 @@ fn Lounge.act(edit self, action: Action) {
       proof outlasts_cue(before, computer - 1, @nodes[computer - 1])
       @posts.push(post)
     }
+    // A crash and a restart are both lapses, and keep the room's rules for the same reasons.
     :crash(computer) => {
       @nodes[computer - 1].crash(@now)
       proof lapse_loses_no_event(before, computer - 1, @nodes[computer - 1])

@@ -60,6 +60,12 @@ pub fn Ordering.visit(
   has_everyone = ledger.ring.members.all(member => member == me or @held_through.has(member))
   allowance = if has_everyone and not is_paused { events_per_turn } else { 0 }
   for _ in 0..allowance {
+    invariant outbox.size <= waiting.size and every event in waiting[..waiting.size - outbox.size] {
+      any message in broadcasts {
+        message.event == event and is_own_and_held(message, me, ledger)
+      }
+    }
+
     event = outbox.pop_front() else break
     @last_number += 1
     stamp = Stamp { ring: ledger.ring.id, number: @last_number }
