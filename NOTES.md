@@ -60,7 +60,7 @@ pc3 and then both crash, what pc3 posts after its restart may still go before th
   joined the ring. Waiting events carry over to the next ring.
 - Waiting events are on disk, and outlast any number of crashes. After a restart they go out ahead
   of later posts, on whichever ring the computer joins, even a ring of one. Each is still one post.
-- What a restart delivers is never marked safe or listed as unconfirmed. The restart skips the other
+- A computer doesn't list what it delivers on restarting as unconfirmed. It skips the other
   computers' messages in between, and learns them later if anybody delivered them.
 - A room can come to rest while a computer that has kept events is off. The summary counts them
   among those that nobody delivered. One that another computer delivered isn't counted or listed.

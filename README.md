@@ -70,7 +70,8 @@ A computer can't be sure that it's alone, so for 300 ms after a restart it numbe
 ring of one. Its events wait, as when a ring re-forms. Nothing else waits, and the start at 0 ms
 isn't a restart. So when one computer restarts in a room that's at rest, what it posts next comes
 after all that the room has delivered. That has a limit: with a split, loss, a `delay` of over 100
-or several restarts at once, a new event may still go before older ones.
+or several restarts at once, a new event may still go before older ones. It may too if all the
+computers that know of those are off.
 
 The summary counts the `learns` lines, and the computers, on or off, that lack an event that
 somebody delivered.
@@ -108,7 +109,7 @@ with `#` are comments.
 - Each computer's events keep the order in which they were posted, in deliveries and in records,
   even across restarts.
 - No crash loses an event that was posted at a computer that was on. When a run ends, that computer
-  has delivered it or still has it, and then it's counted as kept. One that was posted at a computer
+  has either delivered it, or still has it and counts it as kept. One that was posted at a computer
   that was off is never counted as kept.
 
 These rest on a network that may lose, delay or repeat packets, but never forges or alters one, or
