@@ -69,9 +69,7 @@ or off. Those needn't be posted again. The others were posted at a computer that
 A computer can't be sure that it's alone, so for 300 ms after a restart it numbers no event on a
 ring of one. Its events wait, as when a ring re-forms. Nothing else waits, and the start at 0 ms
 isn't a restart. So when one computer restarts in a room that's at rest, what it posts next comes
-after all that the room has delivered. That has a limit: with a split, loss, a `delay` of over 100
-or several restarts at once, a new event may still go before older ones. It may too if all the
-computers that know of those are off.
+after all that the room has delivered.
 
 The summary counts the `learns` lines, and the computers, on or off, that lack an event that
 somebody delivered.
@@ -80,9 +78,8 @@ The output ends with an audit of the run. The exit code is 0 if every rule held,
 broken, 2 for a bad script or option, and 3 if output was lost.
 
 ## Scripts
-The first line is `computers N`, which makes pc1 to pcN. A room has at most 200 computers, here and
-in `invent --computers`. Each other line is a time in milliseconds and an action. Lines that begin
-with `#` are comments.
+The first line is `computers N`, which makes pc1 to pcN. Each other line is a time in milliseconds
+and an action. Lines that begin with `#` are comments.
 
 | Line | What happens |
 |-|-|
@@ -93,7 +90,7 @@ with `#` are comments.
 | `500 split pc1 pc2 \| pc3` | The room splits. Any computers that aren't listed form one more side |
 | `600 heal` | The split ends |
 | `700 loss 20%` | From now on, each receiver misses this share of packets, tokens included |
-| `800 delay 10` | From now on, a packet takes from 1 ms up to this. It's 3 at first, and at most 5000 |
+| `800 delay 10` | From now on, a packet takes from 1 ms up to this. It's 3 at first |
 
 ## What's proved, and what's tested
 **Proved of the whole room,** for any script and seed, whatever the size of the room or the timeouts:
@@ -179,6 +176,43 @@ The audit also checks some of the proved rules again, as its lines in the output
 - The events that are listed as "(kept)" are just those that go out once every computer restarts.
 - Scripts, the faults that they cause, the audit itself and the printing.
 
+## Limits
+A room has at most 200 computers, in a script and in `invent --computers`. A `delay` is at most
+5000, and a script's times have to fit in 32 bits.
+
+A bad network can hold up a room. These figures were measured with up to 40 computers.
+- **A slow network is slow to form a ring that lasts.** At `delay 100` that usually takes under 4
+  seconds, but longer after a slower spell. The script `computers 40`, `3000 delay 5000`,
+  `28000 delay 100` takes 45 seconds with `--seed 134`, and the worst of about 10,000 scripts took
+  47. At `delay 300`, random scripts have taken 33 seconds. At 500 a few take over a minute, and at
+  1,000 a third do, or never get there.
+- **On a slow network, one computer that keeps restarting can hold up the whole room.** With 40
+  computers at `delay 100`, a restart every 3 seconds stops all deliveries until the restarts end.
+- **Heavy loss breaks rings,** since it doesn't lengthen the timeouts. At `delay 3`, they keep
+  breaking from 20% loss with 3 computers, and from 30% with 40, which seldom form one at 60%. At
+  `delay 100` they last up to 50%.
+- **Catching up brings at most 50 events for each round trip.** So 10,000 take about a second at
+  `delay 3`, and about 30 seconds at `delay 300`.
+
+A larger room is slower still. With no faults, 200 computers come to rest after 32 seconds at
+`delay 100`, and after 120 at `delay 1000`.
+
+**What's posted just after a restart may go before older events in the records.** That can happen
+with a split, with loss, with a `delay` of over 100 or with several restarts at once. It can also
+happen if all the computers that know of the older events are off.
+
+**Large scripts take a while to simulate.** These times were measured by hand, on one machine. A
+million events among 5 computers take about 7 seconds and 1.7 GB. Every millisecond is simulated,
+even an idle one, so a four-hour script takes about 3 seconds with 5 computers, and 19 with 30. A
+room of 200 takes:
+
+| Network | With no fault | With one crash |
+|-|-|-|
+| `delay 3` | 0.1 seconds | 0.8 seconds |
+| `delay 100` | 2.5 seconds | 12 seconds |
+
+At `loss 50%` it takes 24 seconds, and at `delay 5000`, 51 seconds and 2 GB.
+
 ## The code
 [src/node.stet](src/node.stet) has the rules that one computer follows, and is the place to start.
 It uses `gather` to agree on members, `token` to pass the token, `recovery` and `settlement` to
@@ -189,15 +223,3 @@ finish an old ring, `ordering` to run a new one, `ledger` for its messages and d
 Eight files hold only proofs, and are never run. `steps` says what one step of a computer may do,
 and `history`, with its parts `numbering`, `posting`, `keeping`, `tokens`, `safety` and `learning`,
 goes from there to the whole room.
-
-These times were all measured by hand, on one machine. A million events among 5 computers take about
-7 seconds and 1.7 GB, which is about 1.4 times as long as before computers kept records. Every
-millisecond is simulated, even an idle one, so a four-hour script takes about 3 seconds with 5
-computers, and 19 with 30. A room of 200 takes:
-
-| Network | With no fault | With one crash |
-|-|-|-|
-| `delay 3` | 0.1 seconds | 0.8 seconds |
-| `delay 100` | 2.5 seconds | 12 seconds |
-
-At `loss 50%` it takes 24 seconds, and at `delay 5000`, 51 seconds and 2 GB.
