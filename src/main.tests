@@ -1,5 +1,5 @@
 // These tests run the real main on a simulated machine.
-import server/scenarios { CommandResult, run_command, start_command }
+import server/scenarios { CommandResult, run_command, start_command, write_file }
 
 const final_script: [u8] = embed "../examples/final.txt"
 const final_output: [u8] = embed "../examples/final.out"
@@ -100,6 +100,7 @@ test "an event that's posted at a computer that's off is counted as undelivered"
 test "a bad script is refused before anything is played" with scenarios {
   with_tool(() => {
     expect run_command("run missing") == refusal("\"missing\": no such file or folder")
+    expect run_command("run missing.txt") == refusal("\"missing.txt\": no such file or folder")
     expect run_command("run", input: "computers 2\n\n5 crash pc3\n")
       == refusal("line 3: expected one of the script's computers, as in pc1")
     expect run_command("run", input: "")
@@ -157,11 +158,15 @@ const audit_passed = """
   ok: each record held only delivered events, once each and in order
   """
 
-fn expect_records(input: Str, output: Str) {
+fn expect_output(command: Str, input: Str, output: Str) {
   with_tool(() => {
-    expect run_command("run --summary --record", input: input)
+    expect run_command(command, input: input)
       == CommandResult { stdout: "{output}\n{audit_passed}\n" }
   })
+}
+
+fn expect_records(input: Str, output: Str) {
+  expect_output("run --summary --record", input, output)
 }
 
 test "both sides of a split learn what the other delivered" with scenarios {
@@ -738,4 +743,214 @@ test "direction marks are printed as posted, and overrides aren't" with scenario
     Events learned late: 0. Computers that lack an event: 0.
     """
   expect_records(input, output)
+}
+
+test "a computer that restarts alone joins its ring at once, but its event waits" with scenarios {
+  input = """
+    computers 1
+    0 post pc1 Doors open
+    1000 restart pc1
+    1000 post pc1 Ann wins
+    """
+  output = """
+    pc1
+          0 ms  starts
+         10 ms  joins ring 1/pc1: pc1
+         10 ms  delivers #1 from pc1: Doors open
+         10 ms  marks #1 safe
+       1000 ms  crashes
+       1000 ms  starts
+       1010 ms  joins ring 3/pc1: pc1
+       1300 ms  delivers #1 from pc1: Ann wins
+       1300 ms  marks #1 safe
+
+    The room came to rest at 1301 ms.
+    Events posted: 2. Deliveries: 2. Events that nobody delivered: 0.
+    Events learned late: 0. Computers that lack an event: 0.
+    """
+  expect_output("run", input, output)
+}
+
+test "a leftover that was given up is learned when the split heals" with scenarios {
+  input = """
+    computers 3
+    123 post pc3 Ann scores
+    123 post pc1 Bo scores
+    129 split pc3
+    1000 heal
+    """
+  output = """
+    pc1
+          0 ms  starts
+         30 ms  joins ring 1/pc1: pc1 pc2 pc3
+        353 ms  settles ring 1/pc1 among pc1 pc2
+        353 ms    gives up #1
+        353 ms    delivers #2 from pc1: Bo scores
+        353 ms  leaves ring 1/pc1, with #2 unconfirmed
+        353 ms  joins ring 2/pc1: pc1 pc2
+       1029 ms  settles ring 2/pc1 among pc1 pc2
+       1029 ms  leaves ring 2/pc1
+       1029 ms  joins ring 3/pc1: pc1 pc2 pc3
+       1037 ms  learns #1 of ring 1/pc1 from pc3: Ann scores
+
+    pc2
+          0 ms  starts
+         27 ms  joins ring 1/pc1: pc1 pc2 pc3
+        354 ms  settles ring 1/pc1 among pc1 pc2
+        354 ms    gives up #1
+        354 ms    delivers #2 from pc1: Bo scores
+        354 ms  leaves ring 1/pc1, with #2 unconfirmed
+        354 ms  joins ring 2/pc1: pc1 pc2
+       1025 ms  settles ring 2/pc1 among pc1 pc2
+       1025 ms  leaves ring 2/pc1
+       1025 ms  joins ring 3/pc1: pc1 pc2 pc3
+       1044 ms  learns #1 of ring 1/pc1 from pc3: Ann scores
+
+    pc3
+          0 ms  starts
+         28 ms  joins ring 1/pc1: pc1 pc2 pc3
+        127 ms  delivers #1 from pc3: Ann scores
+        348 ms  settles ring 1/pc1 among pc3
+        348 ms  leaves ring 1/pc1, with #1 unconfirmed
+        348 ms  joins ring 2/pc3: pc3
+       1027 ms  settles ring 2/pc3 among pc3
+       1027 ms  leaves ring 2/pc3
+       1027 ms  joins ring 3/pc1: pc1 pc2 pc3
+       1035 ms  learns #2 of ring 1/pc1 from pc1: Bo scores
+
+    Record of pc1 pc2 pc3
+    1. pc3: Ann scores
+    2. pc1: Bo scores
+
+    The room came to rest at 1045 ms.
+    Events posted: 2. Deliveries: 3. Events that nobody delivered: 0.
+    Events learned late: 3. Computers that lack an event: 0.
+    """
+  expect_output("run --record", input, output)
+}
+
+test "a script may have comments, tabs, CR LF and its lines in any order" with scenarios {
+  input = """
+    # Friday night
+
+    computers 2
+    310 post pc2 Round 2
+      200\tpost  pc1 Round 1\u{20}
+    # The network
+    100 loss 20
+    100 delay 10
+    300 lose-token
+    2000 loss 0%
+
+    """
+  output = """
+    pc1
+          0 ms  starts
+         24 ms  joins ring 1/pc1: pc1 pc2
+        210 ms  delivers #1 from pc1: Round 1
+        260 ms  marks #1 safe
+        421 ms  settles ring 1/pc1 among pc1 pc2
+        421 ms  leaves ring 1/pc1
+        421 ms  joins ring 2/pc1: pc1 pc2
+        432 ms  delivers #1 from pc2: Round 2
+        437 ms  marks #1 safe
+
+    pc2
+          0 ms  starts
+         26 ms  joins ring 1/pc1: pc1 pc2
+        234 ms  delivers #1 from pc1: Round 1
+        236 ms  marks #1 safe
+        431 ms  settles ring 1/pc1 among pc1 pc2
+        431 ms  leaves ring 1/pc1
+        431 ms  joins ring 2/pc1: pc1 pc2
+        431 ms  delivers #1 from pc2: Round 2
+        441 ms  marks #1 safe
+
+    Record of pc1 pc2
+    1. pc1: Round 1
+    2. pc2: Round 2
+
+    The room came to rest at 2000 ms.
+    Events posted: 2. Deliveries: 4. Events that nobody delivered: 0.
+    Events learned late: 0. Computers that lack an event: 0.
+    """
+  with_tool(() => {
+    write_file("friday.txt", input.replace("\n", "\r\n"))
+    expect run_command("run friday.txt --record --seed 7")
+      == CommandResult { stdout: "{output}\n{audit_passed}\n" }
+  })
+}
+
+test "a run that's stopped says so, and still exits with 0" with scenarios {
+  input = """
+    computers 2
+    0 loss 100%
+    1000 post pc1 Ann wins
+    """
+  output = """
+    Record of pc1
+    1. pc1: Ann wins
+
+    Record of pc2
+
+    The room had not come to rest when the run was stopped at 91000 ms.
+    Events posted: 1. Deliveries: 1. Events that nobody delivered: 0.
+    Events learned late: 0. Computers that lack an event: 1.
+    """
+  expect_records(input, output)
+}
+
+test "a post after a restart may go first if all who know of later rings are off" with scenarios {
+  input = """
+    computers 3
+    1000 crash pc3
+    2000 lose-token
+    3000 lose-token
+    4000 post pc1 Round 1
+    5000 crash pc1
+    5000 crash pc2
+    6000 restart pc3
+    7000 post pc3 Ann wins
+    8000 restart pc1
+    8000 restart pc2
+    20000 heal
+    """
+  output = """
+    Record of pc1 pc2 pc3
+    1. pc3: Ann wins
+    2. pc1: Round 1
+
+    The room came to rest at 20000 ms.
+    Events posted: 2. Deliveries: 3. Events that nobody delivered: 0.
+    Events learned late: 3. Computers that lack an event: 0.
+    """
+  expect_records(input, output)
+}
+
+test "invent's options and seed decide its script" with scenarios {
+  output = """
+    computers 3
+    100 crash pc1
+    287 post pc1 Eli wins a round
+    519 post pc2 Ann wins a round
+    520 crash pc3
+    551 lose-token
+    753 lose-token
+    961 post pc2 Flo calls a timeout
+    1024 restart pc1
+    1024 restart pc3
+    1024 loss 0%
+    1024 heal
+    """
+  with_tool(() => {
+    expect run_command("invent --computers 3 --events 3 --faults 4 --seed 7")
+      == CommandResult { stdout: "{output}\n" }
+  })
+}
+
+test "a split that lists a computer twice is refused" with scenarios {
+  with_tool(() => {
+    expect run_command("run", input: "# Friday\n\ncomputers 3\n100 split pc1 | pc2 pc1\n")
+      == refusal("line 4: each side of a split needs a computer, and none can be listed twice")
+  })
 }
