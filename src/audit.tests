@@ -2,7 +2,7 @@
 import ./ledger { Notice }
 import ./lounge { Post }
 import ./ring { Event }
-import ./samples { message, trio }
+import ./testing/samples { message, trio }
 
 const next_ring = RingId { number: 2, leader: 1 }
 

@@ -1,4 +1,4 @@
-import ./samples { ledger_with, message, stamp }
+import ./testing/samples { ledger_with, message, stamp }
 
 fn ring_numbered(number: Int) -> Ring {
   Ring { id: RingId { number, leader: 1 }, members: [1, 2, 3, 4] }

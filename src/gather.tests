@@ -1,4 +1,4 @@
-import ./samples { fast, slow, trio }
+import ./testing/samples { fast, slow, trio }
 
 fn join(sender: Computer, candidates: [Size], failed: [Size], ring_number: Int = 1) -> Join {
   Join { sender, candidates: BitSet.of(candidates), failed: BitSet.of(failed), ring_number }

@@ -1,4 +1,4 @@
-import ./samples { delivered_numbers, ledger_with, message, stamp }
+import ./testing/samples { delivered_numbers, ledger_with, message, stamp }
 
 test "a message waits for those before it" {
   var ledger = ledger_with([3, 1])

@@ -3,19 +3,14 @@ import ./invent { invent }
 import ./network { Percent }
 import ./report
 import ./ring { Stamp }
-import ./samples
+import ./testing/samples { delivered_texts, deliveries_in }
 import ./script { Cue }
 
 fn play_cues(computers: Int, cues: [(Millis, Action)], seed: Int) -> Run {
   play(Script { computers, cues: cues.map(((at, action)) => Cue { at, action }) }, seed)
 }
 
-fn Run.texts(self, computer: Computer) -> List<Text> {
-  @journals[computer - 1].filter_map(entry => {
-    :delivered(message) = entry.notice else return none
-    message.event.text
-  })
-}
+fn Run.texts(self, computer: Computer) -> List<Text> { delivered_texts(@journals[computer - 1]) }
 
 fn Run.rings(self, computer: Computer) -> List<List<Computer>> {
   @journals[computer - 1].filter_map(entry => {
@@ -269,13 +264,6 @@ fn script_of(beats: [Beat]) -> Script {
 fn mended_at(at: Millis, cues: List<Cue>) -> Script {
   mending = [Cue { at, action: :loss(0) }, Cue { at, action: :delay(3) }]
   Script { computers: room_size, cues: cues + mending }
-}
-
-fn deliveries_in(entries: [Entry]) -> List<Message> {
-  entries.filter_map(entry => {
-    :delivered(message) = entry.notice else return none
-    message
-  })
 }
 
 fn Run.deliveries(self, computer: Computer) -> List<Message> {

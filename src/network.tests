@@ -1,5 +1,5 @@
 import ./ordering { Ordering }
-import ./samples { trio }
+import ./testing/samples { trio }
 import ./token { Token }
 
 // Who receives something in the first 20 ms, in ascending order.

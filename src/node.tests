@@ -1,6 +1,6 @@
 import bitset { BitSet }
 import ./ring { RingId, Stamp }
-import ./samples { delivered_numbers }
+import ./testing/samples { delivered_numbers, delivered_texts }
 
 // Two computers that the test passes packets between by hand.
 type Pair { nodes: List<Node>, in_flight: List<(Computer, Packet)> = [], now: Millis = 0 }
@@ -62,12 +62,10 @@ test "the next ring doesn't run until the old ring's leftover has arrived" {
 
   pair.run(20, _ => false)
   for node in pair.nodes {
-    texts = node.ledger.journal.filter_map(entry => {
-      :delivered(message) = entry.notice else return none
-      "{message.event.text} on {entry.ring.number}"
-    })
-
-    expect texts == ["old on 1", "new on 2"]
+    journal = node.ledger.journal
+    expect delivered_texts(journal) == ["old", "new"]
+    expect delivered_texts(journal.filter(entry => entry.ring.number == 1)) == ["old"]
+    expect delivered_texts(journal.filter(entry => entry.ring.number == 2)) == ["new"]
   }
 }
 

@@ -1,4 +1,4 @@
-import ./samples { delivered_numbers, ledger_with, message, stamp }
+import ./testing/samples { delivered_numbers, ledger_with, message, stamp }
 
 fn outbox_of(count: Int) -> Deque<Event> {
   var outbox = Deque<Event>()

@@ -1,5 +1,5 @@
 import ./ring { Ring }
-import ./samples { ledger_with, message, stamp }
+import ./testing/samples { ledger_with, message, stamp }
 
 test "nobody is ready before every member has reported" {
   var token = Recovery {}

@@ -1,7 +1,7 @@
 import ./ledger { Ledger, Notice }
 import ./lounge { Post }
 import ./ring { Event, Ring }
-import ./samples { ledger_with, message, trio }
+import ./testing/samples { ledger_with, message, trio }
 import ./settlement { Settlement }
 
 test "a journal shows the leftovers inside their ring's settlement" {

@@ -1,4 +1,4 @@
-import ./samples { trio }
+import ./testing/samples { trio }
 
 // `waiting` has the number and the sender of each message.
 fn report(computer: Computer, delivered: Int, safe: Int, waiting: [(Int, Computer)]) -> Report {

@@ -1,4 +1,4 @@
-import ./samples { fast, slow, trio }
+import ./testing/samples { fast, slow, trio }
 
 fn token_at(hop: Int) -> Token { Token { ring: trio(), hop, cargo: :ordering(Ordering {}) } }
 

@@ -1,6 +1,6 @@
-// Values that the tests of several modules start from.
-import ./ledger { Ledger }
-import ./ring { Computer, Event, Message, Millis, Ring, RingId, Stamp }
+// Values that the tests of several modules start from, and how they read a journal's deliveries.
+import ../ledger { Entry, Ledger }
+import ../ring { Computer, Event, Message, Millis, Ring, RingId, Stamp }
 
 // The longest round trips at `delay 3` and at `delay 100`.
 pub const fast: Millis = 6
@@ -24,9 +24,17 @@ pub fn ledger_with(numbers: [Int]) -> Ledger {
   ledger
 }
 
-pub fn delivered_numbers(ledger: Ledger) -> List<Int> {
-  ledger.journal.filter_map(entry => {
+pub fn deliveries_in(entries: [Entry]) -> List<Message> {
+  entries.filter_map(entry => {
     :delivered(delivery) = entry.notice else return none
-    delivery.stamp.number
+    delivery
   })
+}
+
+pub fn delivered_texts(entries: [Entry]) -> List<Text> {
+  deliveries_in(entries).map(delivery => delivery.event.text)
+}
+
+pub fn delivered_numbers(ledger: Ledger) -> List<Int> {
+  deliveries_in(ledger.journal).map(delivery => delivery.stamp.number)
 }
