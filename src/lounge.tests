@@ -4,11 +4,11 @@ import ./network { Percent }
 import ./report
 import ./ring { Stamp }
 import ./testing/samples { delivered_texts, deliveries_in }
-import ./script { Cue }
-
-fn play_cues(computers: Int, cues: [(Millis, Action)], seed: Int) -> Run {
-  play(Script { computers, cues: cues.map(((at, action)) => Cue { at, action }) }, seed)
+import ./testing/scripts {
+  Seat, cue, cues_missing, cues_with_gaps, cues_with_outage, mending_at, play_cues, restarts_at,
+  room_size,
 }
+import ./script { Cue }
 
 fn Run.texts(self, computer: Computer) -> List<Text> { delivered_texts(@journals[computer - 1]) }
 
@@ -20,7 +20,8 @@ fn Run.rings(self, computer: Computer) -> List<List<Computer>> {
 }
 
 test "events that are posted at the same time are seen in one order" (seed: Int) {
-  run = play_cues(3, [(50, :post(3, "c")), (50, :post(1, "a")), (50, :post(2, "b"))], seed)
+  cues = [cue(50, :post(3, "c")), cue(50, :post(1, "a")), cue(50, :post(2, "b"))]
+  run = play_cues(3, cues, seed)
   expect run.is_at_rest and run.texts(1).sorted() == ["a", "b", "c"]
   for computer in 1..=3 {
     expect run.texts(computer) == run.texts(1) and run.rings(computer) == [[1, 2, 3]]
@@ -28,7 +29,8 @@ test "events that are posted at the same time are seen in one order" (seed: Int)
 }
 
 test "a lost token re-forms the same ring, and costs no event" (seed: Int) {
-  run = play_cues(3, [(100, :post(1, "a")), (103, :lose_token), (104, :post(1, "b"))], seed)
+  cues = [cue(100, :post(1, "a")), cue(103, :lose_token), cue(104, :post(1, "b"))]
+  run = play_cues(3, cues, seed)
   for computer in 1..=3 {
     expect run.texts(computer) == ["a", "b"] and run.rings(computer) == [[1, 2, 3], [1, 2, 3]]
   }
@@ -36,18 +38,19 @@ test "a lost token re-forms the same ring, and costs no event" (seed: Int) {
 
 // With seed 0 and a loss at 164 ms, pc3 once numbered its event before the others had joined.
 test "a second lost token, just as the ring re-forms, strands no event" {
-  run = play_cues(4, [(56, :lose_token), (140, :post(3, "a")), (each(150..190), :lose_token)], 0)
+  cues = [cue(56, :lose_token), cue(140, :post(3, "a")), cue(each(150..190), :lose_token)]
+  run = play_cues(4, cues, 0)
   for computer in 1..=4 { expect run.texts(computer) == ["a"] }
 }
 
 // pc3's message is cut off on its way, so pc1's is past a gap. Then the next ring's token is lost
 // when pc1 has settled and pc2 hasn't.
 test "a survivor's event isn't given up because its sender settled first" {
-  cues: List<(Millis, Action)> = [
-    (123, :post(3, "cut off")),
-    (123, :post(1, "kept")),
-    (129, :split([[3]])),
-    (354, :lose_token),
+  cues = [
+    cue(123, :post(3, "cut off")),
+    cue(123, :post(1, "kept")),
+    cue(129, :split([[3]])),
+    cue(354, :lose_token),
   ]
   run = play_cues(3, cues, 1)
   expect run.rings(1) == [[1, 2, 3], [1, 2], [1, 2]] and run.rings(2) == [[1, 2, 3], [1, 2]]
@@ -56,12 +59,12 @@ test "a survivor's event isn't given up because its sender settled first" {
 }
 
 test "the leader's crash leaves a smaller ring, which it rejoins when it restarts" (seed: Int) {
-  cues: List<(Millis, Action)> = [
-    (100, :crash(1)),
-    (110, :post(1, "unheard")),
-    (110, :post(2, "without")),
-    (600, :restart(1)),
-    (800, :post(2, "with")),
+  cues = [
+    cue(100, :crash(1)),
+    cue(110, :post(1, "unheard")),
+    cue(110, :post(2, "without")),
+    cue(600, :restart(1)),
+    cue(800, :post(2, "with")),
   ]
   run = play_cues(3, cues, seed)
   expect run.texts(1) == ["with"] and run.texts(3) == ["without", "with"]
@@ -69,7 +72,8 @@ test "the leader's crash leaves a smaller ring, which it rejoins when it restart
 }
 
 test "a computer's journal keeps what it delivered before a restart" (seed: Int) {
-  run = play_cues(2, [(50, :post(2, "before")), (100, :restart(1)), (500, :post(2, "after"))], seed)
+  cues = [cue(50, :post(2, "before")), cue(100, :restart(1)), cue(500, :post(2, "after"))]
+  run = play_cues(2, cues, seed)
   expect run.texts(1) == ["before", "after"]
   lapses = run.journals[0].filter(entry => entry.notice is :started | :crashed)
   expect lapses.map(entry => (entry.at, entry.notice))
@@ -77,12 +81,12 @@ test "a computer's journal keeps what it delivered before a restart" (seed: Int)
 }
 
 test "both sides of a split carry on, and merge when it heals" (seed: Int) {
-  cues: List<(Millis, Action)> = [
-    (100, :split([[1, 3]])),
-    (110, :post(1, "odd")),
-    (110, :post(2, "even")),
-    (600, :heal),
-    (900, :post(4, "all")),
+  cues = [
+    cue(100, :split([[1, 3]])),
+    cue(110, :post(1, "odd")),
+    cue(110, :post(2, "even")),
+    cue(600, :heal),
+    cue(900, :post(4, "all")),
   ]
   run = play_cues(4, cues, seed)
   expect run.texts(3) == ["odd", "all"] and run.texts(4) == ["even", "all"]
@@ -91,42 +95,42 @@ test "both sides of a split carry on, and merge when it heals" (seed: Int) {
 }
 
 test "a computer on its own delivers its events" {
-  run = play_cues(1, [(0, :post(1, "solo"))], 1)
+  run = play_cues(1, [cue(0, :post(1, "solo"))], 1)
   expect run.is_at_rest and run.texts(1) == ["solo"]
 }
 
 test "on a ring of one, events wait for 300 ms after each restart, but not after the start" {
   restarts: List<Millis> = each([], [0], [1000], [1000, 1200])
   at = restarts.last() else 0
-  run = play_cues(1, restarts.map(time => (time, Action.restart(1))) + [(at, :post(1, "a"))], 1)
+  run = play_cues(1, restarts.map(time => cue(time, :restart(1))) + [cue(at, :post(1, "a"))], 1)
   expect run.last_stay(1)[0].at == at + 10
   expect run.first_held[0][0] == at + if restarts.is_empty() { 10 } else { 300 }
 }
 
 test "a restarted computer doesn't wait on a ring with others" (seed: Int) {
-  run = play_cues(2, [(1000, :restart(2)), (1000, :post(2, "a"))], seed)
+  run = play_cues(2, [cue(1000, :restart(2)), cue(1000, :post(2, "a"))], seed)
   expect run.texts(1) == ["a"] and run.ended_at < 1100
 }
 
 test "a run ends even if the room can never come to rest" {
-  run = play_cues(2, [(0, :loss(100)), (0, :post(1, "a"))], 1)
+  run = play_cues(2, [cue(0, :loss(100)), cue(0, :post(1, "a"))], 1)
   expect not run.is_at_rest and run.texts(1) == ["a"] and run.texts(2).is_empty()
 }
 
 test "cues happen in the order of their times, and then in the order written" {
-  run = play_cues(1, [(200, :post(1, "c")), (100, :post(1, "b")), (100, :post(1, "a"))], 1)
+  run = play_cues(1, [cue(200, :post(1, "c")), cue(100, :post(1, "b")), cue(100, :post(1, "a"))], 1)
   expect run.texts(1) == ["b", "a", "c"]
 }
 
 test "a lost token is lost on both sides of a split" {
-  run = play_cues(4, [(0, :split([[1, 2]])), (100, :lose_token)], 1)
+  run = play_cues(4, [cue(0, :split([[1, 2]])), cue(100, :lose_token)], 1)
   expect run.rings(1) == [[1, 2], [1, 2]] and run.rings(3) == [[3, 4], [3, 4]]
 }
 
 test "a delay slows an event on its way, by no more than it says" {
   var waits = List<Millis>()
   for seed in 0..40 {
-    run = play_cues(2, [(100, :delay(12)), (100, :post(1, "a"))], seed)
+    run = play_cues(2, [cue(100, :delay(12)), cue(100, :post(1, "a"))], seed)
     waits.push(run.first_held[1][0] - run.first_held[0][0])
   }
 
@@ -135,7 +139,7 @@ test "a delay slows an event on its way, by no more than it says" {
 
 test "a slow network that loses nothing delivers an event, and the room comes to rest" {
   (computers, longest) = each((40, u32(25)), (10, u32(50)), (3, u32(50)))
-  run = play_cues(computers, [(0, :delay(longest)), (100, :post(1, "Ann wins"))], 1)
+  run = play_cues(computers, [cue(0, :delay(longest)), cue(100, :post(1, "Ann wins"))], 1)
   expect run.is_at_rest
   for computer in 1..=computers { expect run.texts(computer) == ["Ann wins"] }
 }
@@ -144,18 +148,18 @@ test "a slow network that loses nothing delivers an event, and the room comes to
 test "the sides of a slow room don't keep giving up on each other after it heals" {
   set_time_limit(120s)
   pairs = List.filled_by(6, pair => List.filled_by(2, seat => Computer(2 * pair + seat + 1)))
-  run = play_cues(12, [(0, :delay(100)), (4000, :split(pairs)), (6545, :heal)], 1)
+  run = play_cues(12, [cue(0, :delay(100)), cue(4000, :split(pairs)), cue(6545, :heal)], 1)
   expect run.is_at_rest and run.ended_at < 60_000
 }
 
 test "a run isn't stopped while a small room is still being patient" {
-  cues: List<(Millis, Action)> = [(0, :delay(3000)), (30_000, :delay(100)), (30_000, :crash(2))]
+  cues = [cue(0, :delay(3000)), cue(30_000, :delay(100)), cue(30_000, :crash(2))]
   run = play_cues(2, cues, 1)
   expect run.is_at_rest and 40_000 < run.ended_at <= 90_000
 }
 
 test "a run that's stuck is stopped after 90 seconds" {
-  run = play_cues(2, [(0, :loss(100))], 1)
+  run = play_cues(2, [cue(0, :loss(100))], 1)
   expect not run.is_at_rest and run.ended_at == 90_000
 }
 
@@ -166,7 +170,7 @@ test patience {
 
 test "a run isn't stopped while events are still getting through" {
   set_time_limit(120s)
-  run = play_cues(2, [(0, Action.delay(100))] + List.filled(6000, (0, Action.post(1, "event"))), 1)
+  run = play_cues(2, [cue(0, :delay(100))] + List.filled(6000, cue(0, :post(1, "event"))), 1)
   expect run.is_at_rest and run.ended_at > 90_000
 }
 
@@ -174,33 +178,28 @@ fn Run.learning_times(self, computer: Computer) -> List<Millis> {
   @journals[computer - 1].filter(entry => entry.notice is :learned(_)).map(entry => entry.at)
 }
 
-// pc2 is off while pc1 posts these events, and is still off when the cues end.
-fn cues_missing(count: Int) -> List<(Millis, Action)> {
-  [(0, Action.crash(2))] + List.filled(count, (0, Action.post(1, "missed")))
-}
-
 test "a run isn't stopped while events are still being learned" {
   set_time_limit(120s)
-  run = play_cues(2, cues_missing(12_000) + [(5000, :delay(1500)), (5000, :restart(2))], 1)
+  run = play_cues(2, cues_missing(12_000) + [cue(5000, :delay(1500)), cue(5000, :restart(2))], 1)
   times = run.learning_times(2)
   expect run.is_at_rest and times.size == 12_000 and times[11_999] - times[0] > 90_000
 }
 
 test "what was learned stays when a fault interrupts catching up, and the rest comes later" {
-  var cues = cues_missing(1000) + [(1000, :restart(2))]
+  var cues = cues_missing(1000) + [cue(1000, :restart(2))]
   at = play_cues(2, cues, 1).learning_times(2)[300] + 1
-  cues.push((at, each(:crash(1), :crash(2), :split([[1]]), :loss(100))))
-  interrupted = play_cues(2, cues + [(at + 1000, :delay(3))], 1)
+  cues.push(cue(at, each(:crash(1), :crash(2), :split([[1]]), :loss(100))))
+  interrupted = play_cues(2, cues + [cue(at + 1000, :delay(3))], 1)
   expect interrupted.records[1] == interrupted.records[0][..350]
 
   mending: List<Action> = [:heal, :loss(0), :restart(1), :restart(2)]
-  run = play_cues(2, cues + mending.map(action => (at + 1000, action)), 1)
+  run = play_cues(2, cues + mending.map(action => cue(at + 1000, action)), 1)
   expect run.records[1] == interrupted.records[0] and run.learning_times(2).size == 1000
 }
 
 // The audit of safe marks is only as good as these times.
 test "the simulator sees an event held when it's sent or arrives, and not if it's ignored" {
-  run = play_cues(3, [(100, :post(1, "a"))], 1)
+  run = play_cues(3, [cue(100, :post(1, "a"))], 1)
   for index, journal in run.journals {
     delivery = journal.first_where(entry => entry.notice is :delivered(_))
     expect delivery is not none and run.first_held[index].get(0) == delivery?.at
@@ -213,9 +212,6 @@ test "the simulator sees an event held when it's sent or arrives, and not if it'
 
 // The rest of this file throws generated faults at a room, close enough together that many strike
 // while a ring is still forming, and with delays that outlast the timeouts.
-const room_size = 4
-
-type Seat = Int where 1 <= it <= room_size
 type Pause = Int where 0 <= it <= 120
 type Burst = Int where 1 <= it <= 6
 
@@ -253,17 +249,12 @@ fn Mishap.action(self) -> Action? {
 fn script_of(beats: [Beat]) -> Script {
   var cues = List<Cue>(), at = 50
   for beat in beats {
-    for _ in 0..beat.burst { cues.push(Cue { at, action: :post(beat.poster, "event") }) }
-    if beat.mishap.action() is some(action) { cues.push(Cue { at: at + 6, action }) }
+    for _ in 0..beat.burst { cues.push(cue(at, :post(beat.poster, "event"))) }
+    if beat.mishap.action() is some(action) { cues.push(cue(at + 6, action)) }
     at += 7 + beat.pause
   }
 
-  mended_at(at, cues)
-}
-
-fn mended_at(at: Millis, cues: List<Cue>) -> Script {
-  mending = [Cue { at, action: :loss(0) }, Cue { at, action: :delay(3) }]
-  Script { computers: room_size, cues: cues + mending }
+  Script { computers: room_size, cues: cues + mending_at(at) }
 }
 
 fn Run.deliveries(self, computer: Computer) -> List<Message> {
@@ -482,23 +473,13 @@ test "after one lost token, every message still becomes safe" (beat: Beat, seed:
 // The room is idle when the last line strikes, so nothing but that line keeps the run going.
 test "a run doesn't end until the rings have caught up with its last line" {
   last: Action = each(:heal, :split([[1], [2]]), :crash(2), :crash(4), :restart(4), :lose_token)
-  cues = [Cue { at: 100, action: :split([[4]]) }, Cue { at: 1000, action: last }]
+  cues = [cue(100, :split([[4]])), cue(1000, last)]
   expect_every_rule(Script { computers: 4, cues }, 1)
 }
 
 test "a run doesn't end on a ring whose token is lost" {
-  run = play_cues(2, [(100, :lose_token)], 1)
+  run = play_cues(2, [cue(100, :lose_token)], 1)
   expect run.is_at_rest and run.rings(1) == [[1, 2], [1, 2]]
-}
-
-// Generated scripts seldom leave a gap. Here a busy room splits under heavy loss.
-fn cues_with_gaps(split_at: Millis, side: List<Computer>) -> List<Cue> {
-  var cues: List<Cue> = [Cue { at: 90, action: :loss(40) }]
-  for turn in 0..24 {
-    cues.push(Cue { at: 90, action: :post(turn % room_size + 1, "event") })
-  }
-
-  cues + [Cue { at: split_at, action: :split([side]) }, Cue { at: split_at, action: :loss(0) }]
 }
 
 test "a departed sender's message is given up if it follows one that no survivor holds" {
@@ -526,7 +507,7 @@ test "a message that a computer gave up is learned from one that left it unconfi
   set_time_limit(120s)
   var learned_after_giving_up = 0
   for seed in 0..20 {
-    cues = cues_with_gaps(110 + seed, [1, 3]) + [Cue { at: 1000, action: :heal }]
+    cues = cues_with_gaps(110 + seed, [1, 3]) + [cue(1000, :heal)]
     script = Script { computers: room_size, cues }
     run = play(script, seed)
     expect_every_rule_of(script, run)
@@ -548,7 +529,7 @@ test "a restart in a busy room sends the waiting events, and repeats none that h
   var kept = 0, delivered_by_both = 0
   for seed in 0..20 {
     at = 100 + seed
-    cues = cues_with_gaps(at, [1, 3]) + [Cue { at, action: :restart(3) }, Cue { at, action: :heal }]
+    cues = cues_with_gaps(at, [1, 3]) + [cue(at, :restart(3)), cue(at, :heal)]
     script = Script { computers: room_size, cues }
     run = play(script, seed)
     expect_every_rule_of(script, run)
@@ -562,16 +543,6 @@ test "a restart in a busy room sends the waiting events, and repeats none that h
 
   // These runs have to reach both sides of the rule, or they'd show nothing.
   expect kept > 0 and delivered_by_both > 0
-}
-
-// The power fails for some of a busy room, while messages are still missing.
-fn cues_with_outage(at: Millis, spared: Seat?) -> List<Cue> {
-  seats = List.filled_by(room_size, index => Seat(index + 1)).filter(seat => seat != spared)
-  cues_with_gaps(at, []) + seats.map(seat => Cue { at, action: :crash(seat) })
-}
-
-fn restarts_at(at: Millis) -> List<Cue> {
-  List.filled_by(room_size, index => Cue { at, action: :restart(index + 1) })
 }
 
 test "whenever the power fails, every event ends up in every record" (
@@ -628,7 +599,7 @@ test "after a power failure, the events that are listed as kept are those that c
 ) {
   set_time_limit(120s)
   at = 100 + pause / 2
-  cues = cues_with_outage(at, spared) + [Cue { at, action: :post(poster, "event") }]
+  cues = cues_with_outage(at, spared) + [cue(at, :post(poster, "event"))]
   expect_kept_to_go_out(Script { computers: room_size, cues }, seed)
 }
 
@@ -657,11 +628,12 @@ test "every rule holds through mishaps that strike when only some survivors have
   var at = 100 + pause / 2, cues = cues_with_gaps(at, [cut_off])
   for mishap in mishaps {
     action = mishap.action() else continue
-    at = 1 + (play(mended_at(at + 300, cues), seed).next_joint_settling(at) else break)
-    cues.push(Cue { at, action })
+    so_far = play_cues(room_size, cues + mending_at(at + 300), seed)
+    at = 1 + (so_far.next_joint_settling(at) else break)
+    cues.push(cue(at, action))
   }
 
-  expect_every_rule(mended_at(at + 300, cues), seed)
+  expect_every_rule(Script { computers: room_size, cues: cues + mending_at(at + 300) }, seed)
 }
 
 type Slack = u32 where it <= 99
@@ -671,10 +643,9 @@ type Stretch = Int where 1 <= it <= 10
 // Generated numbers lean toward 0, so `slack` counts down from the longest delay that's promised.
 fn slow_script_of(beats: [Beat], slack: Slack, stretch: Stretch) -> Script {
   slowdown = Action.delay(100 - slack)
-  cues = script_of(beats).cues.map(cue => Cue { ..cue, at: cue.at * stretch })
-  first: List<Cue> = [Cue { at: 0, action: slowdown }]
-  last = Cue { at: cues[cues.size - 1].at, action: slowdown }
-  Script { computers: room_size, cues: first + cues + [last] }
+  cues = script_of(beats).cues.map(quick => cue(quick.at * stretch, quick.action))
+  end = cues[cues.size - 1].at
+  Script { computers: room_size, cues: [cue(0, slowdown)] + cues + [cue(end, slowdown)] }
 }
 
 test "a slow room comes to rest after any mishaps, however early its last line is" (
@@ -697,9 +668,7 @@ test "a minute after any mishaps, each side of a slow room is on a ring that sta
   var script = slow_script_of(beats, slack, stretch)
   deadline = script.cues[script.cues.size - 1].at + 60_000
   for at in [deadline, deadline + 5000] {
-    for computer in 1..=room_size {
-      script.cues.push(Cue { at, action: :post(computer, "late") })
-    }
+    for computer in 1..=room_size { script.cues.push(cue(at, :post(computer, "late"))) }
   }
 
   run = play(script, seed)
@@ -715,17 +684,17 @@ test "a minute after any mishaps, each side of a slow room is on a ring that sta
 // Neither many faults, nor loss, nor a slow spell that ended a minute ago may leave it sluggish.
 test "a fast room gets over a fault within twice the time that fixed timers took" {
   set_time_limit(120s)
-  past: List<(Millis, Action)> = each(
+  past: List<Cue> = each(
     [],
-    List.filled_by(20, turn => (100 + 90 * turn, Action.lose_token)) + [(2500, :heal)],
-    [(100, :loss(60)), (2000, :loss(0)), (3000, :heal)],
-    [(0, :delay(100)), (5000, :delay(3)), (64_999, :heal)],
-    [(0, :delay(5000)), (5000, :delay(3)), (64_999, :heal)],
+    List.filled_by(20, turn => cue(100 + 90 * turn, :lose_token)) + [cue(2500, :heal)],
+    [cue(100, :loss(60)), cue(2000, :loss(0)), cue(3000, :heal)],
+    [cue(0, :delay(100)), cue(5000, :delay(3)), cue(64_999, :heal)],
+    [cue(0, :delay(5000)), cue(5000, :delay(3)), cue(64_999, :heal)],
   )
 
   (fault, took) = each((Action.lose_token, 120), (Action.crash(5), 270), (Action.split([[1]]), 270))
-  at = 1 + (past.last()?.0 else 1000)
-  run = play_cues(5, past + [(at, fault)], 1)
+  at = 1 + (past.last()?.at else 1000)
+  run = play_cues(5, past + [cue(at, fault)], 1)
   expect run.is_at_rest and at < run.ended_at <= at + 2 * took
 }
 
@@ -737,13 +706,13 @@ type Lag = Int where 0 <= it <= 600
 // will restart is either off for all of them, or on.
 data Past { computers: RoomSize, rounds: Rounds, is_missed: Bool, is_slow: Bool }
 
-fn Past.cues(self, absent: Computer, delay: Action) -> List<(Millis, Action)> {
-  var cues = List<(Millis, Action)>()
-  if @is_slow { cues.push((0, delay)) }
-  if @is_missed { cues.push((100, :crash(absent))) }
+fn Past.cues(self, absent: Computer, delay: Action) -> List<Cue> {
+  var cues = List<Cue>()
+  if @is_slow { cues.push(cue(0, delay)) }
+  if @is_missed { cues.push(cue(100, :crash(absent))) }
   for round in 0..=@rounds {
     at = 3000 * (round + 1)
-    cues += [(at, :lose_token), (at, :post(absent % @computers + 1, "round {round}"))]
+    cues += [cue(at, :lose_token), cue(at, :post(absent % @computers + 1, "round {round}"))]
   }
 
   cues
@@ -765,11 +734,7 @@ test "a post that follows a restart comes after all that a resting room had deli
   expect before.is_at_rest
 
   at = before.ended_at + pause
-  ending: List<(Millis, Action)> = [
-    (at, delay),
-    (at, :restart(computer)),
-    (at + lag, :post(computer, "final")),
-  ]
+  ending = [cue(at, delay), cue(at, :restart(computer)), cue(at + lag, :post(computer, "final"))]
   for record in play_cues(past.computers, cues + ending, seed).records {
     expect record.size == before.posts.size + 1 and record.last()?.event.text == "final"
   }
