@@ -5,8 +5,8 @@ import ./report
 import ./ring { Stamp }
 import ./testing/samples { delivered_texts, deliveries_in }
 import ./testing/scripts {
-  Seat, cue, cues_missing, cues_with_gaps, cues_with_outage, mending_at, play_cues, restarts_at,
-  room_size,
+  Seat, cue, cues_missing, cues_with_gaps, cues_with_outage, cues_with_split, mending_at, play_cues,
+  restarts_at, room_size, wait_until,
 }
 import ./script { Cue }
 
@@ -189,7 +189,7 @@ test "what was learned stays when a fault interrupts catching up, and the rest c
   var cues = cues_missing(1000) + [cue(1000, :restart(2))]
   at = play_cues(2, cues, 1).learning_times(2)[300] + 1
   cues.push(cue(at, each(:crash(1), :crash(2), :split([[1]]), :loss(100))))
-  interrupted = play_cues(2, cues + [cue(at + 1000, :delay(3))], 1)
+  interrupted = play_cues(2, wait_until(at + 1000, cues), 1)
   expect interrupted.records[1] == interrupted.records[0][..350]
 
   mending: List<Action> = [:heal, :loss(0), :restart(1), :restart(2)]
@@ -486,7 +486,7 @@ test "a departed sender's message is given up if it follows one that no survivor
   set_time_limit(120s)
   var held_but_given_up = 0, delivered_past_gap = 0
   for seed in 0..40 {
-    script = Script { computers: room_size, cues: cues_with_gaps(110 + seed, [1, 3]) }
+    script = Script { computers: room_size, cues: cues_with_split(110 + seed, [1, 3]) }
     expect_every_rule(script, seed)
 
     run = play(script, seed)
@@ -507,7 +507,7 @@ test "a message that a computer gave up is learned from one that left it unconfi
   set_time_limit(120s)
   var learned_after_giving_up = 0
   for seed in 0..20 {
-    cues = cues_with_gaps(110 + seed, [1, 3]) + [cue(1000, :heal)]
+    cues = cues_with_split(110 + seed, [1, 3]) + [cue(1000, :heal)]
     script = Script { computers: room_size, cues }
     run = play(script, seed)
     expect_every_rule_of(script, run)
@@ -529,7 +529,7 @@ test "a restart in a busy room sends the waiting events, and repeats none that h
   var kept = 0, delivered_by_both = 0
   for seed in 0..20 {
     at = 100 + seed
-    cues = cues_with_gaps(at, [1, 3]) + [cue(at, :restart(3)), cue(at, :heal)]
+    cues = cues_with_gaps(at) + [cue(at, :restart(3))]
     script = Script { computers: room_size, cues }
     run = play(script, seed)
     expect_every_rule_of(script, run)
@@ -625,7 +625,7 @@ test "every rule holds through mishaps that strike when only some survivors have
   seed: Int,
 ) {
   set_time_limit(120s)
-  var at = 100 + pause / 2, cues = cues_with_gaps(at, [cut_off])
+  var at = 100 + pause / 2, cues = cues_with_split(at, [cut_off])
   for mishap in mishaps {
     action = mishap.action() else continue
     so_far = play_cues(room_size, cues + mending_at(at + 300), seed)
@@ -682,20 +682,20 @@ test "a minute after any mishaps, each side of a slow room is on a ring that sta
 }
 
 // Neither many faults, nor loss, nor a slow spell that ended a minute ago may leave it sluggish.
-test "a fast room gets over a fault within twice the time that fixed timers took" {
+test "a fast room of 5 gets over a lost token within 240 ms, and a crash or a split within 540" {
   set_time_limit(120s)
-  past: List<Cue> = each(
-    [],
-    List.filled_by(20, turn => cue(100 + 90 * turn, :lose_token)) + [cue(2500, :heal)],
-    [cue(100, :loss(60)), cue(2000, :loss(0)), cue(3000, :heal)],
-    [cue(0, :delay(100)), cue(5000, :delay(3)), cue(64_999, :heal)],
-    [cue(0, :delay(5000)), cue(5000, :delay(3)), cue(64_999, :heal)],
+  (past, at): (List<Cue>, Millis) = each(
+    ([], 1001),
+    (List.filled_by(20, turn => cue(100 + 90 * turn, :lose_token)), 2501),
+    ([cue(100, :loss(60)), cue(2000, :loss(0))], 3001),
+    ([cue(0, :delay(100)), cue(5000, :delay(3))], 65_000),
+    ([cue(0, :delay(5000)), cue(5000, :delay(3))], 65_000),
   )
 
-  (fault, took) = each((Action.lose_token, 120), (Action.crash(5), 270), (Action.split([[1]]), 270))
-  at = 1 + (past.last()?.at else 1000)
+  (fault, limit): (Action, Millis) =
+    each((:lose_token, 240), (:crash(5), 540), (:split([[1]]), 540))
   run = play_cues(5, past + [cue(at, fault)], 1)
-  expect run.is_at_rest and at < run.ended_at <= at + 2 * took
+  expect run.is_at_rest and at < run.ended_at <= at + limit
 }
 
 type RoomSize = Int where 2 <= it <= 6
