@@ -1,30 +1,25 @@
-import ./audit { Rule }
 import ./invent { invent }
 import ./network { Percent }
 import ./report
 import ./ring { Stamp }
-import ./testing/samples { delivered_texts, deliveries_in }
+import ./testing/rules { expect_every_rule, expect_every_rule_of, final_sides }
+import ./testing/runs {
+  count_safe, delivered_ids, deliveries_of, last_stay_of, learning_times_of, rings_of,
+  senders_by_stamp, texts_of,
+}
+import ./testing/samples { deliveries_in }
 import ./testing/scripts {
   Seat, cue, cues_missing, cues_with_gaps, cues_with_outage, cues_with_split, mending_at, play_cues,
   restarts_at, room_size, wait_until,
 }
 import ./script { Cue }
 
-fn Run.texts(self, computer: Computer) -> List<Text> { delivered_texts(@journals[computer - 1]) }
-
-fn Run.rings(self, computer: Computer) -> List<List<Computer>> {
-  @journals[computer - 1].filter_map(entry => {
-    :joined(members) = entry.notice else return none
-    members
-  })
-}
-
 test "events that are posted at the same time are seen in one order" (seed: Int) {
   cues = [cue(50, :post(3, "c")), cue(50, :post(1, "a")), cue(50, :post(2, "b"))]
   run = play_cues(3, cues, seed)
-  expect run.is_at_rest and run.texts(1).sorted() == ["a", "b", "c"]
+  expect run.is_at_rest and texts_of(run, 1).sorted() == ["a", "b", "c"]
   for computer in 1..=3 {
-    expect run.texts(computer) == run.texts(1) and run.rings(computer) == [[1, 2, 3]]
+    expect texts_of(run, computer) == texts_of(run, 1) and rings_of(run, computer) == [[1, 2, 3]]
   }
 }
 
@@ -32,7 +27,8 @@ test "a lost token re-forms the same ring, and costs no event" (seed: Int) {
   cues = [cue(100, :post(1, "a")), cue(103, :lose_token), cue(104, :post(1, "b"))]
   run = play_cues(3, cues, seed)
   for computer in 1..=3 {
-    expect run.texts(computer) == ["a", "b"] and run.rings(computer) == [[1, 2, 3], [1, 2, 3]]
+    expect texts_of(run, computer) == ["a", "b"]
+      and rings_of(run, computer) == [[1, 2, 3], [1, 2, 3]]
   }
 }
 
@@ -40,7 +36,7 @@ test "a lost token re-forms the same ring, and costs no event" (seed: Int) {
 test "a second lost token, just as the ring re-forms, strands no event" {
   cues = [cue(56, :lose_token), cue(140, :post(3, "a")), cue(each(150..190), :lose_token)]
   run = play_cues(4, cues, 0)
-  for computer in 1..=4 { expect run.texts(computer) == ["a"] }
+  for computer in 1..=4 { expect texts_of(run, computer) == ["a"] }
 }
 
 // pc3's message is cut off on its way, so pc1's is past a gap. Then the next ring's token is lost
@@ -53,9 +49,9 @@ test "a survivor's event isn't given up because its sender settled first" {
     cue(354, :lose_token),
   ]
   run = play_cues(3, cues, 1)
-  expect run.rings(1) == [[1, 2, 3], [1, 2], [1, 2]] and run.rings(2) == [[1, 2, 3], [1, 2]]
-  expect run.texts(1) == ["kept"]
-  expect run.texts(2) == ["kept"]
+  expect rings_of(run, 1) == [[1, 2, 3], [1, 2], [1, 2]] and rings_of(run, 2) == [[1, 2, 3], [1, 2]]
+  expect texts_of(run, 1) == ["kept"]
+  expect texts_of(run, 2) == ["kept"]
 }
 
 test "the leader's crash leaves a smaller ring, which it rejoins when it restarts" (seed: Int) {
@@ -67,14 +63,14 @@ test "the leader's crash leaves a smaller ring, which it rejoins when it restart
     cue(800, :post(2, "with")),
   ]
   run = play_cues(3, cues, seed)
-  expect run.texts(1) == ["with"] and run.texts(3) == ["without", "with"]
-  expect run.rings(3) == [[1, 2, 3], [2, 3], [1, 2, 3]]
+  expect texts_of(run, 1) == ["with"] and texts_of(run, 3) == ["without", "with"]
+  expect rings_of(run, 3) == [[1, 2, 3], [2, 3], [1, 2, 3]]
 }
 
 test "a computer's journal keeps what it delivered before a restart" (seed: Int) {
   cues = [cue(50, :post(2, "before")), cue(100, :restart(1)), cue(500, :post(2, "after"))]
   run = play_cues(2, cues, seed)
-  expect run.texts(1) == ["before", "after"]
+  expect texts_of(run, 1) == ["before", "after"]
   lapses = run.journals[0].filter(entry => entry.notice is :started | :crashed)
   expect lapses.map(entry => (entry.at, entry.notice))
     == [(0, :started), (100, :crashed), (100, :started)]
@@ -89,42 +85,42 @@ test "both sides of a split carry on, and merge when it heals" (seed: Int) {
     cue(900, :post(4, "all")),
   ]
   run = play_cues(4, cues, seed)
-  expect run.texts(3) == ["odd", "all"] and run.texts(4) == ["even", "all"]
-  expect run.rings(3) == [[1, 2, 3, 4], [1, 3], [1, 2, 3, 4]]
-  expect run.rings(4) == [[1, 2, 3, 4], [2, 4], [1, 2, 3, 4]]
+  expect texts_of(run, 3) == ["odd", "all"] and texts_of(run, 4) == ["even", "all"]
+  expect rings_of(run, 3) == [[1, 2, 3, 4], [1, 3], [1, 2, 3, 4]]
+  expect rings_of(run, 4) == [[1, 2, 3, 4], [2, 4], [1, 2, 3, 4]]
 }
 
 test "a computer on its own delivers its events" {
   run = play_cues(1, [cue(0, :post(1, "solo"))], 1)
-  expect run.is_at_rest and run.texts(1) == ["solo"]
+  expect run.is_at_rest and texts_of(run, 1) == ["solo"]
 }
 
 test "on a ring of one, events wait for 300 ms after each restart, but not after the start" {
   restarts: List<Millis> = each([], [0], [1000], [1000, 1200])
   at = restarts.last() else 0
   run = play_cues(1, restarts.map(time => cue(time, :restart(1))) + [cue(at, :post(1, "a"))], 1)
-  expect run.last_stay(1)[0].at == at + 10
+  expect last_stay_of(run, 1)[0].at == at + 10
   expect run.first_held[0][0] == at + if restarts.is_empty() { 10 } else { 300 }
 }
 
 test "a restarted computer doesn't wait on a ring with others" (seed: Int) {
   run = play_cues(2, [cue(1000, :restart(2)), cue(1000, :post(2, "a"))], seed)
-  expect run.texts(1) == ["a"] and run.ended_at < 1100
+  expect texts_of(run, 1) == ["a"] and run.ended_at < 1100
 }
 
 test "a run ends even if the room can never come to rest" {
   run = play_cues(2, [cue(0, :loss(100)), cue(0, :post(1, "a"))], 1)
-  expect not run.is_at_rest and run.texts(1) == ["a"] and run.texts(2).is_empty()
+  expect not run.is_at_rest and texts_of(run, 1) == ["a"] and texts_of(run, 2).is_empty()
 }
 
 test "cues happen in the order of their times, and then in the order written" {
   run = play_cues(1, [cue(200, :post(1, "c")), cue(100, :post(1, "b")), cue(100, :post(1, "a"))], 1)
-  expect run.texts(1) == ["b", "a", "c"]
+  expect texts_of(run, 1) == ["b", "a", "c"]
 }
 
 test "a lost token is lost on both sides of a split" {
   run = play_cues(4, [cue(0, :split([[1, 2]])), cue(100, :lose_token)], 1)
-  expect run.rings(1) == [[1, 2], [1, 2]] and run.rings(3) == [[3, 4], [3, 4]]
+  expect rings_of(run, 1) == [[1, 2], [1, 2]] and rings_of(run, 3) == [[3, 4], [3, 4]]
 }
 
 test "a delay slows an event on its way, by no more than it says" {
@@ -141,7 +137,7 @@ test "a slow network that loses nothing delivers an event, and the room comes to
   (computers, longest) = each((40, u32(25)), (10, u32(50)), (3, u32(50)))
   run = play_cues(computers, [cue(0, :delay(longest)), cue(100, :post(1, "Ann wins"))], 1)
   expect run.is_at_rest
-  for computer in 1..=computers { expect run.texts(computer) == ["Ann wins"] }
+  for computer in 1..=computers { expect texts_of(run, computer) == ["Ann wins"] }
 }
 
 // The pairs hear of each other again just as some of them have given up on the rest.
@@ -174,27 +170,23 @@ test "a run isn't stopped while events are still getting through" {
   expect run.is_at_rest and run.ended_at > 90_000
 }
 
-fn Run.learning_times(self, computer: Computer) -> List<Millis> {
-  @journals[computer - 1].filter(entry => entry.notice is :learned(_)).map(entry => entry.at)
-}
-
 test "a run isn't stopped while events are still being learned" {
   set_time_limit(120s)
   run = play_cues(2, cues_missing(12_000) + [cue(5000, :delay(1500)), cue(5000, :restart(2))], 1)
-  times = run.learning_times(2)
+  times = learning_times_of(run, 2)
   expect run.is_at_rest and times.size == 12_000 and times[11_999] - times[0] > 90_000
 }
 
 test "what was learned stays when a fault interrupts catching up, and the rest comes later" {
   var cues = cues_missing(1000) + [cue(1000, :restart(2))]
-  at = play_cues(2, cues, 1).learning_times(2)[300] + 1
+  at = learning_times_of(play_cues(2, cues, 1), 2)[300] + 1
   cues.push(cue(at, each(:crash(1), :crash(2), :split([[1]]), :loss(100))))
   interrupted = play_cues(2, wait_until(at + 1000, cues), 1)
   expect interrupted.records[1] == interrupted.records[0][..350]
 
   mending: List<Action> = [:heal, :loss(0), :restart(1), :restart(2)]
   run = play_cues(2, cues + mending.map(action => cue(at + 1000, action)), 1)
-  expect run.records[1] == interrupted.records[0] and run.learning_times(2).size == 1000
+  expect run.records[1] == interrupted.records[0] and learning_times_of(run, 2).size == 1000
 }
 
 // The audit of safe marks is only as good as these times.
@@ -257,194 +249,6 @@ fn script_of(beats: [Beat]) -> Script {
   Script { computers: room_size, cues: cues + mending_at(at) }
 }
 
-fn Run.deliveries(self, computer: Computer) -> List<Message> {
-  deliveries_in(@journals[computer - 1])
-}
-
-fn count_safe(entries: [Entry]) -> Int {
-  entries.sum(entry => if entry.notice is :safe(first, last) { last - first + 1 } else { 0 })
-}
-
-// The ids of the events that a computer has to have delivered, if it's still on. Those are all that
-// were posted at it while it was on.
-fn ids_owed_by(computer: Computer, script: Script) -> List<Int> {
-  var owed = List<Int>(), is_on = true, next_id = 0
-  for cue in script.cues {
-    if cue.action is :post(poster, _) {
-      if poster == computer and is_on { owed.push(next_id) }
-      next_id += 1
-    } else if cue.action == :crash(computer) or cue.action == :restart(computer) {
-      is_on = cue.action is :restart(_)
-    }
-  }
-
-  if is_on { owed } else { [] }
-}
-
-// The computers that are on and can reach each other when the script ends, by its own lines.
-fn final_sides(script: Script) -> List<List<Computer>> {
-  var listed = List<List<Computer>>(), off = Set<Computer>()
-  for cue in script.cues.sorted_by(cue => cue.at) {
-    match cue.action {
-      :split(sides) => listed = sides
-      :heal => listed = []
-      :crash(computer) => off.add(computer)
-      :restart(computer) => off.swap_remove(computer)
-      else => {}
-    }
-  }
-
-  var sides = List.filled(listed.size + 1, List<Computer>())
-  for computer in 1..=script.computers {
-    if off.has(computer) { continue }
-    sides[listed.find_where(side => side.has(computer)) else listed.size].push(computer)
-  }
-
-  sides.filter(side => not side.is_empty())
-}
-
-// The end of a computer's journal, from the last time that it joined a ring.
-fn Run.last_stay(self, computer: Computer) -> [Entry] {
-  start = @journals[computer - 1].find_last_where(entry => entry.notice is :joined(_)) else 0
-  @journals[computer - 1][start..]
-}
-
-// This goes by the script and the journals, so that it doesn't have to trust `is_at_rest`.
-fn expect_one_ring_on_each_side(script: Script, run: Run) {
-  for side in final_sides(script) {
-    for computer in side {
-      stay = run.last_stay(computer)
-      expect stay[0].notice == :joined(side) and stay[0].ring == run.last_stay(side[0])[0].ring
-      expect stay[1..].all(entry => entry.notice is :delivered(_) | :safe(_, _) | :learned(_))
-      expect run.records[computer - 1] == run.records[side[0] - 1]
-      expect deliveries_in(stay) == deliveries_in(run.last_stay(side[0]))
-      expect count_safe(stay) == deliveries_in(stay).size
-    }
-  }
-}
-
-// Once a computer has given up a leftover, it delivers only the survivors' own, and it gives up
-// none of theirs. But if a ring came in between and broke, its survivors' messages may be kept too.
-fn expect_leftovers_by_sender(run: Run) {
-  senders = run.senders()
-  for journal in run.journals {
-    var survivors = List<Computer>(), is_past_gap = false
-    var kept = Set<Computer>(), dropped = Set<Computer>()
-    for at, entry in journal {
-      match entry.notice {
-        :settling(listed) => survivors = listed
-        :given_up(number) => {
-          is_past_gap = true
-          if senders.get(Stamp { ring: entry.ring, number }) is some(sender) { dropped.add(sender) }
-        }
-        :delivered(message) => if is_past_gap { kept.add(message.sender) }
-        :settled(_) => {
-          expect not dropped.has_any(Set.of(survivors)) and not dropped.has_any(kept)
-          is_first_try = journal[at + 1].ring.number == entry.ring.number + 1
-          if is_first_try { expect Set.of(survivors).has_all(kept) }
-          is_past_gap = false
-          kept.clear()
-          dropped.clear()
-        }
-        else => {}
-      }
-    }
-  }
-}
-
-// A computer that says it settled a ring among some others has delivered nothing on that ring which
-// they go without. They may settle it later and in other company, and only a crash lets them off.
-fn expect_settled_among_to_hold(run: Run) {
-  for journal in run.journals {
-    for entry in journal {
-      :settling(survivors) = entry.notice else continue
-      own = deliveries_in(journal.filter(other => other.ring == entry.ring))
-      for survivor in survivors {
-        stay = run.journals[survivor - 1].filter(other => other.ring == entry.ring)
-        if stay.any(other => other.notice is :crashed) { continue }
-        theirs = deliveries_in(stay)
-        expect own.filter(message => not theirs.has(message)) == []
-      }
-    }
-  }
-}
-
-// The sender of each message that any computer delivered.
-fn Run.senders(self) -> Map<Stamp, Computer> {
-  messages = @journals.flat_map(journal => deliveries_in(journal))
-  Map.of(messages, message => (message.stamp, message.sender))
-}
-
-// The harm that giving up prevents: a computer shows a reply, but not what it may be a reply to.
-fn expect_no_reply_without_its_cause(run: Run) {
-  for journal in run.journals {
-    deliveries = deliveries_in(journal)
-    stamps = Set.of(deliveries.map(message => message.stamp))
-    for reply in deliveries {
-      sent_at = run.first_held[reply.sender - 1][reply.event.id]
-      for entry in run.journals[reply.sender - 1] {
-        if entry.at >= sent_at { break }
-        :delivered(cause) = entry.notice else continue
-        if cause.stamp.ring == reply.stamp.ring { expect stamps.has(cause.stamp) }
-      }
-    }
-  }
-}
-
-// A plain model of a record: all that the journal says was delivered or learned, sorted. So it has
-// lost nothing, and since the audit finds no event in it twice, nothing was learned needlessly.
-fn expect_records_to_match_journals(run: Run) {
-  for index, journal in run.journals {
-    var shown = List<Message>(), is_running = false
-    for entry in journal {
-      match entry.notice {
-        :joined(_) => is_running = true
-        :started | :crashed | :settling(_) => is_running = false
-        :delivered(message) => shown.push(message)
-        :learned(message) => {
-          expect is_running
-          shown.push(message)
-        }
-        :safe(_, _) | :given_up(_) | :settled(_) => {}
-      }
-    }
-
-    record = run.records[index]
-    expect record
-      == shown.sorted_by(one => (one.stamp.ring.number, one.stamp.ring.leader, one.stamp.number))
-
-    positions = Map.of_pairs(List.filled_by(record.size, at => (record[at].event.id, at)))
-    for other in run.journals {
-      expect deliveries_in(other).filter_map(message => positions.get(message.event.id)).is_sorted()
-    }
-  }
-}
-
-fn expect_every_rule(script: Script, seed: Int) { expect_every_rule_of(script, play(script, seed)) }
-
-fn expect_every_rule_of(script: Script, run: Run) {
-  expect Rule.all.filter(rule => not rule.is_kept(run)) == []
-  expect run.is_at_rest
-  expect_one_ring_on_each_side(script, run)
-  expect_leftovers_by_sender(run)
-  expect_settled_among_to_hold(run)
-  expect_no_reply_without_its_cause(run)
-  expect_records_to_match_journals(run)
-
-  for computer in 1..=script.computers {
-    deliveries = run.deliveries(computer)
-    ids = deliveries.map(message => message.event.id)
-    expect ids_owed_by(computer, script).all(id => ids.has(id))
-
-    // Each sender's events arrive, and are recorded, in the order that it posted them.
-    recorded = run.records[computer - 1].map(message => message.event.id)
-    for sender in 1..=script.computers {
-      expect ids.filter(id => run.posts[id].computer == sender).is_sorted()
-      expect recorded.filter(id => run.posts[id].computer == sender).is_sorted()
-    }
-  }
-}
-
 test "every rule holds through any mishaps" (beats: Beats, seed: Int) {
   set_time_limit(120s)
   expect_every_rule(script_of(beats), seed)
@@ -459,8 +263,8 @@ test "with no crash or split, lost tokens cost no event" (beats: Beats, seed: In
   set_time_limit(120s)
   run = play(script_of(beats.map(beat => Beat { ..beat, mishap: :lose_token })), seed)
   for computer in 1..=room_size {
-    expect run.deliveries(computer).size == run.posts.size
-    expect run.deliveries(computer) == run.deliveries(1)
+    expect deliveries_of(run, computer).size == run.posts.size
+    expect deliveries_of(run, computer) == deliveries_of(run, 1)
   }
 }
 
@@ -479,7 +283,7 @@ test "a run doesn't end until the rings have caught up with its last line" {
 
 test "a run doesn't end on a ring whose token is lost" {
   run = play_cues(2, [cue(100, :lose_token)], 1)
-  expect run.is_at_rest and run.rings(1) == [[1, 2], [1, 2]]
+  expect run.is_at_rest and rings_of(run, 1) == [[1, 2], [1, 2]]
 }
 
 test "a departed sender's message is given up if it follows one that no survivor holds" {
@@ -490,7 +294,7 @@ test "a departed sender's message is given up if it follows one that no survivor
     expect_every_rule(script, seed)
 
     run = play(script, seed)
-    ids = Map.of(run.deliveries(2), message => (message.stamp, message.event.id))
+    ids = Map.of(deliveries_of(run, 2), message => (message.stamp, message.event.id))
     for at, entry in run.journals[0] {
       :given_up(number) = entry.notice else continue
       if run.journals[0][at + 1].notice is :delivered(_) { delivered_past_gap += 1 }
@@ -512,7 +316,7 @@ test "a message that a computer gave up is learned from one that left it unconfi
     run = play(script, seed)
     expect_every_rule_of(script, run)
 
-    senders = run.senders()
+    senders = senders_by_stamp(run)
     for entry in run.journals[0] {
       :given_up(number) = entry.notice else continue
       stamp = Stamp { ring: entry.ring, number }
@@ -537,7 +341,7 @@ test "a restart in a busy room sends the waiting events, and repeats none that h
     late = deliveries_in(run.journals[2].filter(entry => entry.at == at))
     for message in run.records[2].filter(message => message.sender == 3) {
       if run.first_held[2][message.event.id] > at { kept += 1 }
-      if late.has(message) and run.deliveries(1).has(message) { delivered_by_both += 1 }
+      if late.has(message) and deliveries_of(run, 1).has(message) { delivered_by_both += 1 }
     }
   }
 
@@ -567,8 +371,8 @@ fn expect_kept_to_go_out(script: Script, seed: Int) {
   later = play(Script { ..script, cues: script.cues + restarts_at(run.ended_at) }, seed)
   expect later.is_at_rest
 
-  delivered = run.delivered_ids()
-  delivered_later = later.delivered_ids()
+  delivered = delivered_ids(run)
+  delivered_later = delivered_ids(later)
   expected = run.posts.filter(post => not delivered.has(post.event.id)).map(post => {
     mark = if delivered_later.has(post.event.id) { " (kept)" } else { "" }
     "{post.at} ms pc{post.computer}{mark}: {post.event.text}"
@@ -577,10 +381,6 @@ fn expect_kept_to_go_out(script: Script, seed: Int) {
   listed = report.undelivered_text(run)
   expect listed
     == if expected.is_empty() { "" } else { "Nobody delivered\n{expected.join("\n")}\n\n" }
-}
-
-fn Run.delivered_ids(self) -> Set<Int> {
-  Set.of(@journals.flat_map(journal => deliveries_in(journal)).map(message => message.event.id))
 }
 
 test "after any mishaps, the events that are listed as kept are those that can still go out" (
@@ -675,8 +475,8 @@ test "a minute after any mishaps, each side of a slow room is on a ring that sta
   expect_every_rule_of(script, run)
   for side in final_sides(script) {
     for computer in side {
-      expect run.last_stay(computer)[0].at <= deadline
-      expect run.texts(computer).count(text => text == "late") == 2 * side.size
+      expect last_stay_of(run, computer)[0].at <= deadline
+      expect texts_of(run, computer).count(text => text == "late") == 2 * side.size
     }
   }
 }
