@@ -1,7 +1,7 @@
 import ./invent { invent }
-import ./network { Percent }
 import ./report
 import ./ring { Stamp }
+import ./testing/mishaps { Beat, Beats, Mishap, Pause, Slack, Stretch, script_of, slow_script_of }
 import ./testing/rules { expect_every_rule, expect_every_rule_of, final_sides }
 import ./testing/runs {
   count_safe, delivered_ids, deliveries_of, last_stay_of, learning_times_of, rings_of,
@@ -202,53 +202,6 @@ test "the simulator sees an event held when it's sent or arrives, and not if it'
   expect watch.first_held[0].is_empty()
 }
 
-// The rest of this file throws generated faults at a room, close enough together that many strike
-// while a ring is still forming, and with delays that outlast the timeouts.
-type Pause = Int where 0 <= it <= 120
-type Burst = Int where 1 <= it <= 6
-
-type Mishap =
-  | nothing
-  | crash(Seat)
-  | restart(Seat)
-  | isolate(Seat)
-  | pair_off(Seat)
-  | heal
-  | lose_token
-  | loss(Percent)
-  | delay(u8)
-
-// A computer posts some events, the mishap strikes a moment later, and then there's a pause.
-data Beat { poster: Seat, burst: Burst, mishap: Mishap, pause: Pause }
-
-type Beats = List<Beat> where it.size <= 20
-
-fn Mishap.action(self) -> Action? {
-  match self {
-    :nothing => none
-    :crash(seat) => :crash(seat)
-    :restart(seat) => :restart(seat)
-    :isolate(seat) => :split([[seat]])
-    :pair_off(seat) => :split([[seat, seat % room_size + 1]])
-    :heal => :heal
-    :lose_token => :lose_token
-    :loss(percent) => :loss(percent)
-    :delay(extra) => :delay(u32(extra) + 1)
-  }
-}
-
-// The loss and the delays end with the script, but any split or crash remains.
-fn script_of(beats: [Beat]) -> Script {
-  var cues = List<Cue>(), at = 50
-  for beat in beats {
-    for _ in 0..beat.burst { cues.push(cue(at, :post(beat.poster, "event"))) }
-    if beat.mishap.action() is some(action) { cues.push(cue(at + 6, action)) }
-    at += 7 + beat.pause
-  }
-
-  Script { computers: room_size, cues: cues + mending_at(at) }
-}
-
 test "every rule holds through any mishaps" (beats: Beats, seed: Int) {
   set_time_limit(120s)
   expect_every_rule(script_of(beats), seed)
@@ -434,18 +387,6 @@ test "every rule holds through mishaps that strike when only some survivors have
   }
 
   expect_every_rule(Script { computers: room_size, cues: cues + mending_at(at + 300) }, seed)
-}
-
-type Slack = u32 where it <= 99
-type Stretch = Int where 1 <= it <= 10
-
-// The same mishaps, further apart, on a network that's slow before them and stays slow after them.
-// Generated numbers lean toward 0, so `slack` counts down from the longest delay that's promised.
-fn slow_script_of(beats: [Beat], slack: Slack, stretch: Stretch) -> Script {
-  slowdown = Action.delay(100 - slack)
-  cues = script_of(beats).cues.map(quick => cue(quick.at * stretch, quick.action))
-  end = cues[cues.size - 1].at
-  Script { computers: room_size, cues: [cue(0, slowdown)] + cues + [cue(end, slowdown)] }
 }
 
 test "a slow room comes to rest after any mishaps, however early its last line is" (
