@@ -1,18 +1,17 @@
 import ./invent { invent }
 import ./report
 import ./ring { Stamp }
+import ./script { Cue }
 import ./testing/mishaps { Beat, Beats, Mishap, Pause, Slack, Stretch, script_of, slow_script_of }
 import ./testing/rules { expect_every_rule, expect_every_rule_of, final_sides }
 import ./testing/runs {
-  count_safe, delivered_ids, deliveries_of, last_stay_of, learning_times_of, rings_of,
-  senders_by_stamp, texts_of,
+  count_safe, delivered_ids, deliveries_of, last_stay_of, learning_times_of, rings_of, texts_of,
 }
 import ./testing/samples { deliveries_in }
 import ./testing/scripts {
   Seat, cue, cues_missing, cues_with_gaps, cues_with_outage, cues_with_split, mending_at, play_cues,
-  restarts_at, room_size, wait_until,
+  restarts_at, room_size,
 }
-import ./script { Cue }
 
 test "events that are posted at the same time are seen in one order" (seed: Int) {
   cues = [cue(50, :post(3, "c")), cue(50, :post(1, "a")), cue(50, :post(2, "b"))]
@@ -177,18 +176,6 @@ test "a run isn't stopped while events are still being learned" {
   expect run.is_at_rest and times.size == 12_000 and times[11_999] - times[0] > 90_000
 }
 
-test "what was learned stays when a fault interrupts catching up, and the rest comes later" {
-  var cues = cues_missing(1000) + [cue(1000, :restart(2))]
-  at = learning_times_of(play_cues(2, cues, 1), 2)[300] + 1
-  cues.push(cue(at, each(:crash(1), :crash(2), :split([[1]]), :loss(100))))
-  interrupted = play_cues(2, wait_until(at + 1000, cues), 1)
-  expect interrupted.records[1] == interrupted.records[0][..350]
-
-  mending: List<Action> = [:heal, :loss(0), :restart(1), :restart(2)]
-  run = play_cues(2, cues + mending.map(action => cue(at + 1000, action)), 1)
-  expect run.records[1] == interrupted.records[0] and learning_times_of(run, 2).size == 1000
-}
-
 // The audit of safe marks is only as good as these times.
 test "the simulator sees an event held when it's sent or arrives, and not if it's ignored" {
   run = play_cues(3, [cue(100, :post(1, "a"))], 1)
@@ -258,27 +245,6 @@ test "a departed sender's message is given up if it follows one that no survivor
 
   // These runs have to reach both sides of the rule, or they'd show nothing.
   expect held_but_given_up > 0 and delivered_past_gap > 0
-}
-
-test "a message that a computer gave up is learned from one that left it unconfirmed" {
-  set_time_limit(120s)
-  var learned_after_giving_up = 0
-  for seed in 0..20 {
-    cues = cues_with_split(110 + seed, [1, 3]) + [cue(1000, :heal)]
-    script = Script { computers: room_size, cues }
-    run = play(script, seed)
-    expect_every_rule_of(script, run)
-
-    senders = senders_by_stamp(run)
-    for entry in run.journals[0] {
-      :given_up(number) = entry.notice else continue
-      stamp = Stamp { ring: entry.ring, number }
-      expect run.records[0].any(message => message.stamp == stamp) == senders.has(stamp)
-      if senders.has(stamp) { learned_after_giving_up += 1 }
-    }
-  }
-
-  expect learned_after_giving_up > 0
 }
 
 test "a restart in a busy room sends the waiting events, and repeats none that had a number" {

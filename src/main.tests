@@ -6,7 +6,7 @@ const final_output: [u8] = embed "../examples/final.out"
 
 fn text_of(bytes: [u8]) -> Text { bytes.utf8() else panic("the examples are text") }
 
-fn with_tool(scene: fn()) {
+pub fn with_tool(scene: fn()) {
   scenarios.run(main, autostart: false, files: [("final.txt", text_of(final_script))], scene)
 }
 
@@ -158,178 +158,17 @@ const audit_passed = """
   ok: each record held only delivered events, once each and in order
   """
 
-fn expect_output(command: Str, input: Str, output: Str) {
+// `output` is all that comes before the audit. A script has no line that only waits, so many of
+// these inputs end with one that changes nothing, such as `20000 heal`, to play on until then.
+pub fn expect_output(command: Str, input: Str, output: Str) {
   with_tool(() => {
     expect run_command(command, input: input)
       == CommandResult { stdout: "{output}\n{audit_passed}\n" }
   })
 }
 
-fn expect_records(input: Str, output: Str) {
+pub fn expect_records(input: Str, output: Str) {
   expect_output("run --summary --record", input, output)
-}
-
-test "both sides of a split learn what the other delivered" with scenarios {
-  input = """
-    computers 3
-    1000 post pc1 The final begins
-    2000 split pc1 pc2 | pc3
-    3000 post pc3 Ann takes a round
-    4000 post pc1 Bo takes a round
-    5000 heal
-    7000 post pc2 Ann wins
-    20000 heal
-    """
-  output = """
-    Record of pc1 pc2 pc3
-    1. pc1: The final begins
-    2. pc1: Bo takes a round
-    3. pc3: Ann takes a round
-    4. pc2: Ann wins
-
-    The room came to rest at 20000 ms.
-    Events posted: 4. Deliveries: 9. Events that nobody delivered: 0.
-    Events learned late: 3. Computers that lack an event: 0.
-    """
-  expect_records(input, output)
-}
-
-test "a restarted computer learns what it missed, and lost posts are listed" with scenarios {
-  input = """
-    computers 3
-    1000 post pc2 The final begins
-    3000 post pc2 Bo calls a timeout
-    2000 post pc2 Bo is ready
-    2000 crash pc2
-    4000 post pc3 Ann takes a round
-    5000 restart pc2
-    7000 post pc2 Ann wins
-    20000 heal
-    """
-  output = """
-    Record of pc1 pc2 pc3
-    1. pc2: The final begins
-    2. pc3: Ann takes a round
-    3. pc2: Bo is ready
-    4. pc2: Ann wins
-
-    Nobody delivered
-    3000 ms pc2: Bo calls a timeout
-
-    The room came to rest at 20000 ms.
-    Events posted: 5. Deliveries: 11. Events that nobody delivered: 1.
-    Events learned late: 1. Computers that lack an event: 0.
-    """
-  expect_records(input, output)
-}
-
-test "a learned event outlasts a crash, and is passed on while its poster is off" with scenarios {
-  input = """
-    computers 3
-    1000 split pc1 | pc2 | pc3
-    2000 post pc3 Ann wins
-    3000 split pc1 | pc2 pc3
-    15000 crash pc3
-    16000 restart pc2
-    17000 heal
-    30000 post pc1 Bo wins
-    40000 heal
-    """
-  output = """
-    Record of pc1 pc2
-    1. pc3: Ann wins
-    2. pc1: Bo wins
-
-    Record of pc3
-    1. pc3: Ann wins
-
-    The room came to rest at 40000 ms.
-    Events posted: 2. Deliveries: 3. Events that nobody delivered: 0.
-    Events learned late: 2. Computers that lack an event: 1.
-    """
-  expect_records(input, output)
-}
-
-test "a record goes by ring number and then leader, whenever the events were posted"
-    with scenarios {
-  input = """
-    computers 10
-    1000 split pc1 | pc10
-    3000 restart pc1
-    4000 restart pc1
-    5000 post pc1 Ann wins
-    6000 post pc10 Bo wins
-    7000 post pc9 Cy wins
-    8000 heal
-    30000 heal
-    """
-  output = """
-    Record of pc1 pc2 pc3 pc4 pc5 pc6 pc7 pc8 pc9 pc10
-    1. pc9: Cy wins
-    2. pc10: Bo wins
-    3. pc1: Ann wins
-
-    The room came to rest at 30000 ms.
-    Events posted: 3. Deliveries: 10. Events that nobody delivered: 0.
-    Events learned late: 20. Computers that lack an event: 0.
-    """
-  expect_records(input, output)
-}
-
-test "sides that stay apart keep their own records" with scenarios {
-  input = """
-    computers 5
-    0 split pc1 pc4 | pc2 | pc3 pc5
-    2000 post pc4 Ann wins
-    2000 post pc3 Ann wins
-    3000 crash pc1
-    3000 crash pc4
-    4000 restart pc4
-    20000 loss 0%
-    """
-  output = """
-    Record of pc1 pc4
-    1. pc4: Ann wins
-
-    Record of pc2
-
-    Record of pc3 pc5
-    1. pc3: Ann wins
-
-    The room came to rest at 20000 ms.
-    Events posted: 2. Deliveries: 4. Events that nobody delivered: 0.
-    Events learned late: 0. Computers that lack an event: 5.
-    """
-  expect_records(input, output)
-}
-
-test "a computer on its own keeps its record through a crash" with scenarios {
-  input = """
-    computers 1
-    0 delay 5000
-    0 delay 3
-    1000 post pc1 Ann\u{7} wins
-    2000 crash pc1
-    3000 post pc1 Bo\u{7} wins
-    3000 post pc1 Al wins
-    4000 restart pc1
-    5000 post pc1 Cy wins
-    10000 heal
-    """
-  output = """
-    Record of pc1
-    1. pc1: Ann\u{fffd} wins
-    2. pc1: Cy wins
-
-    Nobody delivered
-    3000 ms pc1: Bo\u{fffd} wins
-    3000 ms pc1: Al wins
-
-    The room came to rest at 10000 ms.
-    Events posted: 4. Deliveries: 2. Events that nobody delivered: 2.
-    Events learned late: 0. Computers that lack an event: 0.
-    """
-  expect_records(input, output)
 }
 
 test "a post made while the ring re-forms outlasts a restart" with scenarios {
@@ -769,64 +608,6 @@ test "a computer that restarts alone joins its ring at once, but its event waits
     Events learned late: 0. Computers that lack an event: 0.
     """
   expect_output("run", input, output)
-}
-
-test "a leftover that was given up is learned when the split heals" with scenarios {
-  input = """
-    computers 3
-    123 post pc3 Ann scores
-    123 post pc1 Bo scores
-    129 split pc3
-    1000 heal
-    """
-  output = """
-    pc1
-          0 ms  starts
-         30 ms  joins ring 1/pc1: pc1 pc2 pc3
-        353 ms  settles ring 1/pc1 among pc1 pc2
-        353 ms    gives up #1
-        353 ms    delivers #2 from pc1: Bo scores
-        353 ms  leaves ring 1/pc1, with #2 unconfirmed
-        353 ms  joins ring 2/pc1: pc1 pc2
-       1029 ms  settles ring 2/pc1 among pc1 pc2
-       1029 ms  leaves ring 2/pc1
-       1029 ms  joins ring 3/pc1: pc1 pc2 pc3
-       1037 ms  learns #1 of ring 1/pc1 from pc3: Ann scores
-
-    pc2
-          0 ms  starts
-         27 ms  joins ring 1/pc1: pc1 pc2 pc3
-        354 ms  settles ring 1/pc1 among pc1 pc2
-        354 ms    gives up #1
-        354 ms    delivers #2 from pc1: Bo scores
-        354 ms  leaves ring 1/pc1, with #2 unconfirmed
-        354 ms  joins ring 2/pc1: pc1 pc2
-       1025 ms  settles ring 2/pc1 among pc1 pc2
-       1025 ms  leaves ring 2/pc1
-       1025 ms  joins ring 3/pc1: pc1 pc2 pc3
-       1044 ms  learns #1 of ring 1/pc1 from pc3: Ann scores
-
-    pc3
-          0 ms  starts
-         28 ms  joins ring 1/pc1: pc1 pc2 pc3
-        127 ms  delivers #1 from pc3: Ann scores
-        348 ms  settles ring 1/pc1 among pc3
-        348 ms  leaves ring 1/pc1, with #1 unconfirmed
-        348 ms  joins ring 2/pc3: pc3
-       1027 ms  settles ring 2/pc3 among pc3
-       1027 ms  leaves ring 2/pc3
-       1027 ms  joins ring 3/pc1: pc1 pc2 pc3
-       1035 ms  learns #2 of ring 1/pc1 from pc1: Bo scores
-
-    Record of pc1 pc2 pc3
-    1. pc3: Ann scores
-    2. pc1: Bo scores
-
-    The room came to rest at 1045 ms.
-    Events posted: 2. Deliveries: 3. Events that nobody delivered: 0.
-    Events learned late: 3. Computers that lack an event: 0.
-    """
-  expect_output("run --record", input, output)
 }
 
 test "a script may have comments, tabs, CR LF and its lines in any order" with scenarios {
