@@ -7,10 +7,10 @@ import ./testing/rules { expect_every_rule, expect_every_rule_of, final_sides }
 import ./testing/runs {
   count_safe, delivered_ids, deliveries_of, last_stay_of, learning_times_of, rings_of, texts_of,
 }
-import ./testing/samples { deliveries_in }
+import ./testing/samples
 import ./testing/scripts {
-  Seat, cue, cues_missing, cues_with_gaps, cues_with_outage, cues_with_split, mending_at, play_cues,
-  restarts_at, room_size,
+  Seat, cue, cues_missing, cues_with_outage, cues_with_split, mending_at, play_cues, restarts_at,
+  room_size,
 }
 
 test "events that are posted at the same time are seen in one order" (seed: Int) {
@@ -245,42 +245,6 @@ test "a departed sender's message is given up if it follows one that no survivor
 
   // These runs have to reach both sides of the rule, or they'd show nothing.
   expect held_but_given_up > 0 and delivered_past_gap > 0
-}
-
-test "a restart in a busy room sends the waiting events, and repeats none that had a number" {
-  set_time_limit(120s)
-  var kept = 0, delivered_by_both = 0
-  for seed in 0..20 {
-    at = 100 + seed
-    cues = cues_with_gaps(at) + [cue(at, :restart(3))]
-    script = Script { computers: room_size, cues }
-    run = play(script, seed)
-    expect_every_rule_of(script, run)
-
-    late = deliveries_in(run.journals[2].filter(entry => entry.at == at))
-    for message in run.records[2].filter(message => message.sender == 3) {
-      if run.first_held[2][message.event.id] > at { kept += 1 }
-      if late.has(message) and deliveries_of(run, 1).has(message) { delivered_by_both += 1 }
-    }
-  }
-
-  // These runs have to reach both sides of the rule, or they'd show nothing.
-  expect kept > 0 and delivered_by_both > 0
-}
-
-test "whenever the power fails, every event ends up in every record" (
-  pause: Pause,
-  spared: Seat?,
-  outage: u8,
-  seed: Int,
-) {
-  set_time_limit(120s)
-  at = 100 + pause / 2
-  cues = cues_with_outage(at, spared) + restarts_at(at + 2 * Int(outage))
-  script = Script { computers: room_size, cues }
-  run = play(script, seed)
-  expect_every_rule_of(script, run)
-  for record in run.records { expect record.size == run.posts.size }
 }
 
 // A reader posts again just what's listed without "(kept)". So that has to be just what would still

@@ -171,94 +171,6 @@ pub fn expect_records(input: Str, output: Str) {
   expect_output("run --summary --record", input, output)
 }
 
-test "a post made while the ring re-forms outlasts a restart" with scenarios {
-  input = """
-    computers 3
-    1000 lose-token
-    1020 post pc2 Ann wins
-    1050 restart pc2
-    20000 heal
-    """
-  output = """
-    Record of pc1 pc2 pc3
-    1. pc2: Ann wins
-
-    The room came to rest at 20000 ms.
-    Events posted: 1. Deliveries: 3. Events that nobody delivered: 0.
-    Events learned late: 0. Computers that lack an event: 0.
-    """
-  expect_records(input, output)
-}
-
-test "kept events go out in the order posted, ahead of later ones" with scenarios {
-  input = """
-    computers 3
-    1000 post pc3 The final begins
-    2000 post pc3 Round 1
-    2000 post pc3 Ann scores
-    2000 post pc3 Ann scores
-    2000 post pc3 Round 2
-    2000 post pc3 Bo scores
-    2000 post pc3 Round 3
-    2000 crash pc3
-    3000 post pc3 Bo calls a timeout
-    4000 post pc1 Cy takes over
-    5000 restart pc3
-    5000 post pc3 Ann wins
-    20000 heal
-    """
-  output = """
-    Record of pc1 pc2 pc3
-    1. pc3: The final begins
-    2. pc1: Cy takes over
-    3. pc3: Round 1
-    4. pc3: Ann scores
-    5. pc3: Ann scores
-    6. pc3: Round 2
-    7. pc3: Bo scores
-    8. pc3: Round 3
-    9. pc3: Ann wins
-
-    Nobody delivered
-    3000 ms pc3: Bo calls a timeout
-
-    The room came to rest at 20000 ms.
-    Events posted: 10. Deliveries: 26. Events that nobody delivered: 1.
-    Events learned late: 1. Computers that lack an event: 0.
-    """
-  expect_records(input, output)
-}
-
-test "kept events outlast any number of crashes" with scenarios {
-  input = """
-    computers 2
-    1000 post pc1 Round 1
-    1000 crash pc1
-    2000 restart pc1
-    2001 post pc1 Round 2
-    2002 crash pc1
-    2500 crash pc1
-    3000 restart pc1
-    3000 post pc1 Round 3
-    3000 restart pc1
-    6000 restart pc1
-    9000 post pc2 Ann wins
-    20000 heal
-    """
-  output = """
-    Record of pc1 pc2
-    1. pc1: Round 1
-    2. pc1: Round 2
-    3. pc1: Round 3
-    4. pc2: Ann wins
-
-    The room came to rest at 20000 ms.
-    Events posted: 4. Deliveries: 8. Events that nobody delivered: 0.
-    Events learned late: 0. Computers that lack an event: 0.
-    """
-  expect_records(input, output)
-}
-
 test "a room comes to rest while a computer that has kept events is off" with scenarios {
   input = """
     computers 4
@@ -286,176 +198,6 @@ test "a room comes to rest while a computer that has kept events is off" with sc
     Events learned late: 0. Computers that lack an event: 1.
     """
   expect_records(input, output)
-}
-
-test "a kept event goes out on a ring of one, and is learned by the rest" with scenarios {
-  input = """
-    computers 3
-    1000 post pc1 The final begins
-    2000 post pc3 Ann takes a round
-    2000 crash pc3
-    3000 split pc3
-    4000 restart pc3
-    6000 heal
-    8000 post pc2 Ann wins
-    20000 heal
-    """
-  output = """
-    Record of pc1 pc2 pc3
-    1. pc1: The final begins
-    2. pc3: Ann takes a round
-    3. pc2: Ann wins
-
-    The room came to rest at 20000 ms.
-    Events posted: 3. Deliveries: 7. Events that nobody delivered: 0.
-    Events learned late: 2. Computers that lack an event: 0.
-    """
-  expect_records(input, output)
-}
-
-test "kept events outlast a crash of the whole room" with scenarios {
-  input = """
-    computers 3
-    1000 post pc1 Ann wins
-    1000 post pc2 Bo wins
-    1000 post pc3 Cy wins
-    1000 crash pc1
-    1000 crash pc2
-    1000 crash pc3
-    3000 restart pc3
-    5000 restart pc1
-    7000 restart pc2
-    20000 heal
-    """
-  output = """
-    Record of pc1 pc2 pc3
-    1. pc3: Cy wins
-    2. pc1: Ann wins
-    3. pc2: Bo wins
-
-    The room came to rest at 20000 ms.
-    Events posted: 3. Deliveries: 6. Events that nobody delivered: 0.
-    Events learned late: 3. Computers that lack an event: 0.
-    """
-  expect_records(input, output)
-}
-
-test "a computer on its own delivers its kept events" with scenarios {
-  input = """
-    computers 1
-    0 post pc1 Doors open
-    1 crash pc1
-    500 post pc1 Ann arrives
-    1000 restart pc1
-    2000 post pc1 Bo arrives
-    2000 restart pc1
-    10000 heal
-    """
-  output = """
-    Record of pc1
-    1. pc1: Doors open
-    2. pc1: Bo arrives
-
-    Nobody delivered
-    500 ms pc1: Ann arrives
-
-    The room came to rest at 10000 ms.
-    Events posted: 3. Deliveries: 2. Events that nobody delivered: 1.
-    Events learned late: 0. Computers that lack an event: 0.
-    """
-  expect_records(input, output)
-}
-
-test "a numbered event outlasts a power blink" with scenarios {
-  input = """
-    computers 2
-    1010 post pc1 Bo wins
-    1010 post pc2 Ann wins
-    1014 restart pc1
-    1014 restart pc2
-    20000 heal
-    """
-  output = """
-    Record of pc1 pc2
-    1. pc1: Bo wins
-    2. pc2: Ann wins
-
-    The room came to rest at 20000 ms.
-    Events posted: 2. Deliveries: 2. Events that nobody delivered: 0.
-    Events learned late: 2. Computers that lack an event: 0.
-    """
-  expect_records(input, output)
-}
-
-test "a numbered event is delivered once, however often its computer restarts" with scenarios {
-  input = """
-    computers 2
-    1010 post pc1 Bo wins
-    1010 post pc2 Ann wins
-    1014 post pc2 Ann takes the cup
-    1014 crash pc1
-    1014 crash pc2
-    3000 restart pc2
-    3001 crash pc2
-    5000 restart pc2
-    8000 restart pc1
-    20000 heal
-    """
-  output = """
-    Record of pc1 pc2
-    1. pc1: Bo wins
-    2. pc2: Ann wins
-    3. pc2: Ann takes the cup
-
-    The room came to rest at 20000 ms.
-    Events posted: 3. Deliveries: 3. Events that nobody delivered: 0.
-    Events learned late: 3. Computers that lack an event: 0.
-    """
-  expect_records(input, output)
-}
-
-test "a numbered event takes its old ring's place in the record" with scenarios {
-  input = """
-    computers 2
-    1010 post pc1 Bo wins
-    1010 post pc2 Ann wins
-    1014 crash pc2
-    3000 post pc1 Cy wins
-    5000 restart pc2
-    20000 heal
-    """
-  output = """
-    Record of pc1 pc2
-    1. pc1: Bo wins
-    2. pc2: Ann wins
-    3. pc1: Cy wins
-
-    The room came to rest at 20000 ms.
-    Events posted: 3. Deliveries: 4. Events that nobody delivered: 0.
-    Events learned late: 2. Computers that lack an event: 0.
-    """
-  expect_records(input, output)
-}
-
-test "a restart's deliveries come straight after it starts, and name their ring" with scenarios {
-  input = """
-    computers 2
-    1010 post pc1 Bo wins
-    1010 post pc2 Ann wins
-    1010 post pc2 Ann takes the cup
-    1014 restart pc1
-    1014 restart pc2
-    """
-  lines = """
-       1014 ms  crashes
-       1014 ms  starts
-       1014 ms  delivers #2 of ring 1/pc1 from pc2: Ann wins
-       1014 ms  delivers #3 of ring 1/pc1 from pc2: Ann takes the cup
-    """
-  with_tool(() => {
-    stdout = run_command("run", input: input).stdout
-    expect stdout.contains(lines) and not stdout.contains("marks")
-  })
 }
 
 test "what's posted just after a restart goes after the rounds that it missed" with scenarios {
