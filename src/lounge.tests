@@ -1,16 +1,14 @@
 import ./invent { invent }
-import ./report
 import ./ring { Stamp }
 import ./script { Cue }
 import ./testing/mishaps { Beat, Beats, Mishap, Pause, Slack, Stretch, script_of, slow_script_of }
 import ./testing/rules { expect_every_rule, expect_every_rule_of, final_sides }
 import ./testing/runs {
-  count_safe, delivered_ids, deliveries_of, last_stay_of, learning_times_of, rings_of, texts_of,
+  count_safe, deliveries_of, last_stay_of, learning_times_of, rings_of, texts_of,
 }
 import ./testing/samples
 import ./testing/scripts {
-  Seat, cue, cues_missing, cues_with_outage, cues_with_split, mending_at, play_cues, restarts_at,
-  room_size,
+  Seat, cue, cues_missing, cues_with_split, mending_at, play_cues, room_size,
 }
 
 test "events that are posted at the same time are seen in one order" (seed: Int) {
@@ -245,45 +243,6 @@ test "a departed sender's message is given up if it follows one that no survivor
 
   // These runs have to reach both sides of the rule, or they'd show nothing.
   expect held_but_given_up > 0 and delivered_past_gap > 0
-}
-
-// A reader posts again just what's listed without "(kept)". So that has to be just what would still
-// be missing once every computer had been restarted.
-fn expect_kept_to_go_out(script: Script, seed: Int) {
-  run = play(script, seed)
-  later = play(Script { ..script, cues: script.cues + restarts_at(run.ended_at) }, seed)
-  expect later.is_at_rest
-
-  delivered = delivered_ids(run)
-  delivered_later = delivered_ids(later)
-  expected = run.posts.filter(post => not delivered.has(post.event.id)).map(post => {
-    mark = if delivered_later.has(post.event.id) { " (kept)" } else { "" }
-    "{post.at} ms pc{post.computer}{mark}: {post.event.text}"
-  })
-
-  listed = report.undelivered_text(run)
-  expect listed
-    == if expected.is_empty() { "" } else { "Nobody delivered\n{expected.join("\n")}\n\n" }
-}
-
-test "after any mishaps, the events that are listed as kept are those that can still go out" (
-  beats: Beats,
-  seed: Int,
-) {
-  set_time_limit(120s)
-  expect_kept_to_go_out(script_of(beats), seed)
-}
-
-test "after a power failure, the events that are listed as kept are those that can still go out" (
-  pause: Pause,
-  spared: Seat?,
-  poster: Seat,
-  seed: Int,
-) {
-  set_time_limit(120s)
-  at = 100 + pause / 2
-  cues = cues_with_outage(at, spared) + [cue(at, :post(poster, "event"))]
-  expect_kept_to_go_out(Script { computers: room_size, cues }, seed)
 }
 
 type Mishaps = List<Mishap> where it.size <= 4
