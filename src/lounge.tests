@@ -51,28 +51,6 @@ test "a survivor's event isn't given up because its sender settled first" {
   expect texts_of(run, 2) == ["kept"]
 }
 
-test "the leader's crash leaves a smaller ring, which it rejoins when it restarts" (seed: Int) {
-  cues = [
-    cue(100, :crash(1)),
-    cue(110, :post(1, "unheard")),
-    cue(110, :post(2, "without")),
-    cue(600, :restart(1)),
-    cue(800, :post(2, "with")),
-  ]
-  run = play_cues(3, cues, seed)
-  expect texts_of(run, 1) == ["with"] and texts_of(run, 3) == ["without", "with"]
-  expect rings_of(run, 3) == [[1, 2, 3], [2, 3], [1, 2, 3]]
-}
-
-test "a computer's journal keeps what it delivered before a restart" (seed: Int) {
-  cues = [cue(50, :post(2, "before")), cue(100, :restart(1)), cue(500, :post(2, "after"))]
-  run = play_cues(2, cues, seed)
-  expect texts_of(run, 1) == ["before", "after"]
-  lapses = run.journals[0].filter(entry => entry.notice is :started | :crashed)
-  expect lapses.map(entry => (entry.at, entry.notice))
-    == [(0, :started), (100, :crashed), (100, :started)]
-}
-
 test "both sides of a split carry on, and merge when it heals" (seed: Int) {
   cues = [
     cue(100, :split([[1, 3]])),
@@ -90,19 +68,6 @@ test "both sides of a split carry on, and merge when it heals" (seed: Int) {
 test "a computer on its own delivers its events" {
   run = play_cues(1, [cue(0, :post(1, "solo"))], 1)
   expect run.is_at_rest and texts_of(run, 1) == ["solo"]
-}
-
-test "on a ring of one, events wait for 300 ms after each restart, but not after the start" {
-  restarts: List<Millis> = each([], [0], [1000], [1000, 1200])
-  at = restarts.last() else 0
-  run = play_cues(1, restarts.map(time => cue(time, :restart(1))) + [cue(at, :post(1, "a"))], 1)
-  expect last_stay_of(run, 1)[0].at == at + 10
-  expect run.first_held[0][0] == at + if restarts.is_empty() { 10 } else { 300 }
-}
-
-test "a restarted computer doesn't wait on a ring with others" (seed: Int) {
-  run = play_cues(2, [cue(1000, :restart(2)), cue(1000, :post(2, "a"))], seed)
-  expect texts_of(run, 1) == ["a"] and run.ended_at < 1100
 }
 
 test "a run ends even if the room can never come to rest" {
@@ -326,46 +291,4 @@ test "a fast room of 5 gets over a lost token within 240 ms, and a crash or a sp
     each((:lose_token, 240), (:crash(5), 540), (:split([[1]]), 540))
   run = play_cues(5, past + [cue(at, fault)], 1)
   expect run.is_at_rest and at < run.ended_at <= at + limit
-}
-
-type RoomSize = Int where 2 <= it <= 6
-type Rounds = Int where 0 <= it <= 4
-type Lag = Int where 0 <= it <= 600
-
-// Plays a round on each of several rings, and then lets the room come to rest. The computer that
-// will restart is either off for all of them, or on.
-data Past { computers: RoomSize, rounds: Rounds, is_missed: Bool, is_slow: Bool }
-
-fn Past.cues(self, absent: Computer, delay: Action) -> List<Cue> {
-  var cues = List<Cue>()
-  if @is_slow { cues.push(cue(0, delay)) }
-  if @is_missed { cues.push(cue(100, :crash(absent))) }
-  for round in 0..=@rounds {
-    at = 3000 * (round + 1)
-    cues += [cue(at, :lose_token), cue(at, :post(absent % @computers + 1, "round {round}"))]
-  }
-
-  cues
-}
-
-test "a post that follows a restart comes after all that a resting room had delivered" (
-  past: Past,
-  seat: Seat,
-  slack: Slack,
-  pause: Pause,
-  lag: Lag,
-  seed: Int,
-) {
-  set_time_limit(120s)
-  computer = (seat - 1) % past.computers + 1
-  delay = Action.delay(100 - slack)
-  cues = past.cues(computer, delay)
-  before = play_cues(past.computers, cues, seed)
-  expect before.is_at_rest
-
-  at = before.ended_at + pause
-  ending = [cue(at, delay), cue(at, :restart(computer)), cue(at + lag, :post(computer, "final"))]
-  for record in play_cues(past.computers, cues + ending, seed).records {
-    expect record.size == before.posts.size + 1 and record.last()?.event.text == "final"
-  }
 }

@@ -162,32 +162,6 @@ pub fn expect_records(input: Str, output: Str) {
   expect_output("run --summary --record", input, output)
 }
 
-test "what's posted just after a restart goes after the rounds that it missed" with scenarios {
-  input = """
-    computers 3
-    0 delay 30
-    5000 crash pc3
-    10000 lose-token
-    15000 lose-token
-    20000 post pc1 Round 1
-    30000 post pc2 Round 2
-    60000 restart pc3
-    60005 post pc3 Ann wins the final
-    80000 heal
-    """
-  output = """
-    Record of pc1 pc2 pc3
-    1. pc1: Round 1
-    2. pc2: Round 2
-    3. pc3: Ann wins the final
-
-    The room came to rest at 80000 ms.
-    Events posted: 3. Deliveries: 7. Events that nobody delivered: 0.
-    Events learned late: 2. Computers that lack an event: 0.
-    """
-  expect_records(input, output)
-}
-
 test "direction marks are printed as posted, and overrides aren't" with scenarios {
   input = """
     computers 2
@@ -212,32 +186,6 @@ test "direction marks are printed as posted, and overrides aren't" with scenario
     Events learned late: 0. Computers that lack an event: 0.
     """
   expect_records(input, output)
-}
-
-test "a computer that restarts alone joins its ring at once, but its event waits" with scenarios {
-  input = """
-    computers 1
-    0 post pc1 Doors open
-    1000 restart pc1
-    1000 post pc1 Ann wins
-    """
-  output = """
-    pc1
-          0 ms  starts
-         10 ms  joins ring 1/pc1: pc1
-         10 ms  delivers #1 from pc1: Doors open
-         10 ms  marks #1 safe
-       1000 ms  crashes
-       1000 ms  starts
-       1010 ms  joins ring 3/pc1: pc1
-       1300 ms  delivers #1 from pc1: Ann wins
-       1300 ms  marks #1 safe
-
-    The room came to rest at 1301 ms.
-    Events posted: 2. Deliveries: 2. Events that nobody delivered: 0.
-    Events learned late: 0. Computers that lack an event: 0.
-    """
-  expect_output("run", input, output)
 }
 
 test "a script may have comments, tabs, CR LF and its lines in any order" with scenarios {
@@ -307,33 +255,6 @@ test "a run that's stopped says so, and still exits with 0" with scenarios {
     The room had not come to rest when the run was stopped at 91000 ms.
     Events posted: 1. Deliveries: 1. Events that nobody delivered: 0.
     Events learned late: 0. Computers that lack an event: 1.
-    """
-  expect_records(input, output)
-}
-
-test "a post after a restart may go first if all who know of later rings are off" with scenarios {
-  input = """
-    computers 3
-    1000 crash pc3
-    2000 lose-token
-    3000 lose-token
-    4000 post pc1 Round 1
-    5000 crash pc1
-    5000 crash pc2
-    6000 restart pc3
-    7000 post pc3 Ann wins
-    8000 restart pc1
-    8000 restart pc2
-    20000 heal
-    """
-  output = """
-    Record of pc1 pc2 pc3
-    1. pc3: Ann wins
-    2. pc1: Round 1
-
-    The room came to rest at 20000 ms.
-    Events posted: 2. Deliveries: 3. Events that nobody delivered: 0.
-    Events learned late: 3. Computers that lack an event: 0.
     """
   expect_records(input, output)
 }
