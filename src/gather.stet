@@ -52,7 +52,7 @@ pub fn Gather.hear(edit self, now: Millis, join: Join, round_trip: Millis) {
   // On a slow network, joins outlive the attempt that they were sent for. If we gave up on their
   // sender in return, our joins would outlive ours, and the room could go on like that for ever.
   // So we wait for it to form its ring and come back, or else to run out of time.
-  if join.failed.has(@own.sender) and round_trip > resend_interval { return }
+  if join.failed.has(@own.sender) and is_slow(round_trip) { return }
 
   @highest_ring_number = max(@highest_ring_number, join.ring_number)
 
@@ -71,6 +71,11 @@ pub fn Gather.hear(edit self, now: Millis, join: Join, round_trip: Millis) {
 
   if join.candidates == @own.candidates and join.failed == @own.failed { @agreed.add(join.sender) }
 }
+
+// A computer announces an attempt, and then waits for at least `resend_interval` before it proposes
+// a ring. If a round trip fits in that time, its joins and their answers are gone before its next
+// attempt. There it's safe to give up in return, and waiting would only delay the new ring.
+fn is_slow(round_trip: Millis) -> Bool { round_trip > resend_interval }
 
 fn Gather.start_round(edit self, now: Millis) {
   @agreed.clear()

@@ -71,6 +71,11 @@ test "on a slow network, a computer that has given up on us may still come back 
   expect gather.tick(100, slow) == proposal(3, [1, 2, 3])
 }
 
+test is_slow {
+  10 => false
+  11 => true
+}
+
 test "a computer that nobody answers proposes a ring of its own" {
   var gather = announced(4, Ring.solo(4, 2))
   expect gather.tick(10, fast) == proposal(3, [4])
