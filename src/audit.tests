@@ -1,8 +1,7 @@
 // Each test spoils a good run by hand, to show that the audit would notice.
 import ./ledger { Notice }
-import ./lounge { Post }
 import ./ring { Event }
-import ./testing/samples { message, trio }
+import ./testing/samples { message, post_of, trio }
 
 const next_ring = RingId { number: 2, leader: 1 }
 
@@ -21,9 +20,10 @@ fn journal_of(notices: [Notice]) -> List<Entry> {
 // All three computers came to hold events 1 and 2 at 5 ms.
 fn run_of(first: [Notice], second: [Notice]) -> Run {
   Run {
-    posts: List.filled_by(3, id => Post { at: 0, computer: 1, event: message(id).event }),
+    posts: List.filled_by(3, id => post_of(message(id).event)),
     journals: [journal_of(first), journal_of(second), journal_of([])],
     records: [[], [], []],
+    kept: Set(),
     first_held: List.filled(3, Map.of_pairs([(1, 5), (2, 5)])),
     ended_at: 20,
     is_at_rest: true,

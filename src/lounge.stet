@@ -18,7 +18,7 @@ pub data Post {
   at: Millis,
   computer: Computer,
   event: Event,
-  was_on: ProofOnly<Bool> = proof_only(true),  // Whether the computer was on at the time.
+  was_on: ProofOnly<Bool>,  // Whether the computer was on at the time.
 }
 
 // All that there is to know about a finished run. Lists by computer have pc1 at index 0.
@@ -26,7 +26,7 @@ pub data Run {
   posts: List<Post>,  // In the order that they happened. An event's id is its index here.
   journals: List<List<Entry>>,
   records: List<List<Message>>,
-  kept: Set<Int> = Set(),  // The ids of the events that their own computers have yet to deliver.
+  kept: Set<Int>,  // The ids of the events that their own computers have yet to deliver.
   // When the simulator saw each computer come to hold an event.
   first_held: List<Map<Int, Millis>>,
   ended_at: Millis,

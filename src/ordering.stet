@@ -18,7 +18,7 @@ pub fn Ordering.visit(
   me: Computer,
   edit ledger: Ledger,
   edit outbox: Deque<Event>,
-  is_paused: Bool = false,  // Whether its own events have to wait.
+  is_paused: Bool,  // Whether its own events have to wait.
 ) -> List<Message> {
   // A computer speaks only for itself, and only of what it has delivered.
   claim @held_through.get(me) == ledger.delivered

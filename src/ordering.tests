@@ -9,21 +9,23 @@ fn outbox_of(count: Int) -> Deque<Event> {
 // Takes a turn with nothing new to send.
 fn Ordering.pass_by(edit self, me: Computer, edit ledger: Ledger) -> List<Message> {
   var outbox = outbox_of(0)
-  @visit(0, me, edit ledger, edit outbox)
+  @visit(0, me, edit ledger, edit outbox, is_paused: false)
 }
 
 test "the token hands out consecutive numbers, a few at each turn" {
   var token = Ordering { held_through: Map.of_pairs([(2, 0), (3, 0)]) }
   var ledger = ledger_with([]), outbox = outbox_of(6)
-  expect token.visit(0, 1, edit ledger, edit outbox) == [1, 2, 3, 4].map(number => message(number))
-  expect token.visit(9, 1, edit ledger, edit outbox) == [message(5), message(6)]
+  expect token.visit(0, 1, edit ledger, edit outbox, is_paused: false)
+    == [1, 2, 3, 4].map(number => message(number))
+  expect token.visit(9, 1, edit ledger, edit outbox, is_paused: false) == [message(5), message(6)]
   expect token.last_number == 6 and delivered_numbers(ledger) == [1, 2, 3, 4, 5, 6]
 }
 
 test "no event is numbered until every member has joined the ring" {
   var token = Ordering { held_through: Map.of_pairs([(3, 0)]) }
   var ledger = ledger_with([]), outbox = outbox_of(1)
-  expect token.visit(0, 1, edit ledger, edit outbox).is_empty() and outbox.size == 1
+  expect token.visit(0, 1, edit ledger, edit outbox, is_paused: false).is_empty()
+    and outbox.size == 1
 }
 
 test "a request stays on the token until it reaches a member that holds the message" {

@@ -1,7 +1,6 @@
 import ./ledger { Ledger, Notice }
-import ./lounge { Post }
 import ./ring { Event, Ring }
-import ./testing/samples { ledger_with, message, trio }
+import ./testing/samples { ledger_with, message, post_of, trio }
 import ./settlement { Settlement }
 
 test "a journal shows the leftovers inside their ring's settlement" {
@@ -38,7 +37,16 @@ test "a journal shows the leftovers inside their ring's settlement" {
 }
 
 test "a summary says when a rule was broken, or the room never came to rest" {
-  run = Run { posts: [], journals: [], records: [], first_held: [], ended_at: 9, is_at_rest: false }
+  run = Run {
+    posts: [],
+    journals: [],
+    records: [],
+    kept: Set(),
+    first_held: [],
+    ended_at: 9,
+    is_at_rest: false,
+  }
+
   text = summary(run, [:safe_is_held])
   expect text.starts_with("The room had not come to rest when the run was stopped at 9 ms.\n")
   expect text.contains("BROKEN: every member held") and text.count("ok: ") == 5
@@ -52,9 +60,10 @@ test "a summary counts what was learned apart from what was delivered" {
 
   ledgers = [first, second, ledger_with([1, 2])]
   run = Run {
-    posts: List.filled_by(4, id => Post { at: 0, computer: 1, event: message(id).event }),
+    posts: List.filled_by(4, id => post_of(message(id).event)),
     journals: ledgers.map(ledger => ledger.journal),
     records: ledgers.map(ledger => ledger.record.messages()),
+    kept: Set(),
     first_held: [],
     ended_at: 9,
     is_at_rest: true,
@@ -81,7 +90,7 @@ fn every_printing_of(text: Text) -> Text {
   })
 
   run = Run {
-    posts: List.filled_by(2, id => Post { at: 0, computer: 1, event: Event { id, text } }),
+    posts: List.filled_by(2, id => post_of(Event { id, text })),
     journals: [journal],
     records: [[shown]],
     kept: Set.of([0]),

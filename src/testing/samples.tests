@@ -1,5 +1,6 @@
 // Values that the tests of several modules start from, and how they read a journal's deliveries.
 import ../ledger { Entry, Ledger }
+import ../lounge { Post }
 import ../ring { Computer, Event, Message, Millis, Ring, RingId, Stamp }
 
 // The longest round trips at `delay 3` and at `delay 100`.
@@ -14,6 +15,11 @@ pub fn stamp(number: Int) -> Stamp { Stamp { ring: trio().id, number } }
 
 pub fn message(number: Int, sender: Computer = 1) -> Message {
   Message { stamp: stamp(number), sender, event: Event { id: number, text: "event {number}" } }
+}
+
+// pc1 is on, and posts this event at 0 ms.
+pub fn post_of(event: Event) -> Post {
+  Post { at: 0, computer: 1, event, was_on: proof_only(true) }
 }
 
 // A ledger on the trio's ring, which has received these messages and delivered what it can.
