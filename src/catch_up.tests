@@ -1,3 +1,4 @@
+import ./settlement { Settlement }
 import ./testing/samples { ledger_with, message, stamp }
 
 fn ring_numbered(number: Int) -> Ring {
@@ -13,8 +14,10 @@ fn member_after(me: Computer, count: Int) -> Member {
   member
 }
 
+// It settles its old ring on its own, with no leftovers.
 fn Member.join(edit self, number: Int) {
-  @ledger.restart(0, @me, ring_numbered(number))
+  settlement = Settlement.plan(@ledger.ring, [@ledger.report(@me)])
+  @ledger.settle(0, settlement, ring_numbered(number))
   @catch_up.begin(@me, ring_numbered(number))
 }
 

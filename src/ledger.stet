@@ -481,9 +481,10 @@ pub fn Ledger.note_crash(edit self, now: Millis) {
 // A crash leaves only what's on disk: the record, and the computer's own undelivered messages. It
 // delivers those now, since it may be the only one that has them. They keep their old numbers,
 // since others may have delivered them already. The journal just says what was shown.
-pub fn Ledger.restart(edit self, now: Millis, me: Computer, take solo: Ring) {
-  proved require solo.id.number > @ring.id.number
-  claim @ring == old solo and @delivered == 0 and @safe == 0 and @promised.is_empty()
+pub fn Ledger.restart(edit self, now: Millis, me: Computer, ring_number: Int) {
+  proved require ring_number > @ring.id.number
+  claim @ring == Ring.solo(me, ring_number)
+  claim @delivered == 0 and @safe == 0 and @promised.is_empty()
   claim knows_no_more(old self, self)
   claim every message: Message {
     if message.sender == me and keeps(old self, message) { keeps(self, message) }
@@ -494,7 +495,7 @@ pub fn Ledger.restart(edit self, now: Millis, me: Computer, take solo: Ring) {
   }
 
   undelivered = @undelivered_from(me)
-  @begin_ring(now, :started, solo)
+  @begin_ring(now, :started, Ring.solo(me, ring_number))
   for message in undelivered {
     @journal.push(Entry { at: now, ring: @ring.id, notice: :delivered(message) })
     _ = @record.add(message)

@@ -74,13 +74,13 @@ test "promises add up, and are reported until the ring ends" {
   ledger.promise(Settlement { survivors: [1, 3], last: 3, given_up: Set.of([2]), safe: 0 })
   expect ledger.report(1).promised == Set.of([3, 4])
 
-  ledger.restart(9, 2, Ring.solo(2, 2))
+  ledger.restart(9, 2, ring_number: 2)
   expect ledger.report(1).promised.is_empty()
 }
 
 test "a restart forgets the old ring's messages, but for those in the record" {
   var ledger = ledger_with([1, 3])
-  ledger.restart(9, 2, Ring.solo(2, 2))
+  ledger.restart(9, 2, ring_number: 2)
   expect not ledger.holds(stamp(3)) and ledger.report(1).waiting.is_empty()
   expect ledger.journal.last()?.notice == :started and ledger.record.messages() == [message(1)]
 }
@@ -89,8 +89,8 @@ test "a restart delivers its own messages that were waiting their turn, in numbe
   var ledger = ledger_with([5])
   for number in [6, 1, 3] { ledger.store(message(number, sender: 2)) }
   ledger.deliver_ready(0)
-  ledger.restart(9, 2, Ring.solo(2, 2))
-  ledger.restart(10, 2, Ring.solo(2, 3))
+  ledger.restart(9, 2, ring_number: 2)
+  ledger.restart(10, 2, ring_number: 3)
   own = [1, 3, 6].map(number => message(number, sender: 2))
   expect ledger.journal[2..].map(entry => entry.notice)
     == [:started, :delivered(own[1]), :delivered(own[2]), :started]
@@ -99,7 +99,7 @@ test "a restart delivers its own messages that were waiting their turn, in numbe
 
 test "an earlier ring's message is learned once, unless it was delivered" {
   var ledger = ledger_with([1])
-  ledger.restart(9, 2, Ring.solo(2, 2))
+  ledger.restart(9, 2, ring_number: 2)
   for number in [3, 1, 3, 2] { ledger.learn(10, message(number)) }
   expect ledger.journal[3..].map(entry => entry.notice)
     == [:learned(message(3)), :learned(message(2))]

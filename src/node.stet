@@ -173,7 +173,7 @@ pub fn Node.restart(edit self, now: Millis) {
   @crash(now)
   @restarted_at = now
   @ring = Ring.solo(@me, @ring.id.number + 1)
-  @ledger.restart(now, @me, @ring)
+  @ledger.restart(now, @me, @ring.id.number)
   @pace = Pace.new(now)
   @start_gathering(now)
 }

@@ -55,7 +55,7 @@ test "a summary says when a rule was broken, or the room never came to rest" {
 test "a summary counts what was learned apart from what was delivered" {
   first = ledger_with([1, 2, 3])
   var second = ledger_with([1])
-  second.restart(9, 2, Ring.solo(2, 2))
+  second.restart(9, 2, ring_number: 2)
   for number in [2, 3] { second.learn(9, message(number)) }
 
   ledgers = [first, second, ledger_with([1, 2])]
