@@ -13,7 +13,7 @@ pub table Rule   | wording: Str {
   true_records   | "each record held only delivered events, once each and in order"
 }
 
-pub fn Rule.is_kept(self, run: Run) -> Bool {
+pub fn Rule.is_met(self, run: Run) -> Bool {
   match self {
     :same_order => has_one_order(run)
     :safe_is_held => run.journals.all(journal => marks_only_held(journal, run))

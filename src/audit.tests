@@ -30,11 +30,11 @@ fn run_of(first: [Notice], second: [Notice]) -> Run {
   }
 }
 
-fn broken(run: Run) -> List<Rule> { Rule.all.filter(rule => not rule.is_kept(run)) }
+fn broken(run: Run) -> List<Rule> { Rule.all.filter(rule => not rule.is_met(run)) }
 
 fn delivers(number: Int) -> Notice { :delivered(message(number)) }
 
-test "a good run keeps every rule" {
+test "a good run meets every rule" {
   notices: List<Notice> = [delivers(1), delivers(2), :safe(1, 1), :settled([2]), :joined([1, 2])]
   expect broken(run_of(notices, notices)).is_empty()
 }

@@ -1,12 +1,14 @@
 // What's true of the whole room, whichever of the packets that were sent each computer gets, and
 // whenever. The simulator is proved to keep it true. None of this is ever run.
 //
-// The rules for users are `safe_is_held`, `journals_agree`, `records_agree`, `posts_keep_order` and
-// `posts_are_accounted_for`. They follow from `Room.is_sound`, `shares_only_delivered` and
+// The rules for users are `safe_is_held`, `journals_agree`, `records_agree`, `posts_stay_in_order`
+// and `posts_are_accounted_for`. They follow from `Room.is_sound`, `shares_only_delivered` and
 // `loses_no_event`, which each step of a computer preserves, given only what steps.stet says of it.
 part keeping, learning, numbering, posting, safety, tokens
 
-import ./ledger { Entry, Ledger, all_hold, has_shown, holds_through, is_report_of, keeps, knows }
+import ./ledger {
+  Entry, Ledger, all_hold, has_shown, holds_through, is_report_of, accounts_for, knows,
+}
 import ./lounge { Post }
 import ./network { was_sent }
 import ./node {
@@ -62,7 +64,7 @@ pub spec fn Room.is_sound(self) -> Bool {
     and uses_numbers_once(self)
     and numbers_in_post_order(self)
     and names_rings_once(self)
-    and keeps_reports(self)
+    and are_reports_final(self)
     and are_tokens_true(self)
     and are_reports_current(self)
     and runs_once_fetched(self)
@@ -114,7 +116,7 @@ pub proof fn outlasts_post(room: Room, post: Post, node: Node) {
   prove numbers_events_once(later)
   prove uses_numbers_once(later)
   prove numbers_in_post_order(later)
-  prove names_rings_once(later) and keeps_reports(later)
+  prove names_rings_once(later) and are_reports_final(later)
 }
 
 pub proof fn outlasts_lapse(room: Room, at: Int, node: Node) {
@@ -139,7 +141,7 @@ pub proof fn outlasts_lapse(room: Room, at: Int, node: Node) {
 
   prove numbers_events_once(later) and uses_numbers_once(later)
   prove numbers_in_post_order(later)
-  prove names_rings_once(later) and keeps_reports(later)
+  prove names_rings_once(later) and are_reports_final(later)
 }
 
 // A message is marked safe only once every member of its ring has really held it, whether that ring

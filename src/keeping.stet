@@ -3,7 +3,7 @@
 part of history
 
 pub spec fn loses_no_event(room: Room) -> Bool {
-  has_every_post(room) and senders_keep_messages(room) and are_reports_full(room)
+  has_every_post(room) and senders_account_for_messages(room) and are_reports_full(room)
 }
 
 // Just the events that were posted at a computer that was on are in its outbox or have been sent.
@@ -22,11 +22,12 @@ spec fn is_numbered(event: Event, sent: [Send]) -> Bool {
   any message: Message { is_sent(message, sent) and message.event == event }
 }
 
-spec fn senders_keep_messages(room: Room) -> Bool {
+spec fn senders_account_for_messages(room: Room) -> Bool {
   opaque
   every message: Message {
     if is_sent(message, room.sent) {
-      message.sender <= room.nodes.size and keeps(room.nodes[message.sender - 1].ledger, message)
+      message.sender <= room.nodes.size
+        and accounts_for(room.nodes[message.sender - 1].ledger, message)
     }
   }
 }
@@ -83,10 +84,10 @@ proof fn step_has_every_post(room: Room, step: Step) {
 }
 
 // A number means one message, so a computer that has the number has that message.
-proof fn held_is_kept(node: Node, message: Message, sent: [Send]) {
+proof fn held_is_accounted_for(node: Node, message: Message, sent: [Send]) {
   require knows_only_sent(node, sent) and are_stamps_unique(sent) and is_sent(message, sent)
   require node.ledger.holds(message.stamp) and message.stamp.number >= 1
-  claim keeps(node.ledger, message)
+  claim accounts_for(node.ledger, message)
 
   prove every other: Message {
     if knows(node.ledger, other) and other.stamp == message.stamp { other == message }
@@ -101,7 +102,7 @@ proof fn step_keeps_messages(room: Room, step: Step) {
   require room.is_sound() and room.after(step).is_sound()
   require loses_no_event(room) and room.allows(step)
   require drops_nothing(room.nodes[step.at], step.node, step.sends)
-  claim senders_keep_messages(room.after(step))
+  claim senders_account_for_messages(room.after(step))
 
   later = room.after(step)
   node = room.nodes[step.at]
@@ -110,15 +111,15 @@ proof fn step_keeps_messages(room: Room, step: Step) {
     if is_sent(message, later.sent)
         and step.node.ledger.holds(message.stamp)
         and message.stamp.number >= 1 {
-      keeps(step.node.ledger, message)
+      accounts_for(step.node.ledger, message)
     }
   } by {
-    held_is_kept(step.node, message, later.sent)
+    held_is_accounted_for(step.node, message, later.sent)
   }
 
   prove every message: Message {
     if is_sent(message, later.sent) and not is_sent(message, room.sent) {
-      message.sender == node.me and keeps(step.node.ledger, message)
+      message.sender == node.me and accounts_for(step.node.ledger, message)
     }
   }
 
@@ -126,7 +127,7 @@ proof fn step_keeps_messages(room: Room, step: Step) {
     prove every token: Token {
       every message: Message {
         if room.takes(step, token) and is_sent(message, room.sent) and message.sender == node.me {
-          keeps(step.node.ledger, message)
+          accounts_for(step.node.ledger, message)
         }
       }
     } by {
@@ -136,19 +137,21 @@ proof fn step_keeps_messages(room: Room, step: Step) {
 
   prove every message: Message {
     if is_sent(message, room.sent) and message.sender == node.me {
-      keeps(step.node.ledger, message)
+      accounts_for(step.node.ledger, message)
     }
   }
 }
 
 proof fn own_report_is_full(room: Room, at: Int, report: Report) {
-  require numbers_events_once(room) and senders_keep_messages(room) and 0 <= at < room.nodes.size
+  require numbers_events_once(room)
+    and senders_account_for_messages(room)
+    and 0 <= at < room.nodes.size
   require is_report_of(report, at + 1, room.nodes[at].ledger)
   claim is_full(report, room.sent)
 }
 
-// A plan keeps a survivor's own message, since every report that has it names the same sender.
-proof fn plan_keeps_own(
+// A plan delivers a survivor's own message, since every report that has it names the same sender.
+proof fn plan_delivers_own(
   settlement: Settlement,
   ring: Ring,
   reports: [Report],
@@ -201,10 +204,10 @@ proof fn settler_delivers_own(room: Room, step: Step, taken: Token, message: Mes
   require knows_only_sent(step.node, room.after(step).sent)
     and are_stamps_unique(room.after(step).sent)
   require is_sent(message, room.sent) and message.sender == step.at + 1
-  claim keeps(step.node.ledger, message)
+  claim accounts_for(step.node.ledger, message)
 
   node = room.nodes[step.at]
-  prove keeps(node.ledger, message) and is_sent(message, room.after(step).sent)
+  prove accounts_for(node.ledger, message) and is_sent(message, room.after(step).sent)
   if delivers(message, node.ledger.journal) { return }
   prove settles_when_ready(node, taken, step.node.ledger)
   prove every reports: List<Report> {
@@ -217,7 +220,7 @@ proof fn settler_delivers_own(room: Room, step: Step, taken: Token, message: Mes
     }
   } by {
     settler_has_full_reports(room, step, taken, reports)
-    plan_keeps_own(settlement, node.ledger.ring, reports, message, room.sent)
+    plan_delivers_own(settlement, node.ledger.ring, reports, message, room.sent)
   }
 
   prove any entry in step.node.ledger.journal {

@@ -199,20 +199,37 @@ proof fn finds_end(journal: [Entry], i: Int, j: Int) {
   if i < j { finds_end(journal, i, j - 1) }
 }
 
-// Whether a computer holds this message, or has ever delivered it.
-pub spec fn knows(ledger: Ledger, message: Message) -> Bool {
-  ledger.held.get(message.stamp.number) == message
-    or ledger.journal.any(entry => entry.notice == :delivered(message))
+// These four say whether a computer has a message:
+//
+//                    waiting its turn   delivered on this ring   delivered from an earlier one
+//   is_undelivered   yes                no                       no
+//   holds            yes                yes                      no
+//   accounts_for     yes                yes                      yes
+//   knows            yes                yes                      yes
+//
+// An event is "kept" only while its own computer has yet to deliver it. It's then in an undelivered
+// message, or is still in the outbox.
+
+pub spec fn is_undelivered(ledger: Ledger, message: Message) -> Bool {
+  ledger.held.get(message.stamp.number) == message and message.stamp.number > ledger.delivered
 }
 
-// Whether a computer has delivered this message, or holds it and has yet to.
-pub spec fn keeps(ledger: Ledger, message: Message) -> Bool {
+// This goes by the stamp alone, and stays true once a safe message has been dropped from `held`.
+pub fn Ledger.holds(self, stamp: Stamp) -> Bool {
+  stamp.ring == @ring.id and (stamp.number <= @delivered or @held.has(stamp.number))
+}
+
+// It has delivered the message, or still may. This is for showing that no event is lost.
+pub spec fn accounts_for(ledger: Ledger, message: Message) -> Bool {
   is_undelivered(ledger, message)
     or ledger.journal.any(entry => entry.notice == :delivered(message))
 }
 
-pub spec fn is_undelivered(ledger: Ledger, message: Message) -> Bool {
-  ledger.held.get(message.stamp.number) == message and message.stamp.number > ledger.delivered
+// This is for showing that no message is made up. So unlike `accounts_for`, it counts all that's in
+// `held`, whatever its number, since any of that could be sent again.
+pub spec fn knows(ledger: Ledger, message: Message) -> Bool {
+  ledger.held.get(message.stamp.number) == message
+    or ledger.journal.any(entry => entry.notice == :delivered(message))
 }
 
 pub spec fn knows_no_more(before: Ledger, after: Ledger) -> Bool {
@@ -227,10 +244,6 @@ pub fn Ledger.new(now: Millis, take ring: Ring) -> Ledger {
     record: Record.new(),
     ring,
   }
-}
-
-pub fn Ledger.holds(self, stamp: Stamp) -> Bool {
-  stamp.ring == @ring.id and (stamp.number <= @delivered or @held.has(stamp.number))
 }
 
 pub fn Ledger.is_all_safe(self) -> Bool { @held.is_empty() }
@@ -291,7 +304,7 @@ pub fn Ledger.answer(self, edit requests: Set<Stamp>) -> List<Message> {
   found
 }
 
-// Keeps a message of this ring until its turn comes. Copies and other rings' messages are ignored.
+// Holds a message of this ring until its turn comes. Copies and other rings' messages are ignored.
 pub fn Ledger.store(edit self, message: Message) {
   claim every other: Message {
     if knows(self, other) { other == message or knows(old self, other) }
@@ -400,7 +413,7 @@ pub spec fn has_leftovers(ledger: Ledger, settlement: Settlement) -> Bool {
   }
 }
 
-// Binds this computer to deliver what a settlement keeps, even if it ends up settling by another.
+// Binds this computer to a settlement's deliveries, even if it ends up settling by another.
 pub fn Ledger.promise(edit self, settlement: Settlement) {
   claim every number: Int {
     @promised.has(number)
@@ -487,7 +500,7 @@ pub fn Ledger.restart(edit self, now: Millis, me: Computer, ring_number: Int) {
   claim @delivered == 0 and @safe == 0 and @promised.is_empty()
   claim knows_no_more(old self, self)
   claim every message: Message {
-    if message.sender == me and keeps(old self, message) { keeps(self, message) }
+    if message.sender == me and accounts_for(old self, message) { accounts_for(self, message) }
   }
 
   claim every at in old @journal.size..@journal.size {

@@ -3,7 +3,7 @@ import ./history {
   Room, Step, are_kept_ids, are_records_right, delivers_in_post_order, delivers_posts_once,
   has_one_numbering, has_one_order, is_accounted_for, is_in_post_order, is_read_from,
   journals_agree, keeps_sharing_only_delivered, lapse_loses_no_event, loses_no_event, outlasts_cue,
-  outlasts_lapse, outlasts_post, post_loses_no_event, posts_are_accounted_for, posts_keep_order,
+  outlasts_lapse, outlasts_post, post_loses_no_event, posts_are_accounted_for, posts_stay_in_order,
   records_agree, shares_only_delivered, stays_sound, step_loses_no_event,
 }
 import ./ledger { Entry }
@@ -105,7 +105,7 @@ pub fn play(script: Script, seed: Int) -> Run {
   }
 
   proof records_agree(room, records, journals)
-  proof posts_keep_order(room, records, journals)
+  proof posts_stay_in_order(room, records, journals)
   proof posts_are_accounted_for(room, journals, kept)
   Run {
     journals,

@@ -39,7 +39,7 @@ const output_lost: u8 = 3
 fn main() -> u8 {
   // A run that broke a rule never passes for a good one.
   claim if result == 0 {
-    every lounge.play(_, _) returned run { keeps_every_rule(run) }
+    every lounge.play(_, _) returned run { meets_every_rule(run) }
   }
 
   options = cli.read<Options>("lounge") catch e { return cli.report(with_room_limit(e)) }
@@ -66,9 +66,9 @@ fn run_script(file: cli.File?, options: RunOptions) -> u8 {
 }
 
 fn audit_and_print(run: Run, options: RunOptions) -> u8 {
-  claim result == output_lost or result == if keeps_every_rule(run) { 0 } else { 1 }
+  claim result == output_lost or result == if meets_every_rule(run) { 0 } else { 1 }
 
-  broken = Rule.all.filter(rule => not rule.is_kept(run))
+  broken = Rule.all.filter(rule => not rule.is_met(run))
   io.with_stdout(add => {
     if not options.summary {
       for index, journal in run.journals { add(report.journal_text(index + 1, journal)) }
@@ -87,8 +87,8 @@ fn audit_and_print(run: Run, options: RunOptions) -> u8 {
   if broken.is_empty() { 0 } else { rule_broken }
 }
 
-spec fn keeps_every_rule(run: Run) -> Bool {
-  every rule in Rule.all { rule.is_kept(run) }
+spec fn meets_every_rule(run: Run) -> Bool {
+  every rule in Rule.all { rule.is_met(run) }
 }
 
 fn print_invented(options: InventOptions) -> u8 {

@@ -10,7 +10,7 @@ import ./catch_up { Ask, CatchUp, Gift }
 import ./gather { Gather, Join }
 import ./ledger {
   Ledger, all_hold, carries_out, delivers_own, goes_on_from, has_leftovers, has_no_gap, has_shown,
-  is_left_to_deliver, is_undelivered, keeps, knows, knows_no_more, learns_only, still_holds,
+  is_left_to_deliver, is_undelivered, accounts_for, knows, knows_no_more, learns_only, still_holds,
 }
 import ./ordering { Ordering, is_own_and_held, numbers_one_of }
 import ./pace { Pace }
@@ -107,7 +107,7 @@ pub type Node {
 // Whether an event of this computer's is waiting for a number, is waiting its turn or is delivered.
 pub spec fn has_own(node: Node, event: Event) -> Bool {
   node.outbox.items().has(event) or any message: Message {
-    message.sender == node.me and message.event == event and keeps(node.ledger, message)
+    message.sender == node.me and message.event == event and accounts_for(node.ledger, message)
   }
 }
 
@@ -136,7 +136,7 @@ pub fn Node.new(now: Millis, me: Computer) -> Node {
 pub fn Node.is_on(self) -> Bool { @phase is not :off }
 pub fn Node.is_running(self) -> Bool { @phase is :running(_) }
 
-// The ids of its own events that it has yet to deliver, whether or not they have a number.
+// Its kept events are its own that it has yet to deliver, whether or not they have a number.
 pub fn Node.kept_ids(self) -> List<Int> {
   claim every id: Int { result.has(id) == has_yet_to_deliver(self, id) }
 

@@ -88,7 +88,7 @@ pub spec fn is_in_post_order(record: [Message]) -> Bool {
   }
 }
 
-pub proof fn posts_keep_order(room: Room, records: [List<Message>], journals: [List<Entry>]) {
+pub proof fn posts_stay_in_order(room: Room, records: [List<Message>], journals: [List<Entry>]) {
   require room.is_sound() and shares_only_delivered(room.nodes, room.sent)
   require records.size == room.nodes.size and journals.size == room.nodes.size
   require every at, node in room.nodes { is_read_from(node, journals[at], records[at]) }
@@ -98,11 +98,11 @@ pub proof fn posts_keep_order(room: Room, records: [List<Message>], journals: [L
   prove every at, node in room.nodes {
     delivers_in_post_order(node.ledger.journal) and is_in_post_order(records[at])
   } by {
-    node_keeps_post_order(room, node, records[at])
+    node_follows_post_order(room, node, records[at])
   }
 }
 
-proof fn node_keeps_post_order(room: Room, node: Node, record: [Message]) {
+proof fn node_follows_post_order(room: Room, node: Node, record: [Message]) {
   require room.is_sound() and knows_only_sent(node, room.sent)
   require is_sorted_and_delivered(record, room.nodes)
   claim delivers_in_post_order(node.ledger.journal) and is_in_post_order(record)

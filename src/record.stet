@@ -6,7 +6,7 @@ pub data Span { ring: RingId, first: Int, last: Int }
 
 data Stretch { span: Span, messages: List<Message> }
 
-// It's kept in unbroken stretches, so a late event goes in the middle without moving all the rest.
+// It's stored in unbroken stretches, so a learned event goes in the middle without moving the rest.
 pub type Record { stretches: List<Stretch> = [], pub readonly size: Size = 0 }
   claim every stretch in @stretches { fills_span(stretch) }
   claim every j in 0..@stretches.size {

@@ -70,12 +70,12 @@ pub fn Settlement.plan(old_ring: Ring, reports: [Report]) -> Settlement {
 
   // Past the first message that no survivor holds, an absent sender's message may be a reply to
   // that one. A survivor's can't be, since no survivor has delivered it. Nor can a promised one,
-  // since an earlier plan kept it.
+  // since an earlier plan was to deliver it.
   var given_up = Set<Int>()
   for number in unbroken + 1..=last {
-    is_kept =
+    is_delivered =
       senders.get(number) is some(sender) and (survivors.has(sender) or promised.has(number))
-    if not is_kept { given_up.add(number) }
+    if not is_delivered { given_up.add(number) }
   }
 
   prove every number: Int {

@@ -18,13 +18,13 @@ test "survivors fill each other's gaps, and share what they knew to be safe" {
     == Settlement { survivors: [1, 2], last: 5, given_up: Set(), safe: 2 }
 }
 
-test "past a message that no survivor holds, only the survivors' own messages are kept" {
+test "past a message that no survivor holds, only the survivors' own messages are delivered" {
   reports = [report(1, 1, 0, [(3, 3), (4, 1)]), report(2, 1, 1, [(5, 3), (6, 2)])]
   expect Settlement.plan(trio(), reports)
     == Settlement { survivors: [1, 2], last: 6, given_up: Set.of([2, 3, 5]), safe: 1 }
 }
 
-test "past a gap, an absent sender's message is kept if a survivor has promised it" {
+test "past a gap, an absent sender's message is delivered if a survivor has promised it" {
   bound = Report { ..report(2, 1, 0, [(3, 3), (4, 3)]), promised: Set.of([3]) }
   stranger = Report { ..report(4, 0, 0, []), ring: Ring.solo(4, 2).id, promised: Set.of([4]) }
   expect Settlement.plan(trio(), [report(1, 1, 0, []), bound, stranger])

@@ -210,8 +210,8 @@ pub spec fn is_lapse(before: Node, after: Node) -> Bool {
     and after.outbox.items() == before.outbox.items()
     and knows_no_more(before.ledger, after.ledger)
     and (every message: Message {
-      if message.sender == before.me and keeps(before.ledger, message) {
-        keeps(after.ledger, message)
+      if message.sender == before.me and accounts_for(before.ledger, message) {
+        accounts_for(after.ledger, message)
       }
     })
     and (every entry in after.ledger.journal {

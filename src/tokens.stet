@@ -41,7 +41,7 @@ spec fn was_passed(to: Computer, token: Token, room: Room) -> Bool {
 }
 
 // A ring never goes back to recovering, and once all have reported, its reports never change.
-spec fn keeps_reports(room: Room) -> Bool {
+spec fn are_reports_final(room: Room) -> Bool {
   opaque
   every live: Token {
     every earlier: Token {
@@ -103,7 +103,7 @@ proof fn turn_adds_one_token(room: Room, step: Step, taken: Token, passed: Token
 proof fn wait_keeps_tokens(room: Room, step: Step) {
   require room.is_sound() and room.waits(step)
   claim names_rings_once(room.after(step))
-  claim keeps_reports(room.after(step))
+  claim are_reports_final(room.after(step))
 
   wait_adds_no_token(room, step)
   prove every ring: Ring {
@@ -114,7 +114,7 @@ proof fn wait_keeps_tokens(room: Room, step: Step) {
 proof fn turn_keeps_tokens(room: Room, step: Step, taken: Token) {
   require room.is_sound() and room.takes(step, taken)
   claim names_rings_once(room.after(step))
-  claim keeps_reports(room.after(step))
+  claim are_reports_final(room.after(step))
 
   passed = token_of(step.node) else return
   turn_adds_one_token(room, step, taken, passed)

@@ -12,7 +12,7 @@ pub fn expect_every_rule(script: Script, seed: Int) {
 }
 
 pub fn expect_every_rule_of(script: Script, run: Run) {
-  expect Rule.all.filter(rule => not rule.is_kept(run)) == []
+  expect Rule.all.filter(rule => not rule.is_met(run)) == []
   expect run.is_at_rest
   expect_one_ring_on_each_side(script, run)
   expect_leftovers_by_sender(run)

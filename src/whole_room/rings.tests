@@ -71,14 +71,14 @@ test "both sides of a split carry on, and merge when it heals" (seed: Int) {
 test "a survivor's event isn't given up because its sender settled first" {
   cues = [
     cue(123, :post(3, "cut off")),
-    cue(123, :post(1, "kept")),
+    cue(123, :post(1, "past the gap")),
     cue(129, :split([[3]])),
     cue(354, :lose_token),
   ]
   run = play_cues(3, cues, 1)
   expect rings_of(run, 1) == [[1, 2, 3], [1, 2], [1, 2]] and rings_of(run, 2) == [[1, 2, 3], [1, 2]]
-  expect texts_of(run, 1) == ["kept"]
-  expect texts_of(run, 2) == ["kept"]
+  expect texts_of(run, 1) == ["past the gap"]
+  expect texts_of(run, 2) == ["past the gap"]
 }
 
 test "a departed sender's message is given up if it follows one that no survivor holds" {
