@@ -81,7 +81,7 @@ fn settles_first(journal: [Entry]) -> Bool {
         latest_number = entry.ring.number
         crashed_out_of = none
       }
-      :delivered(message) if message.stamp.ring != entry.ring => {
+      :delivered(message) if is_restart_delivery(entry) => {
         is_own = message.sender == entry.ring.leader  // It restarts on a ring of one.
         if not is_own or crashed_out_of != message.stamp.ring { return false }
       }
@@ -105,6 +105,14 @@ fn settles_first(journal: [Entry]) -> Bool {
   true
 }
 
+// Only a restart delivers a message of another ring than the one that the computer is on.
+fn is_restart_delivery(entry: Entry) -> Bool {
+  entry.notice is :delivered(message) and message.stamp.ring != entry.ring
+}
+
+// Compares what computers delivered on the ring that they left, if they joined the same one next.
+// One that has restarted leaves the ring of one that it started on, which nobody else was on. So
+// neither its restart's deliveries nor those on the ring that it crashed out of are compared.
 fn survivors_agree(run: Run) -> Bool {
   var delivered_by_move = Map<(RingId, RingId), List<Int>>()
   for journal in run.journals {

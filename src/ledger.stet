@@ -19,8 +19,9 @@ pub type Notice =
 // `ring` is the ring that the computer was on.
 pub data Entry { at: Millis, ring: RingId, notice: Notice }
 
-// Whether a restart is delivering a message of the ring that the computer crashed out of.
-spec fn is_late_delivery(entry: Entry) -> Bool {
+// Whether a restart is delivering a message of the ring that the computer crashed out of. Any other
+// delivery is made on the message's own ring, but a restart has already begun a new one.
+spec fn is_restart_delivery(entry: Entry) -> Bool {
   entry.notice is :delivered(message) and message.stamp.ring != entry.ring
 }
 
@@ -130,12 +131,14 @@ spec fn may_follow(earlier: Entry, later: Entry) -> Bool {
 }
 
 // The only ways off a ring are to settle it and join another, or to start again after a crash.
-// Late deliveries come straight after a start.
+// A restart's deliveries come straight after a start.
 spec fn may_come_next(previous: Entry, next: Entry) -> Bool {
   (next.ring == previous.ring
       or next.notice is :started
       or (previous.notice is :settled(_) and next.notice is :joined(_)))
-    and if is_late_delivery(next) { previous.notice is :started or is_late_delivery(previous) }
+    and if is_restart_delivery(next) {
+      previous.notice is :started or is_restart_delivery(previous)
+    }
 }
 
 spec fn is_in_order(journal: [Entry]) -> Bool {
@@ -144,13 +147,15 @@ spec fn is_in_order(journal: [Entry]) -> Bool {
   }
 }
 
-// Whether an entry goes no further than a ledger that has got this far.
+// Whether an entry goes no further than a ledger that has got this far. What a restart delivers is
+// from an earlier ring, like what's learned, so the counts for this ring don't cover it.
 spec fn is_behind(entry: Entry, ring: RingId, delivered: Int, safe: Int) -> Bool {
   is_earlier = entry.ring.number < ring.number
   (is_earlier or entry.ring == ring) and match entry.notice {
-    :delivered(message) if message.stamp.ring == entry.ring =>
-      is_earlier or message.stamp.number <= delivered
-    :delivered(message) | :learned(message) => message.stamp.ring.number < entry.ring.number
+    :delivered(message) if is_restart_delivery(entry) =>
+      message.stamp.ring.number < entry.ring.number
+    :delivered(message) => is_earlier or message.stamp.number <= delivered
+    :learned(message) => message.stamp.ring.number < entry.ring.number
     :safe(_, last) => is_earlier or last <= safe
     else => true
   }
@@ -177,7 +182,7 @@ pub proof fn settles_between(ledger: Ledger, i: Int, j: Int) {
       and ledger.journal[j].notice is :delivered(second)
       and first.stamp.ring != second.stamp.ring {
     first.stamp.ring.number < second.stamp.ring.number
-      and (is_late_delivery(ledger.journal[i])
+      and (is_restart_delivery(ledger.journal[i])
         or any k in i..j { ends_ring(ledger.journal, k, first.stamp.ring) })
   }
 

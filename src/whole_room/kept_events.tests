@@ -278,10 +278,10 @@ test "a restart in a busy room sends the waiting events, and repeats none that h
     run = play(script, seed)
     expect_every_rule_of(script, run)
 
-    late = deliveries_in(run.journals[2].filter(entry => entry.at == at))
+    on_restart = deliveries_in(run.journals[2].filter(entry => entry.at == at))
     for message in run.records[2].filter(message => message.sender == 3) {
       if run.first_held[2][message.event.id] > at { kept += 1 }
-      if late.has(message) and deliveries_of(run, 1).has(message) { delivered_by_both += 1 }
+      if on_restart.has(message) and deliveries_of(run, 1).has(message) { delivered_by_both += 1 }
     }
   }
 

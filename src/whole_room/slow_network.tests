@@ -42,7 +42,7 @@ test "a minute after any mishaps, each side of a slow room is on a ring that sta
   var script = slow_script_of(beats, slack, stretch)
   deadline = script.cues[script.cues.size - 1].at + 60_000
   for at in [deadline, deadline + 5000] {
-    for computer in 1..=room_size { script.cues.push(cue(at, :post(computer, "late"))) }
+    for computer in 1..=room_size { script.cues.push(cue(at, :post(computer, "afterward"))) }
   }
 
   run = play(script, seed)
@@ -50,7 +50,7 @@ test "a minute after any mishaps, each side of a slow room is on a ring that sta
   for side in final_sides(script) {
     for computer in side {
       expect last_stay_of(run, computer)[0].at <= deadline
-      expect texts_of(run, computer).count(text => text == "late") == 2 * side.size
+      expect texts_of(run, computer).count(text => text == "afterward") == 2 * side.size
     }
   }
 }
