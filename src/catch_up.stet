@@ -21,8 +21,8 @@ pub type CatchUp {
   givers: List<Computer> = [],  // The members that may have more to give. The last is being asked.
   since: Int = 0,               // How far back its asks go.
   next_ask: Millis = 0,
-  // For each computer, the ring number below which it has been seen to have all of our record. This
-  // is on disk too, so that each new ring needn't compare the whole tournament again.
+  // For each computer, the ring number below which it has been seen to have all of our record, so
+  // that each new ring needn't compare the whole tournament again.
   shared_below: Map<Computer, Int> = Map(),
 }
 

@@ -496,9 +496,8 @@ pub fn Ledger.note_crash(edit self, now: Millis) {
   @journal.push(Entry { at: now, ring: @ring.id, notice: :crashed })
 }
 
-// A crash leaves only what's on disk: the record, and the computer's own undelivered messages. It
-// delivers those now, since it may be the only one that has them. They keep their old numbers,
-// since others may have delivered them already. The journal just says what was shown.
+// Begins a ring of one, with what `Node.crash` says is left. The computer delivers its own
+// undelivered messages now, under their old numbers, since it may be the only one that has them.
 pub fn Ledger.restart(edit self, now: Millis, me: Computer, ring_number: Int) {
   proved require ring_number > @ring.id.number
   claim @ring == Ring.solo(me, ring_number)

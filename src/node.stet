@@ -42,8 +42,8 @@ type Phase =
 pub type Node {
   pub readonly me: Computer,
   pub readonly ledger: Ledger,
-  pub readonly ring: Ring,  // The latest that it agreed to be on. Its number outlasts a crash.
-  pub readonly outbox: Deque<Event> = Deque(),  // Events that wait for the token. They're on disk.
+  pub readonly ring: Ring,                      // The latest that it agreed to be on.
+  pub readonly outbox: Deque<Event> = Deque(),  // Events that wait for the token.
   phase: Phase,
   pace: Pace,
   catch_up: CatchUp = CatchUp.new(),
@@ -156,8 +156,15 @@ pub fn Node.post(edit self, take event: Event) {
   if @is_on() { @outbox.push_back(event) }
 }
 
-// The outbox outlasts a crash. An event that has left it is never put back, since others may have
-// delivered it under the number that it already has. The ledger keeps it for the restart.
+// A computer has these on disk, so they outlast a crash:
+// - The number of its `ring`, so that it never goes back to an earlier ring.
+// - Its `outbox`, whose events go out after the restart.
+// - Its own undelivered messages, in the ledger, which the restart delivers. Their events never go
+//   back in the outbox, since others may have delivered them under the numbers that they have.
+// - Its record, in the ledger, and what `catch_up` knows of how much of that the others have.
+//
+// The ledger's journal goes on too, but only as a list of what the user was shown. The rest is
+// replaced by the restart or by the next ring, apart from `next_beacon`, which just runs out.
 pub fn Node.crash(edit self, now: Millis) {
   claim is_lapse(old self, self)
 
