@@ -111,13 +111,6 @@ pub spec fn has_own(node: Node, event: Event) -> Bool {
   }
 }
 
-// For 300 ms after a restart, it numbers no event on a ring of one.
-spec fn waits_if_alone(now: Millis, before: Node, after: Node) -> Bool {
-  if before.restarted_at is some(at) and now < at + 300 and after.ring.members == [after.me] {
-    after.outbox.size == before.outbox.size
-  }
-}
-
 spec fn is_ready_to_deliver(node: Node, number: Int) -> Bool {
   node.phase is :ready(_, settlement) and is_left_to_deliver(number, settlement, node.ledger)
 }
@@ -187,19 +180,7 @@ pub fn Node.restart(edit self, now: Millis) {
 
 // Lets the timers fire. It should be called every millisecond.
 pub fn Node.tick(edit self, now: Millis) -> List<Send> {
-  // Time alone makes nothing safe, except on a ring of one, whose token may have just been made.
-  claim not has_marked_safe(old @ledger, @ledger)
-    or @ledger.ring.members.all(member => member == @me)
-
-  // Nor does it settle a ring, except for a computer that's left alone, and goes by its own report.
-  claim if @ledger.ring != old @ledger.ring {
-    @ledger.ring.members.all(member => member == @me) and settles_by([], old self, @ledger)
-  }
-
-  claim is_step(old self, none, self, result)
-  claim shares_truly(old self, none, self, result)
-  claim waits_if_alone(now, old self, self)
-  claim drops_nothing(old self, self, result)
+  claim is_step(old self, none, self, result) and waits_if_alone(now, old self, self)
 
   var sends = List<Send>()
   if @is_running() and @me == @ring.id.leader and now >= @next_beacon {
@@ -232,54 +213,7 @@ pub fn Node.tick(edit self, now: Millis) -> List<Send> {
 }
 
 pub fn Node.receive(edit self, now: Millis, packet: Packet) -> List<Send> {
-  // A message is marked safe only when this ring's token shows that all the other members hold it.
-  claim if has_marked_safe(old @ledger, @ledger) {
-    packet is :token(token) and token.ring == @ledger.ring and every member in token.ring.members {
-      member == @me or shows_held(token, member, @ledger.safe)
-    }
-  }
-
-  // A ring is settled only when the next ring's token shows that all the other members are ready.
-  claim if @ledger.ring != old @ledger.ring {
-    packet is :token(token)
-      and token.ring == @ledger.ring
-      and every member in token.ring.members { member == @me or shows_ready(token, member) }
-  }
-
-  // It's settled by the plan for the reports on that token. That covers the leftovers' safe marks.
-  claim if @ledger.ring != old @ledger.ring {
-    packet is :token(token) and settles_by(reports_on(token, old self), old self, @ledger)
-  }
-
-  // The token that's passed on tells the truth about this computer, and adds nothing about others.
-  claim every send in result {
-    if send is :to_one(_, :token(passed)) and passed.cargo is :ordering(ordering) {
-      every member, number in ordering.held_through {
-        if member == @me {
-          number == @ledger.delivered
-        } else {
-          packet is :token(token) and shows_held(token, member, number)
-        }
-      }
-    }
-  }
-
-  // So does a new ring's token, while the old rings are being settled.
-  claim every send in result {
-    if send is :to_one(_, :token(passed)) and passed.cargo is :recovery(after) {
-      packet is :token(token)
-        and token.cargo is :recovery(before)
-        and is_honest_turn(before, after, token.ring, self)
-    }
-  }
-
-  // Until it has settled, a computer shows nothing more, so the report that it gave stays true.
-  claim @is_running() or identical(@ledger.journal, old @ledger.journal)
-
-  claim is_step(old self, packet, self, result)
-  claim shares_truly(old self, packet, self, result)
-  claim waits_if_alone(now, old self, self)
-  claim drops_nothing(old self, self, result)
+  claim is_step(old self, packet, self, result) and waits_if_alone(now, old self, self)
 
   if not @is_on() { return [] }
   match packet {
@@ -299,57 +233,6 @@ pub fn Node.receive(edit self, now: Millis, packet: Packet) -> List<Send> {
   }
 
   []
-}
-
-// Whether any more of the ring that the computer is now on has been marked safe.
-pub spec fn has_marked_safe(before: Ledger, after: Ledger) -> Bool {
-  after.safe != if after.ring == before.ring { before.safe } else { 0 }
-}
-
-spec fn shows_held(token: Token, member: Computer, number: Int) -> Bool {
-  token.cargo is :ordering(ordering)
-    and ordering.held_through.get(member) is some(held)
-    and number <= held
-}
-
-spec fn shows_ready(token: Token, member: Computer) -> Bool {
-  match token.cargo {
-    :recovery(recovery) => recovery.ready.has(member)
-    :ordering(_) => true
-  }
-}
-
-// Once a ring runs, its token has no reports, so a computer goes by those that it last passed on.
-pub spec fn reports_on(token: Token, node: Node) -> [Report] {
-  if token.cargo is :recovery(recovery) { return recovery.reports }
-  if node.phase is :ready(relay, _) and relay.token.cargo is :recovery(recovery) {
-    return recovery.reports
-  }
-
-  []
-}
-
-// Whether a computer has carried out the plan for these reports and its own, having first held all
-// the leftovers in it.
-spec fn settles_by(given: [Report], before: Node, after: Ledger) -> Bool {
-  any reports: List<Report> {
-    adds_own_report(given, reports, before.me, before.ledger) and any settlement: Settlement {
-      is_ready_for(settlement, reports, after.ring.members, before.ledger)
-        and carries_out(settlement, before.ledger, after.journal)
-    }
-  }
-}
-
-// A computer adds only its own report to a new ring's token, and only itself to those that are
-// ready, once it holds its leftovers.
-spec fn is_honest_turn(before: Recovery, after: Recovery, ring: Ring, node: Node) -> Bool {
-  adds_own_report(before.reports, after.reports, node.me, node.ledger)
-    and every computer in after.ready {
-      before.ready.has(computer)
-        or (computer == node.me
-          and node.phase is :ready(_, settlement)
-          and is_ready_for(settlement, after.reports, ring.members, node.ledger))
-    }
 }
 
 fn Node.start_gathering(edit self, now: Millis) {

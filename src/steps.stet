@@ -2,14 +2,29 @@
 // methods are proved to keep to this, and history.stet goes on from there to the whole room.
 part of node
 
-// `packet` is none for a tick.
+// All the rules of a step. `packet` is none for a tick.
 pub spec fn is_step(before: Node, packet: Packet?, after: Node, sends: [Send]) -> Bool {
-  (is_waiting(before, packet, after, sends) and marks_nothing(before, after, sends))
-    or any token: Token {
-      takes_token(before, packet, token)
-        and is_turn(before, token, after, sends)
-        and is_truthful(before, token, after, sends)
-    }
+  shares_truly(before, packet, after, sends)
+    and drops_nothing(before, after, sends)
+    and shows_nothing_until_running(before, after)
+    and ((is_waiting(before, packet, after, sends) and marks_nothing(before, after, sends))
+      or any token: Token {
+        takes_token(before, packet, token)
+          and is_turn(before, token, after, sends)
+          and is_truthful(before, token, after, sends)
+      })
+}
+
+// Until it has settled, a computer shows nothing more, so the report that it gave stays true.
+spec fn shows_nothing_until_running(before: Node, after: Node) -> Bool {
+  after.is_running() or identical(after.ledger.journal, before.ledger.journal)
+}
+
+// For 300 ms after a restart, it numbers no event on a ring of one.
+spec fn waits_if_alone(now: Millis, before: Node, after: Node) -> Bool {
+  if before.restarted_at is some(at) and now < at + 300 and after.ring.members == [after.me] {
+    after.outbox.size == before.outbox.size
+  }
 }
 
 // The token is the packet, except that on a tick a leader may make one for a new ring.
@@ -26,7 +41,7 @@ pub spec fn takes_token(node: Node, packet: Packet?, token: Token) -> Bool {
 }
 
 // Without the token, a computer numbers nothing and sends no message. It may keep the message that
-// it was given, and it may send its token again or give up on it.
+// it was given, give up on its token, or on a tick send that again.
 pub spec fn is_waiting(before: Node, packet: Packet?, after: Node, sends: [Send]) -> Bool {
   after.me == before.me
     and after.ring == before.ring
@@ -40,7 +55,7 @@ pub spec fn is_waiting(before: Node, packet: Packet?, after: Node, sends: [Send]
     and every send in sends {
       send is :to_all(:join(_) | :beacon(_) | :ping(_, _))
           | :to_one(_, :echo(_) | :ask(_) | :gift(_))
-        or (pass_in(send) is some(pass) and pass == passed_on(before))
+        or (packet is none and pass_in(send) is some(pass) and pass == passed_on(before))
     }
 }
 
@@ -128,8 +143,7 @@ pub spec fn is_truthful(before: Node, token: Token, after: Node, sends: [Send]) 
         and is_honest_turn(got, recovery, token.ring, after)
       :ordering(ordering) => after.is_running()
         and overstates_nobody(ordering, token, after)
-        and (not has_marked_safe(before.ledger, after.ledger)
-          or all_hold(token.ring.members, ordering.held_through, after.ledger.safe))
+        and marks_by_token(ordering, token.ring, before.ledger, after.ledger)
         and if before.ledger.ring == token.ring {
           token.cargo is :ordering(_)
         } else {
@@ -138,6 +152,17 @@ pub spec fn is_truthful(before: Node, token: Token, after: Node, sends: [Send]) 
     }
 }
 
+// A message is marked safe only when its ring's token shows that every member holds it.
+spec fn marks_by_token(passed: Ordering, ring: Ring, before: Ledger, after: Ledger) -> Bool {
+  if has_marked_safe(before, after) { all_hold(ring.members, passed.held_through, after.safe) }
+}
+
+// Whether any more of the ring that the computer is now on has been marked safe.
+pub spec fn has_marked_safe(before: Ledger, after: Ledger) -> Bool {
+  after.safe != if after.ring == before.ring { before.safe } else { 0 }
+}
+
+// The token that's passed on tells the truth about this computer, and adds nothing about others.
 spec fn overstates_nobody(passed: Ordering, token: Token, node: Node) -> Bool {
   every member, number in passed.held_through {
     if member == node.me {
@@ -148,6 +173,26 @@ spec fn overstates_nobody(passed: Ordering, token: Token, node: Node) -> Bool {
   }
 }
 
+spec fn shows_held(token: Token, member: Computer, number: Int) -> Bool {
+  token.cargo is :ordering(ordering)
+    and ordering.held_through.get(member) is some(held)
+    and number <= held
+}
+
+// A computer adds only its own report to a new ring's token, and only itself to those that are
+// ready, once it holds its leftovers.
+spec fn is_honest_turn(before: Recovery, after: Recovery, ring: Ring, node: Node) -> Bool {
+  adds_own_report(before.reports, after.reports, node.me, node.ledger)
+    and every computer in after.ready {
+      before.ready.has(computer)
+        or (computer == node.me
+          and node.phase is :ready(_, settlement)
+          and is_ready_for(settlement, after.reports, ring.members, node.ledger))
+    }
+}
+
+// A ring is settled only when the next ring's token shows that all the other members are ready, and
+// by the plan for the reports on that token. That covers the leftovers' safe marks.
 pub spec fn settles_when_ready(before: Node, token: Token, after: Ledger) -> Bool {
   settles_by(reports_on(token, before), before, after) and match token.cargo {
     :recovery(recovery) => every member in token.ring.members {
@@ -155,6 +200,27 @@ pub spec fn settles_when_ready(before: Node, token: Token, after: Ledger) -> Boo
     }
     :ordering(_) => before.phase is :ready(_, _) and before.ring == token.ring
   }
+}
+
+// Whether a computer has carried out the plan for these reports and its own, having first held all
+// the leftovers in it.
+spec fn settles_by(given: [Report], before: Node, after: Ledger) -> Bool {
+  any reports: List<Report> {
+    adds_own_report(given, reports, before.me, before.ledger) and any settlement: Settlement {
+      is_ready_for(settlement, reports, after.ring.members, before.ledger)
+        and carries_out(settlement, before.ledger, after.journal)
+    }
+  }
+}
+
+// Once a ring runs, its token has no reports, so a computer goes by those that it last passed on.
+pub spec fn reports_on(token: Token, node: Node) -> [Report] {
+  if token.cargo is :recovery(recovery) { return recovery.reports }
+  if node.phase is :ready(relay, _) and relay.token.cargo is :recovery(recovery) {
+    return recovery.reports
+  }
+
+  []
 }
 
 spec fn sends_only(token: Token?, sends: [Send]) -> Bool {
