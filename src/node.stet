@@ -259,12 +259,9 @@ fn Node.breaks_ring(self, join: Join) -> Bool {
 }
 
 fn Node.take_token(edit self, now: Millis, token: Token) -> List<Send> {
-  claim learns_only([], old @ledger, @ledger) and waits_if_alone(now, old self, self)
-  claim drops_nothing(old self, self, result)
   claim if (old self).awaits(token) {
     could_take(old self, token.ring.id, token.hop)
-      and is_turn(old self, token, self, result)
-      and is_truthful(old self, token, self, result)
+      and follows_turn_rules(now, old self, token, self, result)
   } else {
     identical(self, old self) and result.is_empty()
   }
@@ -296,9 +293,7 @@ fn Node.awaits(self, token: Token) -> Bool {
 fn Node.recover(edit self, now: Millis, token: Token, take recovery: Recovery) -> List<Send> {
   proved require token.ring.id.number > @ledger.ring.id.number and token.ring.members.has(@me)
   proved require token.cargo is :recovery(given) and identical(given, recovery)
-  claim is_turn(old self, token, self, result) and is_truthful(old self, token, self, result)
-  claim learns_only([], old @ledger, @ledger) and waits_if_alone(now, old self, self)
-  claim drops_nothing(old self, self, result)
+  claim follows_turn_rules(now, old self, token, self, result)
 
   turn = recovery.visit(@me, token.ring.members, @ledger)
   sends = broadcast(turn.broadcasts)
@@ -321,30 +316,8 @@ fn Node.order(
   take ordering: Ordering,
   settlement: Settlement?,
 ) -> List<Send> {
-  proved require token.ring.members.has(@me)
-  proved require if settlement is some(agreed) {
-    token.ring.id.number > @ledger.ring.id.number and has_leftovers(@ledger, agreed)
-  } else {
-    token.ring == @ledger.ring
-  }
-
-  claim @ledger.ring == token.ring
-  claim if last_number(token) == old ordering.last_number { is_turn(old self, token, self, result) }
-  claim if settlement is some(agreed) { carries_out(agreed, old @ledger, @ledger.journal) }
-  claim goes_on_from(old @ledger, @ledger) and sends_only(token_of(self), result)
-  claim learns_only([], old @ledger, @ledger) and waits_if_alone(now, old self, self)
-  claim drops_nothing(old self, self, result)
-  claim @phase is :running(relay)
-    and relay.token.cargo is :ordering(passed)
-    and (not has_marked_safe(old @ledger, @ledger)
-      or all_hold(token.ring.members, passed.held_through, @ledger.safe))
-    and every member, number in passed.held_through {
-      if member == @me {
-        number == @ledger.delivered
-      } else {
-        (old ordering).held_through.get(member) == number
-      }
-    }
+  proved require may_order(self, token, ordering, settlement)
+  claim follows_turn_rules(now, old self, token, self, result)
 
   is_paused = token.ring.members.size == 1 and @has_just_restarted(now)
   if settlement is some(agreed) {
@@ -353,6 +326,8 @@ fn Node.order(
   }
 
   sends = broadcast(ordering.visit(now, @me, edit @ledger, edit @outbox, is_paused))
+  prove if settlement is some(agreed) { carries_out(agreed, old @ledger, @ledger.journal) }
+  prove if settlement is not none { settles_when_ready(old self, token, @ledger) }
 
   relay = Relay.new(now, @me, Token { ..token, cargo: :ordering(ordering) })
   passed = pass_on(relay)

@@ -1,5 +1,5 @@
 // What the token carries around a running ring, and what each member does on its turn.
-import ./ledger { Ledger, all_hold, knows, learns_only, still_holds }
+import ./ledger { Ledger, all_hold, goes_on_from, has_no_gap, knows, learns_only, still_holds }
 import ./ring { Computer, Event, Message, Millis, Stamp }
 
 // A busy computer passes the token on after this many events, so that the others get their turn.
@@ -27,6 +27,7 @@ pub fn Ordering.visit(
   }
 
   claim ledger.ring == old ledger.ring and learns_only([], old ledger, ledger)
+  claim goes_on_from(old ledger, ledger) and if has_no_gap(old ledger) { has_no_gap(ledger) }
   claim ledger.safe == old ledger.safe or all_hold(ledger.ring.members, @held_through, ledger.safe)
 
   // The events that leave the outbox get the token's next numbers, one each, and are broadcast.

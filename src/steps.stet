@@ -15,6 +15,21 @@ pub spec fn is_step(before: Node, packet: Packet?, after: Node, sends: [Send]) -
       })
 }
 
+// The same rules, for just the part of a step in which it has the token.
+spec fn follows_turn_rules(
+  now: Millis,
+  before: Node,
+  token: Token,
+  after: Node,
+  sends: [Send],
+) -> Bool {
+  is_turn(before, token, after, sends)
+    and is_truthful(before, token, after, sends)
+    and learns_only([], before.ledger, after.ledger)
+    and drops_nothing(before, after, sends)
+    and waits_if_alone(now, before, after)
+}
+
 // Until it has settled, a computer shows nothing more, so the report that it gave stays true.
 spec fn shows_nothing_until_running(before: Node, after: Node) -> Bool {
   after.is_running() or identical(after.ledger.journal, before.ledger.journal)
@@ -194,12 +209,36 @@ spec fn is_honest_turn(before: Recovery, after: Recovery, ring: Ring, node: Node
 // A ring is settled only when the next ring's token shows that all the other members are ready, and
 // by the plan for the reports on that token. That covers the leftovers' safe marks.
 pub spec fn settles_when_ready(before: Node, token: Token, after: Ledger) -> Bool {
-  settles_by(reports_on(token, before), before, after) and match token.cargo {
+  are_others_ready(before, token) and settles_by(reports_on(token, before), before, after)
+}
+
+spec fn are_others_ready(node: Node, token: Token) -> Bool {
+  match token.cargo {
     :recovery(recovery) => every member in token.ring.members {
-      member == before.me or recovery.ready.has(member)
+      member == node.me or recovery.ready.has(member)
     }
-    :ordering(_) => before.phase is :ready(_, _) and before.ring == token.ring
+    :ordering(_) => node.phase is :ready(_, _) and node.ring == token.ring
   }
+}
+
+// A computer takes its turn with the token's ordering, or begins an empty one. If that's its first
+// turn on the ring, it has to be ready to settle the old one.
+spec fn may_order(node: Node, token: Token, ordering: Ordering, settlement: Settlement?) -> Bool {
+  token.ring.members.has(node.me)
+    and (match token.cargo {
+      :ordering(given) => identical(ordering, given)
+      :recovery(_) => ordering.last_number == 0 and ordering.held_through.is_empty()
+    })
+    and if settlement is some(agreed) {
+      token.ring.id.number > node.ledger.ring.id.number
+        and are_others_ready(node, token)
+        and any reports: List<Report> {
+          adds_own_report(reports_on(token, node), reports, node.me, node.ledger)
+            and is_ready_for(agreed, reports, token.ring.members, node.ledger)
+        }
+    } else {
+      token.ring == node.ledger.ring and token.cargo is :ordering(_)
+    }
 }
 
 // Whether a computer has carried out the plan for these reports and its own, having first held all
