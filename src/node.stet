@@ -4,6 +4,8 @@
 //   gathering --> recovering --> ready --> running
 //
 // A computer goes back to gathering when the token is lost, or when it hears of another computer.
+//
+// The claims here only name their rules, which steps.stet spells out.
 part steps
 
 import ./catch_up { Ask, CatchUp, Gift }
@@ -50,70 +52,12 @@ pub type Node {
   next_beacon: Millis = 0,
   restarted_at: Millis? = none,
 }
-  claim @ledger.ring.id.number <= @ring.id.number
-  claim has_no_gap(@ledger)
-  claim @ring.members.has(@me)
-  claim if @phase is :recovering(relay) | :ready(relay, _) {
-    relay.token.ring == @ring and @ledger.ring.id.number < @ring.id.number
-  }
-  claim if @phase is :ready(relay, settlement) {
-    relay.token.cargo is :recovery(recovery)
-      and recovery.reports.any(report => report.computer == @me)
-      and is_ready_for(settlement, recovery.reports, @ring.members, @ledger)
-  }
-  claim if @phase is :gathering(gather) { gather.join().sender == @me }
-  claim if @phase is :running(relay) { relay.token.ring == @ring and @ledger.ring == @ring }
-
-  // What it has shown outlasts a restart, or the rules about journals would cover only the latest.
-  claim every pub method { (old @ledger.journal).is_prefix_of(@ledger.journal) }
-
-  // So does its record, which only grows.
-  claim every pub method {
-    every message: Message {
-      if (old @ledger.record).has(message) { @ledger.record.has(message) }
-    }
-  }
-
-  // A crash or a restart loses none of its own events, whether or not they have a number.
-  claim every pub method except [tick, receive] {
-    every event: Event {
-      if has_own(old self, event) { has_own(self, event) }
-    }
-  }
-
-  // Nothing else can learn a message, settle a ring or mark anything safe. Nor can it deliver any
-  // message but one of its own, under the number that it had.
-  claim every pub method except [tick, receive] {
-    every at in old @ledger.journal.size..@ledger.journal.size {
-      @ledger.journal[at].notice is :crashed | :started
-        or delivers_own(@ledger.journal[at], @me, old @ledger)
-    }
-  }
-
+  claim @ring.members.has(@me) and has_no_gap(@ledger)
+  claim fits_phase(@phase, @me, @ring, @ledger)
+  claim every pub method { takes_nothing_back(old @ledger, @ledger) }
+  claim every method { promises_if_interrupted(old self, self) }
   claim every pub method except [restart] { @restarted_at == old @restarted_at }
-
-  // If the next ring breaks while it's ready, it promises just the leftovers that it was ready to
-  // deliver. Nothing else changes its promises until it leaves the old ring.
-  claim every pub method {
-    if @ledger.ring == old @ledger.ring {
-      every number: Int {
-        @ledger.promised.has(number)
-          == (old @ledger.promised.has(number)
-            or (@phase is :gathering(_) and is_ready_to_deliver(old self, number)))
-      }
-    }
-  }
-
-// Whether an event of this computer's is waiting for a number, is waiting its turn or is delivered.
-pub spec fn has_own(node: Node, event: Event) -> Bool {
-  node.outbox.items().has(event) or any message: Message {
-    message.sender == node.me and message.event == event and accounts_for(node.ledger, message)
-  }
-}
-
-spec fn is_ready_to_deliver(node: Node, number: Int) -> Bool {
-  node.phase is :ready(_, settlement) and is_left_to_deliver(number, settlement, node.ledger)
-}
+  claim every pub method except [post, tick, receive] { is_lapse(old self, self) }
 
 pub fn Node.new(now: Millis, me: Computer) -> Node {
   ring = Ring.solo(me, 0)
@@ -159,8 +103,6 @@ pub fn Node.post(edit self, take event: Event) {
 // The ledger's journal goes on too, but only as a list of what the user was shown. The rest is
 // replaced by the restart or by the next ring, apart from `next_beacon`, which just runs out.
 pub fn Node.crash(edit self, now: Millis) {
-  claim is_lapse(old self, self)
-
   if not @is_on() { return }
   @ledger.note_crash(now)
   @phase = :off
@@ -168,7 +110,7 @@ pub fn Node.crash(edit self, now: Millis) {
 
 // If the computer is on, it crashes first.
 pub fn Node.restart(edit self, now: Millis) {
-  claim is_lapse(old self, self) and @restarted_at == now
+  claim @restarted_at == now
 
   @crash(now)
   @restarted_at = now

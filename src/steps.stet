@@ -1,5 +1,6 @@
-// What a computer may do with messages and tokens in one step, which is a tick or a packet. Node's
-// methods are proved to keep to this, and history.stet goes on from there to the whole room.
+// What a computer may do in one step, which is a tick or a packet, and at the end of this file, in
+// a crash, a restart or a post. Node's methods are proved to follow these rules, and history.stet
+// goes on from there to the whole room.
 part of node
 
 // All the rules of a step. `packet` is none for a tick.
@@ -307,8 +308,9 @@ pub spec fn drops_nothing(before: Node, after: Node, sends: [Send]) -> Bool {
     }
 }
 
-// A crash or a restart only forgets, except that a restart begins a ring of one with a new number,
-// and may deliver messages that it knew. Neither forgets an event of its own.
+// A lapse is a crash or a restart. It only forgets, except that a restart begins a ring of one with
+// a new number, and may deliver its own messages under the numbers that they had. So it loses none
+// of its own events, and it learns nothing, settles nothing and marks nothing safe.
 pub spec fn is_lapse(before: Node, after: Node) -> Bool {
   after.me == before.me
     and token_of(after) is none
@@ -319,8 +321,10 @@ pub spec fn is_lapse(before: Node, after: Node) -> Bool {
         accounts_for(after.ledger, message)
       }
     })
-    and (every entry in after.ledger.journal {
-      entry.notice is :crashed | :started | :delivered(_) or before.ledger.journal.has(entry)
+    and before.ledger.journal.is_prefix_of(after.ledger.journal)
+    and (every at in before.ledger.journal.size..after.ledger.journal.size {
+      after.ledger.journal[at].notice is :crashed | :started
+        or delivers_own(after.ledger.journal[at], before.me, before.ledger)
     })
     and if after.ring == before.ring {
       after.ledger.ring == before.ledger.ring and after.ledger.safe == before.ledger.safe
@@ -339,4 +343,45 @@ pub spec fn is_queueing(before: Node, event: Event, after: Node) -> Bool {
     and identical(after.ledger, before.ledger)
     and identical(after.phase, before.phase)
     and after.outbox.items() == before.outbox.items() + if before.is_on() { [event] } else { [] }
+}
+
+// A computer's ledger stays on its old ring until the new one runs. It's ready only once it has
+// reported, and holds all that the plan for the reports delivers.
+spec fn fits_phase(phase: Phase, me: Computer, ring: Ring, ledger: Ledger) -> Bool {
+  is_between_rings = ledger.ring.id.number < ring.id.number
+  ledger.ring.id.number <= ring.id.number and match phase {
+    :off => true
+    :gathering(gather) => gather.join().sender == me
+    :recovering(relay) => relay.token.ring == ring and is_between_rings
+    :ready(relay, settlement) => relay.token.ring == ring
+      and is_between_rings
+      and relay.token.cargo is :recovery(recovery)
+      and recovery.reports.any(report => report.computer == me)
+      and is_ready_for(settlement, recovery.reports, ring.members, ledger)
+    :running(relay) => relay.token.ring == ring and ledger.ring == ring
+  }
+}
+
+// Its journal and its record only grow, even through a restart. Otherwise the rules about journals
+// would cover only the time since the latest one.
+spec fn takes_nothing_back(before: Ledger, after: Ledger) -> Bool {
+  before.journal.is_prefix_of(after.journal) and every message: Message {
+    if before.record.has(message) { after.record.has(message) }
+  }
+}
+
+// If the next ring breaks while it's ready, it promises just the leftovers that it was ready to
+// deliver. Nothing else changes its promises until it leaves the old ring.
+spec fn promises_if_interrupted(before: Node, after: Node) -> Bool {
+  if after.ledger.ring == before.ledger.ring {
+    every number: Int {
+      after.ledger.promised.has(number)
+        == (before.ledger.promised.has(number)
+          or (after.phase is :gathering(_) and is_ready_to_deliver(before, number)))
+    }
+  }
+}
+
+spec fn is_ready_to_deliver(node: Node, number: Int) -> Bool {
+  node.phase is :ready(_, settlement) and is_left_to_deliver(number, settlement, node.ledger)
 }
