@@ -63,15 +63,11 @@ pub spec fn Room.is_sound(self) -> Bool {
   numbers_events_once(self)
     and uses_numbers_once(self)
     and numbers_in_post_order(self)
-    and names_rings_once(self)
-    and are_reports_final(self)
-    and are_tokens_true(self)
-    and are_reports_current(self)
-    and runs_once_fetched(self)
-    and marks_only_held(self)
+    and has_consistent_tokens(self)
+    and tells_truth(self)
 }
 
-pub proof fn stays_sound(room: Room, step: Step) {
+pub proof fn step_is_sound(room: Room, step: Step) {
   require room.is_sound() and room.allows(step)
   claim room.after(step).is_sound()
 
@@ -79,19 +75,19 @@ pub proof fn stays_sound(room: Room, step: Step) {
   step_uses_numbers_once(room, step)
   step_numbers_in_post_order(room, step)
   if room.waits(step) {
-    wait_keeps_tokens(room, step)
-    wait_keeps_safety(room, step)
+    wait_has_consistent_tokens(room, step)
+    wait_tells_truth(room, step)
   }
 
   prove every token: Token {
     if room.takes(step, token) { room.after(step).is_sound() }
   } by {
-    turn_keeps_tokens(room, step, token)
-    turn_keeps_safety(room, step, token)
+    turn_has_consistent_tokens(room, step, token)
+    turn_tells_truth(room, step, token)
   }
 }
 
-pub proof fn outlasts_post(room: Room, post: Post, node: Node) {
+pub proof fn post_is_sound(room: Room, post: Post, node: Node) {
   require room.is_sound() and post.computer <= room.nodes.size and post.event.id == room.posts.size
   require is_queueing(room.nodes[post.computer - 1], post.event, node)
 
@@ -116,10 +112,10 @@ pub proof fn outlasts_post(room: Room, post: Post, node: Node) {
   prove numbers_events_once(later)
   prove uses_numbers_once(later)
   prove numbers_in_post_order(later)
-  prove names_rings_once(later) and are_reports_final(later)
+  prove has_consistent_tokens(later)
 }
 
-pub proof fn outlasts_lapse(room: Room, at: Int, node: Node) {
+pub proof fn lapse_is_sound(room: Room, at: Int, node: Node) {
   require room.is_sound() and 0 <= at < room.nodes.size and is_lapse(room.nodes[at], node)
   claim Room { ..room, nodes: room.nodes.with_item_at(at, node) }.is_sound()
 
@@ -141,7 +137,7 @@ pub proof fn outlasts_lapse(room: Room, at: Int, node: Node) {
 
   prove numbers_events_once(later) and uses_numbers_once(later)
   prove numbers_in_post_order(later)
-  prove names_rings_once(later) and are_reports_final(later)
+  prove has_consistent_tokens(later)
 }
 
 // A message is marked safe only once every member of its ring has really held it, whether that ring
@@ -158,7 +154,7 @@ pub proof fn safe_is_held(room: Room, node: Node, entry: Entry, ring: Ring) {
 }
 
 // Two computers never deliver the same pair of events in opposite orders, whatever their numbers.
-pub spec fn has_one_order(one: [Entry], other: [Entry]) -> Bool {
+pub spec fn journals_share_order(one: [Entry], other: [Entry]) -> Bool {
   opaque
   every a: Int {
     every b: Int {
@@ -168,7 +164,7 @@ pub spec fn has_one_order(one: [Entry], other: [Entry]) -> Bool {
 }
 
 // Two events never share a number, so a number means the same message to every computer.
-pub spec fn has_one_numbering(one: [Entry], other: [Entry]) -> Bool {
+pub spec fn journals_share_numbering(one: [Entry], other: [Entry]) -> Bool {
   opaque
   every first in one {
     every second in other {
@@ -207,16 +203,16 @@ pub proof fn journals_agree(room: Room) {
   claim every one in room.nodes {
     every other in room.nodes {
       delivers_posts_once(one.ledger.journal, room.posts)
-        and has_one_order(one.ledger.journal, other.ledger.journal)
-        and has_one_numbering(one.ledger.journal, other.ledger.journal)
+        and journals_share_order(one.ledger.journal, other.ledger.journal)
+        and journals_share_numbering(one.ledger.journal, other.ledger.journal)
     }
   }
 
   prove every one in room.nodes {
     every other in room.nodes {
       delivers_posts_once(one.ledger.journal, room.posts)
-        and has_one_order(one.ledger.journal, other.ledger.journal)
-        and has_one_numbering(one.ledger.journal, other.ledger.journal)
+        and journals_share_order(one.ledger.journal, other.ledger.journal)
+        and journals_share_numbering(one.ledger.journal, other.ledger.journal)
     }
   } by {
     pair_agrees(room, one, other)
@@ -226,8 +222,8 @@ pub proof fn journals_agree(room: Room) {
 // An event has the same stamp in both journals, and each journal is in the order of its stamps.
 proof fn pair_agrees(room: Room, one: Node, other: Node) {
   require room.is_sound() and knows_only_sent(one, room.sent) and knows_only_sent(other, room.sent)
-  claim has_one_numbering(one.ledger.journal, other.ledger.journal)
-  claim has_one_order(one.ledger.journal, other.ledger.journal)
+  claim journals_share_numbering(one.ledger.journal, other.ledger.journal)
+  claim journals_share_order(one.ledger.journal, other.ledger.journal)
   claim delivers_posts_once(one.ledger.journal, room.posts)
 
   prove every entry in one.ledger.journal {
@@ -242,5 +238,5 @@ proof fn pair_agrees(room: Room, one: Node, other: Node) {
     }
   }
 
-  prove has_one_numbering(one.ledger.journal, other.ledger.journal)
+  prove journals_share_numbering(one.ledger.journal, other.ledger.journal)
 }

@@ -3,7 +3,7 @@
 part of history
 
 pub spec fn loses_no_event(room: Room) -> Bool {
-  has_every_post(room) and senders_account_for_messages(room) and are_reports_full(room)
+  has_every_post(room) and accounts_for_messages(room) and has_full_reports(room)
 }
 
 // Just the events that were posted at a computer that was on are in its outbox or have been sent.
@@ -22,7 +22,7 @@ spec fn is_numbered(event: Event, sent: [Send]) -> Bool {
   any message: Message { is_sent(message, sent) and message.event == event }
 }
 
-spec fn senders_account_for_messages(room: Room) -> Bool {
+spec fn accounts_for_messages(room: Room) -> Bool {
   opaque
   every message: Message {
     if is_sent(message, room.sent) {
@@ -33,7 +33,7 @@ spec fn senders_account_for_messages(room: Room) -> Bool {
 }
 
 // A report stays full, since its computer will never number anything more on that ring.
-spec fn are_reports_full(room: Room) -> Bool {
+spec fn has_full_reports(room: Room) -> Bool {
   opaque
   every token: Token {
     if has_token(token, room) and token.cargo is :recovery(recovery) {
@@ -71,10 +71,10 @@ pub proof fn step_loses_no_event(room: Room, step: Step) {
   require drops_nothing(room.nodes[step.at], step.node, step.sends)
   claim loses_no_event(room.after(step))
 
-  stays_sound(room, step)
+  step_is_sound(room, step)
   step_has_every_post(room, step)
-  step_keeps_messages(room, step)
-  step_keeps_reports_full(room, step)
+  step_accounts_for_messages(room, step)
+  step_has_full_reports(room, step)
 }
 
 proof fn step_has_every_post(room: Room, step: Step) {
@@ -98,11 +98,11 @@ proof fn held_is_accounted_for(node: Node, message: Message, sent: [Send]) {
   }
 }
 
-proof fn step_keeps_messages(room: Room, step: Step) {
+proof fn step_accounts_for_messages(room: Room, step: Step) {
   require room.is_sound() and room.after(step).is_sound()
   require loses_no_event(room) and room.allows(step)
   require drops_nothing(room.nodes[step.at], step.node, step.sends)
-  claim senders_account_for_messages(room.after(step))
+  claim accounts_for_messages(room.after(step))
 
   later = room.after(step)
   node = room.nodes[step.at]
@@ -143,9 +143,7 @@ proof fn step_keeps_messages(room: Room, step: Step) {
 }
 
 proof fn own_report_is_full(room: Room, at: Int, report: Report) {
-  require numbers_events_once(room)
-    and senders_account_for_messages(room)
-    and 0 <= at < room.nodes.size
+  require numbers_events_once(room) and accounts_for_messages(room) and 0 <= at < room.nodes.size
   require is_report_of(report, at + 1, room.nodes[at].ledger)
   claim is_full(report, room.sent)
 }
@@ -234,9 +232,9 @@ proof fn report_stays_full(room: Room, step: Step, report: Report) {
   claim is_full(report, room.after(step).sent)
 }
 
-proof fn step_keeps_reports_full(room: Room, step: Step) {
+proof fn step_has_full_reports(room: Room, step: Step) {
   require room.is_sound() and loses_no_event(room) and room.allows(step)
-  claim are_reports_full(room.after(step))
+  claim has_full_reports(room.after(step))
 
   later = room.after(step)
   prove every report: Report {
@@ -257,7 +255,7 @@ proof fn step_keeps_reports_full(room: Room, step: Step) {
 
   if room.waits(step) { wait_adds_no_token(room, step) }
   prove every taken: Token {
-    if room.takes(step, taken) { are_reports_full(later) }
+    if room.takes(step, taken) { has_full_reports(later) }
   } by {
     if token_of(step.node) is some(passed) { turn_adds_one_token(room, step, taken, passed) }
   }

@@ -24,7 +24,7 @@ spec fn delivers(message: Message, journal: [Entry]) -> Bool {
   any entry in journal { entry.notice == :delivered(message) }
 }
 
-pub proof fn keeps_sharing_only_delivered(room: Room, step: Step) {
+pub proof fn step_shares_only_delivered(room: Room, step: Step) {
   require shares_only_delivered(room.nodes, room.sent) and 0 <= step.at < room.nodes.size
   require if step.packet is some(packet) { was_sent(step.at + 1, packet, room.sent) }
   require shares_truly(room.nodes[step.at], step.packet, step.node, step.sends)
@@ -37,12 +37,12 @@ pub proof fn keeps_sharing_only_delivered(room: Room, step: Step) {
 }
 
 // A post, a crash or a restart is like a step with no packet and nothing to send.
-pub proof fn outlasts_cue(room: Room, at: Int, node: Node) {
+pub proof fn cue_shares_only_delivered(room: Room, at: Int, node: Node) {
   require shares_only_delivered(room.nodes, room.sent) and 0 <= at < room.nodes.size
   require shares_truly(room.nodes[at], none, node, [])
   claim shares_only_delivered(room.nodes.with_item_at(at, node), room.sent)
 
-  keeps_sharing_only_delivered(room, Step { at, packet: none, node, sends: [] })
+  step_shares_only_delivered(room, Step { at, packet: none, node, sends: [] })
 }
 
 // A record has just what its computer delivered or learned, and somebody delivered each of those.
@@ -55,7 +55,7 @@ pub spec fn is_true_record(record: [Message], own: [Entry], journals: [List<Entr
 }
 
 // Two records never have a pair of events in opposite orders. So one never has an event twice.
-pub spec fn have_one_order(one: [Message], other: [Message]) -> Bool {
+pub spec fn records_share_order(one: [Message], other: [Message]) -> Bool {
   opaque
   every a: Int {
     every b: Int {
@@ -92,7 +92,7 @@ pub spec fn are_records_right(records: [List<Message>], journals: [List<Entry>])
   records.size == journals.size and every at, record in records {
     is_in_stamp_order(record)
       and is_true_record(record, journals[at], journals)
-      and (every other in records { have_one_order(record, other) })
+      and (every other in records { records_share_order(record, other) })
       and every journal in journals { follows_deliveries(record, journal) }
   }
 }
@@ -108,7 +108,7 @@ pub proof fn records_agree(room: Room, records: [List<Message>], journals: [List
   }
 
   prove every record in records {
-    every other in records { have_one_order(record, other) }
+    every other in records { records_share_order(record, other) }
   } by {
     pair_of_records_agrees(room, record, other)
   }
@@ -128,7 +128,7 @@ spec fn is_sorted_and_delivered(record: [Message], nodes: [Node]) -> Bool {
 proof fn pair_of_records_agrees(room: Room, one: [Message], other: [Message]) {
   require room.is_sound()
   require is_sorted_and_delivered(one, room.nodes) and is_sorted_and_delivered(other, room.nodes)
-  claim have_one_order(one, other)
+  claim records_share_order(one, other)
 
   prove every message in one { is_sent(message, room.sent) }
   prove every message in other { is_sent(message, room.sent) }

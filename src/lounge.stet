@@ -1,10 +1,11 @@
 // The simulator. It plays a script against a room of computers, one millisecond at a time.
 import ./history {
   Room, Step, are_kept_ids, are_records_right, delivers_in_post_order, delivers_posts_once,
-  has_one_numbering, has_one_order, is_accounted_for, is_in_post_order, is_read_from,
-  journals_agree, keeps_sharing_only_delivered, lapse_loses_no_event, loses_no_event, outlasts_cue,
-  outlasts_lapse, outlasts_post, post_loses_no_event, posts_are_accounted_for, posts_stay_in_order,
-  records_agree, shares_only_delivered, stays_sound, step_loses_no_event,
+  journals_share_numbering, journals_share_order, is_accounted_for, is_in_post_order, is_read_from,
+  journals_agree, step_shares_only_delivered, lapse_loses_no_event, loses_no_event,
+  cue_shares_only_delivered, lapse_is_sound, post_is_sound, post_loses_no_event,
+  posts_are_accounted_for, posts_stay_in_order, records_agree, shares_only_delivered, step_is_sound,
+  step_loses_no_event,
 }
 import ./ledger { Entry }
 import ./network { Network, was_sent }
@@ -67,7 +68,7 @@ fn patience(computers: Int) -> Millis { max(90_000, 100 * token_timeout(computer
 pub fn play(script: Script, seed: Int) -> Run {
   claim every one in result.journals {
     delivers_posts_once(one, result.posts) and every other in result.journals {
-      has_one_order(one, other) and has_one_numbering(one, other)
+      journals_share_order(one, other) and journals_share_numbering(one, other)
     }
   }
 
@@ -127,22 +128,22 @@ fn Lounge.act(edit self, action: Action) {
       @nodes[computer - 1].post(event)
       post = Post { at: @now, computer, event, was_on: proof_only(@nodes[computer - 1].is_on()) }
       proof post_loses_no_event(before, post, @nodes[computer - 1])
-      proof outlasts_post(before, post, @nodes[computer - 1])
-      proof outlasts_cue(before, computer - 1, @nodes[computer - 1])
+      proof post_is_sound(before, post, @nodes[computer - 1])
+      proof cue_shares_only_delivered(before, computer - 1, @nodes[computer - 1])
       @posts.push(post)
     }
     // A crash and a restart are both lapses, and keep the room's rules for the same reasons.
     :crash(computer) => {
       @nodes[computer - 1].crash(@now)
       proof lapse_loses_no_event(before, computer - 1, @nodes[computer - 1])
-      proof outlasts_lapse(before, computer - 1, @nodes[computer - 1])
-      proof outlasts_cue(before, computer - 1, @nodes[computer - 1])
+      proof lapse_is_sound(before, computer - 1, @nodes[computer - 1])
+      proof cue_shares_only_delivered(before, computer - 1, @nodes[computer - 1])
     }
     :restart(computer) => {
       @nodes[computer - 1].restart(@now)
       proof lapse_loses_no_event(before, computer - 1, @nodes[computer - 1])
-      proof outlasts_lapse(before, computer - 1, @nodes[computer - 1])
-      proof outlasts_cue(before, computer - 1, @nodes[computer - 1])
+      proof lapse_is_sound(before, computer - 1, @nodes[computer - 1])
+      proof cue_shares_only_delivered(before, computer - 1, @nodes[computer - 1])
     }
     :split(sides) => @network.split(sides)
     :heal => @network.split([])
@@ -173,8 +174,8 @@ fn Lounge.hand_over(edit self, to: Computer, packet: Packet) {
   had = @nodes[to - 1].ledger.record.size
   sends = @nodes[to - 1].receive(@now, packet)
   spec step = Step { at: to - 1, packet, node: @nodes[to - 1], sends }
-  proof stays_sound(before, step)
-  proof keeps_sharing_only_delivered(before, step)
+  proof step_is_sound(before, step)
+  proof step_shares_only_delivered(before, step)
   proof step_loses_no_event(before, step)
   @seen = proof_only(before.after(step).seen)
 
@@ -188,8 +189,8 @@ fn Lounge.wake(edit self, computer: Computer) {
   spec before = @room()
   sends = @nodes[computer - 1].tick(@now)
   spec step = Step { at: computer - 1, packet: none, node: @nodes[computer - 1], sends }
-  proof stays_sound(before, step)
-  proof keeps_sharing_only_delivered(before, step)
+  proof step_is_sound(before, step)
+  proof step_shares_only_delivered(before, step)
   proof step_loses_no_event(before, step)
   @seen = proof_only(before.after(step).seen)
 

@@ -1,6 +1,13 @@
 // Why a token can be believed, and so why every member really held whatever is marked safe.
 part of history
 
+spec fn tells_truth(room: Room) -> Bool {
+  are_tokens_true(room)
+    and has_current_reports(room)
+    and runs_once_fetched(room)
+    and marks_only_held(room)
+}
+
 // This is true after every step, so each member held a message by the time that it was marked.
 spec fn marks_only_held(room: Room) -> Bool {
   opaque
@@ -67,7 +74,7 @@ spec fn have_all_fetched(reports: [Report], seen: [Node]) -> Bool {
 }
 
 // For as long as a computer is recovering, it's on the old ring that it named in its report.
-spec fn are_reports_current(room: Room) -> Bool {
+spec fn has_current_reports(room: Room) -> Bool {
   opaque
   every token: Token {
     if has_token(token, room) and token.cargo is :recovery(recovery) {
@@ -131,30 +138,24 @@ proof fn held_stays_held(seen: [Node], later: [Node]) {
   }
 }
 
-proof fn wait_keeps_safety(room: Room, step: Step) {
+proof fn wait_tells_truth(room: Room, step: Step) {
   require room.is_sound() and room.waits(step)
-  claim are_tokens_true(room.after(step))
-  claim are_reports_current(room.after(step))
-  claim runs_once_fetched(room.after(step))
-  claim marks_only_held(room.after(step))
+  claim tells_truth(room.after(step))
 
   wait_adds_no_token(room, step)
   held_stays_held(room.seen, room.after(step).seen)
   prove are_marks_true(step.node.ledger, room.seen)
 }
 
-proof fn turn_keeps_safety(room: Room, step: Step, taken: Token) {
+proof fn turn_tells_truth(room: Room, step: Step, taken: Token) {
   require room.is_sound() and room.takes(step, taken)
-  claim are_tokens_true(room.after(step))
-  claim are_reports_current(room.after(step))
-  claim runs_once_fetched(room.after(step))
-  claim marks_only_held(room.after(step))
+  claim tells_truth(room.after(step))
 
   passed = token_of(step.node) else return
   later = room.after(step)
   held_stays_held(room.seen, later.seen)
   turn_passes_truth(room, step, taken, passed)
-  turn_keeps_reports_current(room, step, taken, passed)
+  turn_has_current_reports(room, step, taken, passed)
   turn_runs_once_fetched(room, step, taken, passed)
   turn_marks_truly(room, step, taken, passed)
 }
@@ -221,11 +222,11 @@ proof fn turn_passes_truth(room: Room, step: Step, taken: Token, passed: Token) 
   }
 }
 
-proof fn turn_keeps_reports_current(room: Room, step: Step, taken: Token, passed: Token) {
+proof fn turn_has_current_reports(room: Room, step: Step, taken: Token, passed: Token) {
   require room.is_sound()
     and room.takes(step, taken)
     and identical(token_of(step.node), some(passed))
-  claim are_reports_current(room.after(step))
+  claim has_current_reports(room.after(step))
 
   turn_adds_one_token(room, step, taken, passed)
   prove every report: Report {

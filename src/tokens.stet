@@ -1,6 +1,10 @@
 // How the tokens that have been sent relate to each other, and to the rings that they name.
 part of history
 
+spec fn has_consistent_tokens(room: Room) -> Bool {
+  names_rings_once(room) and has_final_reports(room)
+}
+
 // A computer only ever sends again a token that it has sent, and no two rings have the same id.
 spec fn names_rings_once(room: Room) -> Bool {
   opaque
@@ -41,7 +45,7 @@ spec fn was_passed(to: Computer, token: Token, room: Room) -> Bool {
 }
 
 // A ring never goes back to recovering, and once all have reported, its reports never change.
-spec fn are_reports_final(room: Room) -> Bool {
+spec fn has_final_reports(room: Room) -> Bool {
   opaque
   every live: Token {
     every earlier: Token {
@@ -100,10 +104,9 @@ proof fn turn_adds_one_token(room: Room, step: Step, taken: Token, passed: Token
   }
 }
 
-proof fn wait_keeps_tokens(room: Room, step: Step) {
+proof fn wait_has_consistent_tokens(room: Room, step: Step) {
   require room.is_sound() and room.waits(step)
-  claim names_rings_once(room.after(step))
-  claim are_reports_final(room.after(step))
+  claim has_consistent_tokens(room.after(step))
 
   wait_adds_no_token(room, step)
   prove every ring: Ring {
@@ -111,10 +114,9 @@ proof fn wait_keeps_tokens(room: Room, step: Step) {
   }
 }
 
-proof fn turn_keeps_tokens(room: Room, step: Step, taken: Token) {
+proof fn turn_has_consistent_tokens(room: Room, step: Step, taken: Token) {
   require room.is_sound() and room.takes(step, taken)
-  claim names_rings_once(room.after(step))
-  claim are_reports_final(room.after(step))
+  claim has_consistent_tokens(room.after(step))
 
   passed = token_of(step.node) else return
   turn_adds_one_token(room, step, taken, passed)
