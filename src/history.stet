@@ -2,8 +2,12 @@
 // whenever. The simulator is proved to keep it true. None of this is ever run.
 //
 // The rules for users are `safe_is_held`, `journals_agree`, `records_agree`, `posts_stay_in_order`
-// and `posts_are_accounted_for`. They follow from `Room.is_sound`, `shares_only_delivered` and
-// `loses_no_event`, which each step of a computer preserves, given only what steps.stet says of it.
+// and `posts_are_accounted_for`. They follow from `Room.is_sound`, which every change to a computer
+// preserves, given only what steps.stet says of it.
+//
+// A change is a post, a lapse (a crash or a restart) or a step, which is either a turn with the
+// token or a wait without it. A lemma that a change preserves a property is named for the two, as
+// in `lapse_is_sound` and `turn_uses_numbers_once`.
 part keeping, learning, numbering, posting, safety, tokens
 
 import ./ledger {
@@ -12,10 +16,9 @@ import ./ledger {
 import ./lounge { Post }
 import ./network { was_sent }
 import ./node {
-  Node, Packet, Pass, Send, could_take, drops_nothing, has_marked_safe, has_yet_to_deliver,
-  is_lapse, is_queueing, is_sent, is_step, is_truthful, is_turn, is_waiting, last_number,
-  marks_nothing, pass_in, pass_of, passed_on, reports_on, settles_when_ready, shares_truly,
-  takes_token, token_of,
+  Node, Packet, Pass, Send, could_take, has_marked_safe, has_yet_to_deliver, is_lapse, is_queueing,
+  is_sent, is_step, is_truthful, is_turn, is_waiting, last_number, marks_nothing, pass_in, pass_of,
+  passed_on, reports_on, settles_when_ready, shares_truly, takes_token, token_of,
 }
 import ./record { comes_before, is_in_stamp_order }
 import ./recovery { adds_own_report, have_all_reported, is_ready_for }
@@ -65,6 +68,8 @@ pub spec fn Room.is_sound(self) -> Bool {
     and numbers_in_post_order(self)
     and has_consistent_tokens(self)
     and tells_truth(self)
+    and shares_only_delivered(@nodes, @sent)
+    and loses_no_event(self)
 }
 
 pub proof fn step_is_sound(room: Room, step: Step) {
@@ -74,6 +79,8 @@ pub proof fn step_is_sound(room: Room, step: Step) {
   step_numbers_events_once(room, step)
   step_uses_numbers_once(room, step)
   step_numbers_in_post_order(room, step)
+  step_shares_only_delivered(room, step)
+  step_loses_no_event(room, step)
   if room.waits(step) {
     wait_has_consistent_tokens(room, step)
     wait_tells_truth(room, step)
@@ -90,6 +97,7 @@ pub proof fn step_is_sound(room: Room, step: Step) {
 pub proof fn post_is_sound(room: Room, post: Post, node: Node) {
   require room.is_sound() and post.computer <= room.nodes.size and post.event.id == room.posts.size
   require is_queueing(room.nodes[post.computer - 1], post.event, node)
+  require post.was_on == room.nodes[post.computer - 1].is_on()
 
   spec later = Room {
     ..room,
@@ -99,6 +107,8 @@ pub proof fn post_is_sound(room: Room, post: Post, node: Node) {
 
   claim later.is_sound()
 
+  cue_shares_only_delivered(room, post.computer - 1, node)
+  post_loses_no_event(room, post, node)
   prove every pass: Pass { is_live(pass, later) == is_live(pass, room) }
   prove every token: Token { has_token(token, later) == has_token(token, room) }
   prove every token: Token {
@@ -119,6 +129,8 @@ pub proof fn lapse_is_sound(room: Room, at: Int, node: Node) {
   require room.is_sound() and 0 <= at < room.nodes.size and is_lapse(room.nodes[at], node)
   claim Room { ..room, nodes: room.nodes.with_item_at(at, node) }.is_sound()
 
+  cue_shares_only_delivered(room, at, node)
+  lapse_loses_no_event(room, at, node)
   later = Room { ..room, nodes: room.nodes.with_item_at(at, node) }
   prove every pass: Pass {
     if is_live(pass, later) { is_live(pass, room) }

@@ -2,7 +2,7 @@
 // and the computer delivers that message before it leaves the ring, by settling or by restarting.
 part of history
 
-pub spec fn loses_no_event(room: Room) -> Bool {
+spec fn loses_no_event(room: Room) -> Bool {
   has_every_post(room) and accounts_for_messages(room) and has_full_reports(room)
 }
 
@@ -66,12 +66,10 @@ spec fn is_full(report: Report, sent: [Send]) -> Bool {
     }
 }
 
-pub proof fn step_loses_no_event(room: Room, step: Step) {
-  require room.is_sound() and loses_no_event(room) and room.allows(step)
-  require drops_nothing(room.nodes[step.at], step.node, step.sends)
+proof fn step_loses_no_event(room: Room, step: Step) {
+  require room.is_sound() and room.allows(step)
   claim loses_no_event(room.after(step))
 
-  step_is_sound(room, step)
   step_has_every_post(room, step)
   step_accounts_for_messages(room, step)
   step_has_full_reports(room, step)
@@ -79,7 +77,6 @@ pub proof fn step_loses_no_event(room: Room, step: Step) {
 
 proof fn step_has_every_post(room: Room, step: Step) {
   require numbers_events_once(room) and has_every_post(room) and room.allows(step)
-  require drops_nothing(room.nodes[step.at], step.node, step.sends)
   claim has_every_post(room.after(step))
 }
 
@@ -99,11 +96,11 @@ proof fn held_is_accounted_for(node: Node, message: Message, sent: [Send]) {
 }
 
 proof fn step_accounts_for_messages(room: Room, step: Step) {
-  require room.is_sound() and room.after(step).is_sound()
-  require loses_no_event(room) and room.allows(step)
-  require drops_nothing(room.nodes[step.at], step.node, step.sends)
+  require room.is_sound() and room.allows(step)
   claim accounts_for_messages(room.after(step))
 
+  step_numbers_events_once(room, step)
+  step_uses_numbers_once(room, step)
   later = room.after(step)
   node = room.nodes[step.at]
   prove knows_only_sent(step.node, later.sent) and are_stamps_unique(later.sent)
@@ -166,7 +163,7 @@ proof fn plan_delivers_own(
 }
 
 proof fn settler_has_full_reports(room: Room, step: Step, taken: Token, reports: [Report]) {
-  require room.is_sound() and loses_no_event(room) and room.takes(step, taken)
+  require room.is_sound() and room.takes(step, taken)
   require settles_when_ready(room.nodes[step.at], taken, step.node.ledger)
   require adds_own_report(
     reports_on(taken, room.nodes[step.at]),
@@ -197,7 +194,7 @@ proof fn settler_has_full_reports(room: Room, step: Step, taken: Token, reports:
 }
 
 proof fn settler_delivers_own(room: Room, step: Step, taken: Token, message: Message) {
-  require room.is_sound() and loses_no_event(room) and room.takes(step, taken)
+  require room.is_sound() and room.takes(step, taken)
   require step.node.ledger.ring != room.nodes[step.at].ledger.ring
   require knows_only_sent(step.node, room.after(step).sent)
     and are_stamps_unique(room.after(step).sent)
@@ -233,7 +230,7 @@ proof fn report_stays_full(room: Room, step: Step, report: Report) {
 }
 
 proof fn step_has_full_reports(room: Room, step: Step) {
-  require room.is_sound() and loses_no_event(room) and room.allows(step)
+  require room.is_sound() and room.allows(step)
   claim has_full_reports(room.after(step))
 
   later = room.after(step)
@@ -261,8 +258,8 @@ proof fn step_has_full_reports(room: Room, step: Step) {
   }
 }
 
-pub proof fn post_loses_no_event(room: Room, post: Post, node: Node) {
-  require room.is_sound() and loses_no_event(room)
+proof fn post_loses_no_event(room: Room, post: Post, node: Node) {
+  require room.is_sound()
   require post.computer <= room.nodes.size and post.event.id == room.posts.size
   require is_queueing(room.nodes[post.computer - 1], post.event, node)
   require post.was_on == room.nodes[post.computer - 1].is_on()
@@ -279,8 +276,8 @@ pub proof fn post_loses_no_event(room: Room, post: Post, node: Node) {
   prove has_every_post(later)
 }
 
-pub proof fn lapse_loses_no_event(room: Room, at: Int, node: Node) {
-  require room.is_sound() and loses_no_event(room)
+proof fn lapse_loses_no_event(room: Room, at: Int, node: Node) {
+  require room.is_sound()
   require 0 <= at < room.nodes.size and is_lapse(room.nodes[at], node)
   claim loses_no_event(Room { ..room, nodes: room.nodes.with_item_at(at, node) })
 }
@@ -304,7 +301,7 @@ pub spec fn are_kept_ids(ids: Set<Int>, nodes: [Node]) -> Bool {
 }
 
 pub proof fn posts_are_accounted_for(room: Room, journals: [List<Entry>], kept: Set<Int>) {
-  require room.is_sound() and loses_no_event(room) and are_kept_ids(kept, room.nodes)
+  require room.is_sound() and are_kept_ids(kept, room.nodes)
   require journals.size == room.nodes.size
   require every at, node in room.nodes { identical(journals[at], node.ledger.journal) }
   claim every post in room.posts { is_accounted_for(post, journals, kept) }

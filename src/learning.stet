@@ -2,7 +2,7 @@
 part of history
 
 // Whatever has been learned, or has been sent in a gift, was first delivered by some computer.
-pub spec fn shares_only_delivered(nodes: [Node], sent: [Send]) -> Bool {
+spec fn shares_only_delivered(nodes: [Node], sent: [Send]) -> Bool {
   opaque
   (every node in nodes {
     every entry in node.ledger.journal {
@@ -24,7 +24,7 @@ spec fn delivers(message: Message, journal: [Entry]) -> Bool {
   any entry in journal { entry.notice == :delivered(message) }
 }
 
-pub proof fn step_shares_only_delivered(room: Room, step: Step) {
+proof fn step_shares_only_delivered(room: Room, step: Step) {
   require shares_only_delivered(room.nodes, room.sent) and 0 <= step.at < room.nodes.size
   require if step.packet is some(packet) { was_sent(step.at + 1, packet, room.sent) }
   require shares_truly(room.nodes[step.at], step.packet, step.node, step.sends)
@@ -37,7 +37,7 @@ pub proof fn step_shares_only_delivered(room: Room, step: Step) {
 }
 
 // A post, a crash or a restart is like a step with no packet and nothing to send.
-pub proof fn cue_shares_only_delivered(room: Room, at: Int, node: Node) {
+proof fn cue_shares_only_delivered(room: Room, at: Int, node: Node) {
   require shares_only_delivered(room.nodes, room.sent) and 0 <= at < room.nodes.size
   require shares_truly(room.nodes[at], none, node, [])
   claim shares_only_delivered(room.nodes.with_item_at(at, node), room.sent)
@@ -98,7 +98,7 @@ pub spec fn are_records_right(records: [List<Message>], journals: [List<Entry>])
 }
 
 pub proof fn records_agree(room: Room, records: [List<Message>], journals: [List<Entry>]) {
-  require room.is_sound() and shares_only_delivered(room.nodes, room.sent)
+  require room.is_sound()
   require records.size == room.nodes.size and journals.size == room.nodes.size
   require every at, node in room.nodes { is_read_from(node, journals[at], records[at]) }
   claim are_records_right(records, journals)

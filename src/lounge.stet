@@ -1,11 +1,9 @@
 // The simulator. It plays a script against a room of computers, one millisecond at a time.
 import ./history {
   Room, Step, are_kept_ids, are_records_right, delivers_in_post_order, delivers_posts_once,
-  journals_share_numbering, journals_share_order, is_accounted_for, is_in_post_order, is_read_from,
-  journals_agree, step_shares_only_delivered, lapse_loses_no_event, loses_no_event,
-  cue_shares_only_delivered, lapse_is_sound, post_is_sound, post_loses_no_event,
-  posts_are_accounted_for, posts_stay_in_order, records_agree, shares_only_delivered, step_is_sound,
-  step_loses_no_event,
+  is_accounted_for, is_in_post_order, is_read_from, journals_agree, journals_share_numbering,
+  journals_share_order, lapse_is_sound, post_is_sound, posts_are_accounted_for, posts_stay_in_order,
+  records_agree, step_is_sound,
 }
 import ./ledger { Entry }
 import ./network { Network, was_sent }
@@ -45,8 +43,6 @@ type Lounge {
 }
   // Among other things, every member has held each message that any computer has marked safe.
   claim Room { nodes: @nodes, posts: @posts, sent: @network.sent, seen: @seen }.is_sound()
-  claim shares_only_delivered(@nodes, @network.sent)
-  claim loses_no_event(Room { nodes: @nodes, posts: @posts, sent: @network.sent, seen: @seen })
 
 spec fn Lounge.room(self) -> Room {
   Room { nodes: @nodes, posts: @posts, sent: @network.sent, seen: @seen }
@@ -127,23 +123,17 @@ fn Lounge.act(edit self, action: Action) {
       event = Event { id: @posts.size, text }
       @nodes[computer - 1].post(event)
       post = Post { at: @now, computer, event, was_on: proof_only(@nodes[computer - 1].is_on()) }
-      proof post_loses_no_event(before, post, @nodes[computer - 1])
       proof post_is_sound(before, post, @nodes[computer - 1])
-      proof cue_shares_only_delivered(before, computer - 1, @nodes[computer - 1])
       @posts.push(post)
     }
     // A crash and a restart are both lapses, and keep the room's rules for the same reasons.
     :crash(computer) => {
       @nodes[computer - 1].crash(@now)
-      proof lapse_loses_no_event(before, computer - 1, @nodes[computer - 1])
       proof lapse_is_sound(before, computer - 1, @nodes[computer - 1])
-      proof cue_shares_only_delivered(before, computer - 1, @nodes[computer - 1])
     }
     :restart(computer) => {
       @nodes[computer - 1].restart(@now)
-      proof lapse_loses_no_event(before, computer - 1, @nodes[computer - 1])
       proof lapse_is_sound(before, computer - 1, @nodes[computer - 1])
-      proof cue_shares_only_delivered(before, computer - 1, @nodes[computer - 1])
     }
     :split(sides) => @network.split(sides)
     :heal => @network.split([])
@@ -175,8 +165,6 @@ fn Lounge.hand_over(edit self, to: Computer, packet: Packet) {
   sends = @nodes[to - 1].receive(@now, packet)
   spec step = Step { at: to - 1, packet, node: @nodes[to - 1], sends }
   proof step_is_sound(before, step)
-  proof step_shares_only_delivered(before, step)
-  proof step_loses_no_event(before, step)
   @seen = proof_only(before.after(step).seen)
 
   @watch.observe_sends(@now, @nodes[to - 1], sends)
@@ -190,8 +178,6 @@ fn Lounge.wake(edit self, computer: Computer) {
   sends = @nodes[computer - 1].tick(@now)
   spec step = Step { at: computer - 1, packet: none, node: @nodes[computer - 1], sends }
   proof step_is_sound(before, step)
-  proof step_shares_only_delivered(before, step)
-  proof step_loses_no_event(before, step)
   @seen = proof_only(before.after(step).seen)
 
   @watch.observe_sends(@now, @nodes[computer - 1], sends)

@@ -89,7 +89,7 @@ pub spec fn is_in_post_order(record: [Message]) -> Bool {
 }
 
 pub proof fn posts_stay_in_order(room: Room, records: [List<Message>], journals: [List<Entry>]) {
-  require room.is_sound() and shares_only_delivered(room.nodes, room.sent)
+  require room.is_sound()
   require records.size == room.nodes.size and journals.size == room.nodes.size
   require every at, node in room.nodes { is_read_from(node, journals[at], records[at]) }
   claim every journal in journals { delivers_in_post_order(journal) }

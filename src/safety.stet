@@ -172,6 +172,14 @@ proof fn taken_is_true(room: Room, step: Step, taken: Token) {
 
   passed = token_of(step.node) else return
   turn_adds_one_token(room, step, taken, passed)
+  if step.packet is none { return }
+
+  // The search is long without these steps. No two rings share an id, so a computer that has
+  // reached the token's ring number is on that very ring.
+  node = room.nodes[step.at]
+  prove is_ring(taken.ring, room)
+  prove if token_of(node) is some(own) { has_token(own, room) and is_ring(node.ring, room) }
+  prove taken.ring.id.number > node.ring.id.number or taken.ring == node.ring
 }
 
 proof fn ready_has_fetched(

@@ -295,7 +295,7 @@ spec fn offered_to(node: Node, packet: Packet?) -> [Message] {
 }
 
 // An event leaves the outbox only for a message that the computer broadcasts and goes on holding.
-pub spec fn drops_nothing(before: Node, after: Node, sends: [Send]) -> Bool {
+spec fn drops_nothing(before: Node, after: Node, sends: [Send]) -> Bool {
   taken = before.outbox.size - after.outbox.size
   still_holds(before.ledger, after.ledger)
     and taken >= 0
