@@ -80,11 +80,11 @@ pub fn play(script: Script, seed: Int) -> Run {
   }
 
   for cue in script.cues.sorted_by(cue => cue.at) {
-    while lounge.now < cue.at { lounge.step() }
+    while lounge.now < cue.at { lounge.advance() }
     lounge.act(cue.action)
   }
 
-  while not lounge.is_at_rest() and not lounge.is_stuck() { lounge.step() }
+  while not lounge.is_at_rest() and not lounge.is_stuck() { lounge.advance() }
   spec room = lounge.room()
   proof journals_agree(room)
 
@@ -126,7 +126,6 @@ fn Lounge.act(edit self, action: Action) {
       proof post_is_sound(before, post, @nodes[computer - 1])
       @posts.push(post)
     }
-    // A crash and a restart are both lapses, and keep the room's rules for the same reasons.
     :crash(computer) => {
       @nodes[computer - 1].crash(@now)
       proof lapse_is_sound(before, computer - 1, @nodes[computer - 1])
@@ -143,44 +142,37 @@ fn Lounge.act(edit self, action: Action) {
   }
 }
 
-fn Lounge.step(edit self) {
+// Plays one millisecond.
+fn Lounge.advance(edit self) {
   flights = @network.take_arrivals(@now)
   for flight in flights {
     invariant every each in flights { was_sent(each.to, each.packet, @network.sent) }
 
-    @hand_over(flight.to, flight.packet)
+    @step_computer(flight.to, flight.packet)
   }
 
-  for computer in 1..=@nodes.size { @wake(computer) }
+  for computer in 1..=@nodes.size { @step_computer(computer, none) }
   @now += 1
 }
 
-fn Lounge.hand_over(edit self, to: Computer, packet: Packet) {
-  proved require was_sent(to, packet, @network.sent)
+// Gives a computer a packet, or a tick if there's none, and sends what it answers with. It's
+// inline, so that a tick doesn't pay for the tests of a packet.
+inline fn Lounge.step_computer(edit self, computer: Computer, packet: read Packet?) {
+  proved require if packet is some(given) { was_sent(computer, given, @network.sent) }
   claim @network.sent.size >= old @network.sent.size
     and identical(@network.sent[..old @network.sent.size], old @network.sent)
 
   spec before = @room()
-  had = @nodes[to - 1].ledger.record.size
-  sends = @nodes[to - 1].receive(@now, packet)
-  spec step = Step { at: to - 1, packet, node: @nodes[to - 1], sends }
+  edit node = @nodes[computer - 1]
+  had = node.ledger.record.size
+  sends = if packet is some(given) { node.receive(@now, given) } else { node.tick(@now) }
+  spec step = Step { at: computer - 1, packet, node, sends }
   proof step_is_sound(before, step)
   @seen = proof_only(before.after(step).seen)
 
-  @watch.observe_sends(@now, @nodes[to - 1], sends)
-  if packet is :message(message) { @watch.observe(@now, @nodes[to - 1], message) }
-  if packet is :gift(_) and @nodes[to - 1].ledger.record.size > had { @watch.last_progress = @now }
-  @network.send_all(@now, to, sends)
-}
-
-fn Lounge.wake(edit self, computer: Computer) {
-  spec before = @room()
-  sends = @nodes[computer - 1].tick(@now)
-  spec step = Step { at: computer - 1, packet: none, node: @nodes[computer - 1], sends }
-  proof step_is_sound(before, step)
-  @seen = proof_only(before.after(step).seen)
-
-  @watch.observe_sends(@now, @nodes[computer - 1], sends)
+  @watch.observe_sends(@now, node, sends)
+  if packet is some(:message(message)) { @watch.observe(@now, node, message) }
+  if packet is some(:gift(_)) and node.ledger.record.size > had { @watch.last_progress = @now }
   @network.send_all(@now, computer, sends)
 }
 
