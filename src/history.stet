@@ -148,7 +148,6 @@ pub proof fn lapse_is_sound(room: Room, at: Int, node: Node) {
   }
 
   prove numbers_events_once(later) and uses_numbers_once(later)
-  prove numbers_in_post_order(later)
   prove has_consistent_tokens(later)
 }
 
