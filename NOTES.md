@@ -30,7 +30,8 @@ There are no open questions about the spec.
     "the room" is the computers that are on.
 13. At `delay 3`, in a room that was always fast or has been for 60,000 ms, a new ring follows a
     crash or a split within about 560 ms with 5 computers, and 2,300 ms with 40. It follows a lost
-    token within about 240 ms with 5, and 1,200 ms with 40.
+    token within about 240 ms with 5, and 1,200 ms with 40. Other sizes are in line with those, at
+    about 50 ms a computer for a crash or a split, and 28 for a lost token.
 14. Live events don't wait for catching up. With 12 computers at `delay 3` and no loss, one that
     missed 10,000 events has them within 10,000 ms of joining the ring. Meanwhile, at ten posts a
     second, each is delivered everywhere within 100 ms.

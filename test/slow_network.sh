@@ -4,7 +4,8 @@ set -eu
 
 # Takes the time at which the room should come to rest, the counts of events, deliveries, events
 # learned and computers that lack one, and then the script's lines. Exit code 0 from `run` means
-# that the audit found no broken rule.
+# that the audit found no broken rule. Each script's last line changes nothing, and only makes the
+# run last until then.
 expect_rest() {
   printf 'The room came to rest at %s ms.\n' "$1" > expected
   printf 'Events posted: %s. Deliveries: %s. Events that nobody delivered: 0.\n' "$2" "$3" >> expected
@@ -24,9 +25,14 @@ expect_rest 80000 2 9 0 10 'computers 10' '0 delay 100' '5000 split pc1 pc2 pc3 
 expect_rest 120700 1 4 0 1 'computers 5' '0 delay 100' '60000 delay 3' '120000 crash pc5' \
   '120001 post pc1 Ann wins' '120700 heal'
 
-# With fixed timers, 40 computers got over a crash in 1,150 ms. Twice that is allowed.
+# A minute after a slow spell, 40 computers get over a crash or a split within 2,300 ms, and a lost
+# token within 1,200.
 expect_rest 122300 1 39 0 1 'computers 40' '0 delay 100' '60000 delay 3' '120000 crash pc40' \
   '120001 post pc1 Ann wins' '122300 heal'
+expect_rest 122300 1 39 0 1 'computers 40' '0 delay 100' '60000 delay 3' '120000 split pc40' \
+  '120001 post pc1 Ann wins' '122300 delay 3'
+expect_rest 121200 1 40 0 0 'computers 40' '0 delay 100' '60000 delay 3' '120000 lose-token' \
+  '120001 post pc1 Ann wins' '121200 heal'
 
 # The two sides of a split catch up over a slow and lossy network, through more faults.
 rounds=$(seq 1 120 | awk '{ print 1990 + 10 * $1, "post pc" ($1 % 2 ? 1 : 6), "Round", $1 }')
