@@ -116,10 +116,10 @@ whatever its size or its timeouts.
    and somebody delivered each of those events.
 
 It's also proved of each computer that **old rings are settled first.** Between deliveries from two
-rings, it has settled the first, unless it has restarted. It settles only when the token shows that
-the others are ready, and by the rules in [NOTES.md](NOTES.md#settling-a-ring). And the command is
-proved never to exit with 0 if the audit found a broken rule. `stet prove --list-claims` lists the
-finer claims.
+rings, it has settled the first, unless it crashed out of that ring. It settles only when the token
+shows that the others are ready, and then delivers or gives up each unfinished message that they
+reported. The command is proved never to exit with 0 if the audit found a broken rule.
+`stet prove --list-claims` lists the finer claims.
 
 The proofs rest on a network that may lose, delay or repeat packets, but never forges, alters or
 misdirects one. The simulated network is proved to be like that. They also rest on a computer's disk
@@ -131,8 +131,9 @@ These things are **only tested,** many of them under generated faults:
   each has delivered the events that were posted at it while it was on.
 - With up to 40 computers, a `delay` of up to 100 and no loss, that ring forms within a minute and
   stays. The times in NOTES.md for getting over a fault and for catching up are tested too.
-- Computers that settle a ring together deliver the same messages on it, unless they crash. Each
-  lists as unconfirmed just what it delivered and didn't mark safe.
+- Computers that move together to a new ring have delivered the same messages on the old one. Each
+  lists as unconfirmed just what it delivered and didn't mark safe. Every run's audit checks both.
+- When a computer settles a ring "among" others, they all deliver what it did, unless they crash.
 - No computer delivers a message without those that its sender had already delivered on that ring.
 - What's posted after one restart in a resting room comes after the earlier events, within the
   limits below.
